@@ -1,0 +1,12 @@
+// The state of the interface, and what the user can do to it. This knows nothing about the screen.
+import ./charter { Charter, Draft }
+
+pub data App { draft: Draft = Draft {}, charter: Charter? = none, notice: Text = "" }
+
+// Opens the empire that the form describes, or says what's wrong with the form.
+pub fn App.take_census(edit self) {
+  @charter = @draft.parse() catch problem {
+    @notice = problem.message()
+    return
+  }
+}

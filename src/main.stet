@@ -1,0 +1,58 @@
+// census
+//
+// Opens an invented empire on the terminal.
+import cli
+import io
+import screen_io { ScreenIo }
+import terminal
+import extra/term_ui as ui
+import ./app { App }
+import ./charter { Draft }
+import ./view
+
+// Opens an invented empire of millions, down to any one household. The options fill in its form.
+data Options {
+  seed: Text?,     // any word or number
+  peoples: Text?,  // names with commas between them, commonest first
+  trades: Text?,   // the same, each in the singular
+}
+
+Options is cli.Cli
+
+fn Options.draft(self) -> Draft {
+  sample = Draft {}
+  Draft {
+    seed: @seed else sample.seed,
+    peoples: @peoples else sample.peoples,
+    trades: @trades else sample.trades,
+  }
+}
+
+// How long the program has to finish after a signal such as SIGTERM.
+const time_to_stop = 5s
+
+// Takes over the terminal, runs the view until it ends, and then puts the terminal back.
+fn run_on_screen(edit app: App) -> ui.Ending {
+  (ending, received) = terminal.full_screen(time_to_stop, screen => with ScreenIo = screen.io() {
+    ui.run(edit app, (edit draft, edit provider) => with ui.View = edit provider {
+      view.show(edit draft)
+    })
+  })
+
+  // If a signal stopped the program, it exits by that signal once main has returned.
+  if received is some(signal) { Signals.exit_with_signal(signal) }
+  ending
+}
+
+fn main() -> u8 {
+  options = cli.read<Options>("census") catch e { return cli.report(e) }
+  var app = App { draft: options.draft() }
+  ending = run_on_screen(edit app) catch e {
+    return io.report(1, "census: can't use the terminal: {e}")
+  }
+
+  match ending {
+    :quit => 0
+    :interrupted => 130  // as a shell reports Ctrl-C
+  }
+}
