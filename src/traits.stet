@@ -26,6 +26,12 @@ pub fn Traits.age(self) -> Age { Age.all[@answer(:age)] }
 pub fn Traits.sex(self) -> Sex { Sex.all[@answer(:sex)] }
 pub fn Traits.hand(self) -> Hand { Hand.all[@answer(:hand)] }
 
+pub fn Traits.with_answer(self, question: Question, answer: Answer) -> Traits {
+  var changed = self
+  changed.answers[Int(question)] = answer
+  changed
+}
+
 // The answer that's wanted to each question, or none if any will do.
 pub data Filter { wanted: [Answer?; question_count] }
 
@@ -42,7 +48,7 @@ pub fn Filter.with_answer(self, question: Question, answer: Answer?) -> Filter {
 }
 
 pub fn Filter.admits(self, traits: Traits) -> Bool {
-  question_count.all_below(i => @wanted[i] is none or @wanted[i] == traits.answers[i])
+  every i in 0..question_count { @wanted[i] is none or @wanted[i] == traits.answers[i] }
 }
 
 test "a filter admits those who give every answer that it wants" {

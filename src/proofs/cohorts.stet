@@ -1,0 +1,50 @@
+part of cohorts
+
+proof fn Cohort.deals_within_its_answers(self, empire: Empire, position: Int) {
+  decreases @doubt()
+  claim every i in 0..question_count {
+    @first.answers[i] <= @dealt(empire, position).answers[i] <= @last.answers[i]
+  }
+
+  if @open_question() is some(question) {
+    Division { sieve, kept, passed } = @divide(empire, question)
+    kept.deals_within_its_answers(empire, sieve.rank(position))
+    passed.deals_within_its_answers(empire, position - sieve.rank(position))
+  }
+}
+
+proof fn Cohort.is_counted_whole(self, empire: Empire, filter: Filter, from: Int, to: Int) {
+  require from <= to
+  decreases to - from
+  claim if @is_ruled_out_by(filter) { @headcount(empire, filter, from, to) == 0 }
+  claim if @is_admitted_by(filter) { @headcount(empire, filter, from, to) == to - from }
+
+  if from < to {
+    @is_counted_whole(empire, filter, from, to - 1)
+    @deals_within_its_answers(empire, to - 1)
+  }
+}
+
+proof fn Cohort.is_counted_in_parts(
+  self,
+  empire: Empire,
+  filter: Filter,
+  question: Question,
+  from: Int,
+  to: Int,
+) {
+  require 0 <= from <= to <= @size, @open_question() == question
+  decreases to - from
+
+  spec parts = @divide(empire, question)
+  spec (kept_from, kept_to) = (parts.sieve.rank(from), parts.sieve.rank(to))
+  claim @headcount(empire, filter, from, to)
+    == parts.kept.headcount(empire, filter, kept_from, kept_to)
+      + parts.passed.headcount(empire, filter, from - kept_from, to - kept_to)
+
+  if from < to {
+    @is_counted_in_parts(empire, filter, question, from, to - 1)
+    parts.sieve.keeps_each_item_at_most_once(from, to - 1)
+    parts.sieve.keeps_each_item_at_most_once(to - 1, to)
+  }
+}

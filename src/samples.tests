@@ -1,0 +1,21 @@
+// Empires and filters that several modules' tests share.
+import ./charter { Draft }
+import ./empire { Empire }
+import ./sieve { Count }
+import ./traits { Filter, Hand }
+
+pub fn full_empire(seed: Str = "nowhere") -> Empire {
+  Empire.new(Draft { seed }.parse() catch _ { panic("the sample charter is valid") })
+}
+
+// An empire that's small enough to visit everyone in it.
+pub fn small_empire(seed: Int, households: Count) -> Empire {
+  draft = Draft { seed: "{seed}", peoples: "Elves, Giants", trades: "farmer, smith, bell founder" }
+  Empire { ..Empire.new(draft.parse() catch _ { panic("that charter is valid") }), households }
+}
+
+pub fn left_handed_bell_founders(empire: Empire) -> Filter {
+  Filter.everyone()
+    .with_answer(:hand, Int(Hand.left))
+    .with_answer(:trade, empire.last_answer(:trade))
+}
