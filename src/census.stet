@@ -1,0 +1,83 @@
+// Who sleeps in each of the empire's beds, and how many of a kind there are in any run of them.
+// Beds are numbered household by household, so every place is one run.
+part proofs/census
+
+import ./cohorts { Cohort }
+import ./empire { Empire }
+import ./layouts { beds_per_household }
+import ./sieve { Count }
+import ./traits { Filter, Traits }
+
+pub type Bed = Int where 0 <= it <= beds_per_household << 24
+
+// The beds from `from` up to, but not including, `to`.
+pub data Beds { from: Bed, to: Bed } where from <= to
+
+pub fn bed_count(empire: Empire) -> Bed { empire.households * beds_per_household }
+
+pub spec fn occupant(empire: Empire, bed: Int) -> Traits {
+  Cohort.of_seat(empire, bed.floor_mod(beds_per_household)).dealt(empire, bed / beds_per_household)
+}
+
+// What a count means: go from bed to bed, and count those whom the filter admits.
+pub spec fn door_to_door(empire: Empire, filter: Filter, from: Int, to: Int) -> Int {
+  range_list(from, to).count(bed => filter.admits(occupant(empire, bed)))
+}
+
+pub fn traits_of(empire: Empire, bed: Bed) -> Traits {
+  require bed < bed_count(empire)
+  claim result == occupant(empire, bed)
+
+  Cohort.of_seat(empire, bed % beds_per_household).traits_at(empire, bed / beds_per_household)
+}
+
+pub fn count(empire: Empire, filter: Filter, beds: Beds) -> Int {
+  require beds.to <= bed_count(empire)
+  claim result == door_to_door(empire, filter, beds.from, beds.to)
+
+  proof seats_add_up(empire, filter, beds.from, beds.to)
+  var total = 0
+  for seat in 0..beds_per_household {
+    invariant total == first_seats_headcount(empire, filter, beds.from, beds.to, seat)
+
+    (from, to) = (households_before(beds.from, seat), households_before(beds.to, seat))
+    total += Cohort.of_seat(empire, seat).count(empire, filter, from, to)
+  }
+
+  total
+}
+
+// Returns how many households have their bed at this seat before `bed`.
+fn households_before(bed: Bed, seat: Int) -> Count {
+  require 0 <= seat < beds_per_household
+
+  (bed - seat).ceil_div(beds_per_household)
+}
+
+// Returns how many of those whom the filter admits come before this bed.
+pub fn rank(empire: Empire, filter: Filter, bed: Bed) -> Int {
+  require bed <= bed_count(empire)
+
+  count(empire, filter, Beds { from: 0, to: bed })
+}
+
+// Follows the counts down to the person who has this rank among those whom the filter admits.
+pub fn find(empire: Empire, filter: Filter, wanted_rank: Int) -> Bed {
+  require wanted_rank >= 0
+  proved require wanted_rank < door_to_door(empire, filter, 0, bed_count(empire))
+  claim result < bed_count(empire) and filter.admits(occupant(empire, result))
+  claim door_to_door(empire, filter, 0, result) == wanted_rank
+
+  var from: Bed = 0, to = bed_count(empire), passed = 0
+  while to - from > 1 {
+    invariant from < to <= bed_count(empire)
+    invariant passed == door_to_door(empire, filter, 0, from)
+    invariant passed <= wanted_rank < door_to_door(empire, filter, 0, to)
+
+    middle = (from + to) / 2
+    up_to_middle = passed + count(empire, filter, Beds { from, to: middle })
+    if wanted_rank < up_to_middle { to = middle } else { (from, passed) = (middle, up_to_middle) }
+  }
+
+  from
+}
