@@ -1,0 +1,58 @@
+// One page of the census: a place's counts, and those of each place directly beneath it.
+import ./census { bed_count, count, door_to_door }
+import ./empire { Empire }
+import ./places { is_cut_into, Place }
+import ./traits { Filter }
+
+// `people` is everyone there, and `matches` is those whom the filter admits.
+pub data Entry { place: Place, people: Int, matches: Int }
+
+pub data Listing { total: Entry, rows: List<Entry> }
+
+pub spec fn Entry.is_true(self, empire: Empire, filter: Filter) -> Bool {
+  @people == door_to_door(empire, Filter.everyone(), @place.beds.from, @place.beds.to)
+    and @matches == door_to_door(empire, filter, @place.beds.from, @place.beds.to)
+}
+
+fn Entry.new(empire: Empire, place: Place, filter: Filter) -> Entry {
+  require place.beds.to <= bed_count(empire)
+  claim result.place == place and result.is_true(empire, filter)
+
+  Entry {
+    place,
+    people: count(empire, Filter.everyone(), place.beds),
+    matches: count(empire, filter, place.beds),
+  }
+}
+
+// Empty beds are left out, and rows that have no matches come last.
+pub fn Listing.new(empire: Empire, place: Place, filter: Filter) -> Listing {
+  require place.level != :person, place.beds.to <= bed_count(empire)
+
+  // Every count equals the sum of the counts beneath it.
+  claim result.total.people == result.rows.sum(row => row.people)
+  claim result.total.matches == result.rows.sum(row => row.matches)
+
+  // Every count is what going from door to door would find.
+  claim result.total.place == place and result.total.is_true(empire, filter)
+  claim every row in result.rows { row.is_true(empire, filter) }
+
+  parts = place.parts(empire)
+  var matching = List<Entry>(), others = List<Entry>()
+  for i, part in parts {
+    spec reached = if i == 0 { place.beds.from } else { parts[i - 1].beds.to }
+
+    invariant place.beds.from <= reached
+    invariant matching.sum(row => row.people) + others.sum(row => row.people)
+      == door_to_door(empire, Filter.everyone(), place.beds.from, reached)
+    invariant matching.sum(row => row.matches) + others.sum(row => row.matches)
+      == door_to_door(empire, filter, place.beds.from, reached)
+    invariant every row in matching { row.is_true(empire, filter) }
+    invariant every row in others { row.is_true(empire, filter) }
+
+    row = Entry.new(empire, part, filter)
+    if row.matches != 0 { matching.push(row) } else if row.people != 0 { others.push(row) }
+  }
+
+  Listing { total: Entry.new(empire, place, filter), rows: matching + others }
+}
