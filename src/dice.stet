@@ -32,6 +32,12 @@ pub fn Dice.between(self, low: i32, high: i32) -> Int {
   low + @below(Int(high) - low + 1)
 }
 
+pub fn Dice.pick(self, choices: [Text]) -> Text {
+  require choices.size > 0
+
+  choices[@below(choices.size)]
+}
+
 // Every printed sketch depends on these numbers, so they must never change.
 test "a seed always rolls the same" {
   expect Dice.new("nowhere").about("looks").at(3).below(1_000_000) == 482_506
