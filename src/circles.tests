@@ -3,6 +3,7 @@ test "in a line of twelve or more, everyone has a circle that its other members 
   for rank in 0..line.size {
     members = line.circle_with(rank)
     expect members.has(rank) and 2 <= members.size <= 8
+    expect members[members.size - 1] - members[0] > line.size / 12 * 5
     expect members.all(member => line.circle_with(member) == members)
   }
 }
