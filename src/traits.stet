@@ -26,6 +26,8 @@ pub fn Traits.age(self) -> Age { Age.all[@answer(:age)] }
 pub fn Traits.sex(self) -> Sex { Sex.all[@answer(:sex)] }
 pub fn Traits.hand(self) -> Hand { Hand.all[@answer(:hand)] }
 
+pub fn Traits.lives_with_parents(self) -> Bool { @answer(:age) == Int(Age.apprentice) }
+
 pub fn Traits.with_answer(self, question: Question, answer: Answer) -> Traits {
   var changed = self
   changed.answers[Int(question)] = answer

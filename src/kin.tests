@@ -1,0 +1,39 @@
+import ./census { find, rank }
+import ./places { trail_to }
+import ./samples { full_empire, small_empire }
+
+fn town_of(empire: Empire, bed: Bed) -> Bed { trail_to(empire, bed)[2].beds.from }
+
+test "in a small empire, everyone who is named names back" {
+  empire = small_empire(3, 60)
+  relation = each(Relation.all)
+  var pairs = Set<(Bed, Bed)>(), inverse_pairs = Set<(Bed, Bed)>()
+  for bed in 0..bed_count(empire) {
+    if not Filter.everyone().admits(traits_of(empire, bed)) { continue }
+    for other in related(empire, relation, bed) { pairs.add((bed, other)) }
+    for other in related(empire, inverse(relation), bed) { inverse_pairs.add((other, bed)) }
+  }
+
+  expect pairs.size > 0 and pairs == inverse_pairs
+}
+
+test "everyone has a relative and a partner in another town" (seed: u8, draw: u32) {
+  empire = full_empire("{seed}")
+  everyone = Filter.everyone()
+  bed = find(empire, everyone, Int(draw) * 7919 % rank(empire, everyone, bed_count(empire)))
+  home = town_of(empire, bed)
+  relatives = related(empire, :sibling, bed) + related(empire, :parents_sibling, bed)
+  expect relatives.any(other => town_of(empire, other) != home)
+  expect related(empire, :partner, bed).any(other => town_of(empire, other) != home)
+}
+
+test "nobody is their own relative, or a relative twice over" (household: u16) {
+  empire = full_empire()
+  for bed in Int(household) * 6..Int(household) * 6 + 6 {
+    if not Filter.everyone().admits(traits_of(empire, bed)) { continue }
+    family = Relation.all.filter(relation => relation != :partner)
+    named = family.flat_map(relation => related(empire, relation, bed))
+    expect not named.has(bed) and Set.of(named).size == named.size
+    expect related(empire, :spouse, bed).size <= 1 and related(empire, :parent, bed).size <= 2
+  }
+}
