@@ -1,6 +1,5 @@
-import ./census { find, rank }
 import ./places { trail_to }
-import ./samples { full_empire, small_empire }
+import ./samples { full_empire, small_empire, someone }
 
 fn town_of(empire: Empire, bed: Bed) -> Bed { trail_to(empire, bed)[2].beds.from }
 
@@ -19,8 +18,7 @@ test "in a small empire, everyone who is named names back" {
 
 test "everyone has a relative and a partner in another town" (seed: u8, draw: u32) {
   empire = full_empire("{seed}")
-  everyone = Filter.everyone()
-  bed = find(empire, everyone, Int(draw) * 7919 % rank(empire, everyone, bed_count(empire)))
+  bed = someone(empire, draw)
   home = town_of(empire, bed)
   relatives = related(empire, :sibling, bed) + related(empire, :parents_sibling, bed)
   expect relatives.any(other => town_of(empire, other) != home)

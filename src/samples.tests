@@ -1,4 +1,5 @@
 // Empires and filters that several modules' tests share.
+import ./census { Bed, bed_count, find, rank }
 import ./charter { Draft }
 import ./empire { Empire }
 import ./sieve { Count }
@@ -12,6 +13,12 @@ pub fn full_empire(seed: Str = "nowhere") -> Empire {
 pub fn small_empire(seed: Int, households: Count) -> Empire {
   draft = Draft { seed: "{seed}", peoples: "Elves, Giants", trades: "farmer, smith, bell founder" }
   Empire { ..Empire.new(draft.parse() catch _ { panic("that charter is valid") }), households }
+}
+
+// Generated draws are mostly small, so this spreads them over the empire.
+pub fn someone(empire: Empire, draw: u32) -> Bed {
+  everyone = Filter.everyone()
+  find(empire, everyone, Int(draw) * 79_193 % rank(empire, everyone, bed_count(empire)))
 }
 
 pub fn left_handed_bell_founders(empire: Empire) -> Filter {
