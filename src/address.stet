@@ -14,14 +14,10 @@ pub fn Address.name(self, empire: Empire, level: Level) -> Text {
   part_name(empire, @trail[Int(level) - 1], @trail[Int(level)])
 }
 
-// Such as "Rawehako, Pemamiri".
-pub fn Address.town_and_province(self, empire: Empire) -> Text {
-  "{@name(empire, :town)}, {@name(empire, :province)}"
-}
-
 // Such as "No. 2 Willow Gate, Rawehako, Pemamiri".
 pub fn Address.in_full(self, empire: Empire) -> Text {
-  "{@name(empire, :household)} {@name(empire, :street)}, {@town_and_province(empire)}"
+  "{@name(empire, :household)} {@name(empire, :street)}, "
+    + "{@name(empire, :town)}, {@name(empire, :province)}"
 }
 
 // Such as "3.14.27" for the 27th street of the 14th town in the third province.

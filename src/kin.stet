@@ -131,7 +131,7 @@ fn children_of(empire: Empire, parents: [Bed]) -> List<Bed> {
   parents.flat_map(parent => at_home(empire, :child, parent))
 }
 
-spec fn is_related(empire: Empire, relation: Relation, bed: Int, other: Int) -> Bool {
+pub spec fn is_related(empire: Empire, relation: Relation, bed: Int, other: Int) -> Bool {
   match relation {
     :spouse | :parent | :child | :housemate => is_at_home(empire, relation, bed, other)
     :sibling => are_siblings(empire, bed, other)

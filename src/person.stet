@@ -1,6 +1,6 @@
 // A person's name and age. Both come from the family that they were born into, so that siblings
 // who are opened far apart still belong together.
-import ./census { Bed, traits_of }
+import ./census { Bed, occupant, traits_of }
 import ./dice { Dice }
 import ./empire { Empire }
 import ./kin { role_of }
@@ -23,6 +23,8 @@ pub data Person {
 
 // The bed mustn't be empty.
 pub fn Person.in_bed(empire: Empire, bed: Bed) -> Person {
+  claim result.bed == bed and result.traits == occupant(empire, bed)
+
   traits = traits_of(empire, bed)
   seat = bed % beds_per_household
   role = role_of(traits, seat) else panic("nobody sleeps in that bed")

@@ -1,0 +1,156 @@
+// The phrases that sketches are made from. None names a trade or a people, since the user chooses
+// those. In each, [they], [them] and [their] stand for the person's own pronouns.
+
+fn phrases(text: Str) -> List<Text> { text.lines().map(line => "{line}") }
+
+// These follow "has".
+pub const looks = phrases("""
+  a nose that has been broken twice
+  one grey eye and one brown
+  a laugh that carries across a market
+  a coat made for someone much larger
+  a burn on one wrist in the shape of a key
+  eyebrows that never quite agree
+  a voice like a door in winter
+  hair cut at home, in the dark
+  a gap in [their] teeth to whistle through
+  the best boots in the street
+  a limp that changes legs
+  freckles to the fingertips
+  a stare that makes dogs sit
+  a ring on a string around [their] neck
+  nine fingers
+  a hat that nobody has seen [them] without
+  very clean hands
+  a stoop from low ceilings
+  a smile that arrives late
+  a white streak above one ear
+  a tattoo with a spelling mistake
+  shoulders like a ferry's ramp
+  a smell of cloves about [them]
+  a pair of cracked spectacles
+  """)
+
+// These follow "and".
+pub const manners = phrases("""
+  counts things under [their] breath
+  answers every question with another
+  hums when [they] lies
+  never sits with [their] back to a door
+  feeds any animal that looks at [them]
+  apologizes to furniture
+  remembers every debt to the penny
+  finishes other people's sentences, wrongly
+  will bet on anything
+  quotes proverbs of [their] own invention
+  is always eating something
+  whispers when [they] is angry
+  calls everyone "captain"
+  weeps at any music
+  takes every joke as a plan
+  knocks three times on each threshold
+  haggles even over gifts
+  asks after your mother by name
+  falls asleep during speeches
+  keeps a list of people who were rude
+  gives directions to places that burned down
+  cannot leave a knot untied
+  is early for everything, and resents it
+  trusts strangers more than friends
+  """)
+
+// These follow "wants".
+pub const wishes = phrases("""
+  to see the edge of the empire, just once
+  an apology from the governor, in writing
+  to buy the house across the street and pull it down
+  someone to carry a sealed letter, and ask nothing
+  to be struck off the census
+  to find the stranger who once paid [their] fine
+  a seat at the guild's high table
+  to learn what is knocking under the floor
+  to win back a horse that [they] lost at cards
+  one whole night of sleep
+  to be in a song
+  an escort past the old toll bridge
+  to prove that the town's well is getting deeper
+  to return something before it is missed
+  a rival worth having
+  to know who leaves flowers on the step
+  to hear [their] grandmother's lullaby again
+  to get the moon's calendar corrected
+  a witness for a duel that [they] hopes to avoid
+  to open the chest that came with the house
+  """)
+
+// These follow "Secretly, [they]".
+pub const secrets = phrases("""
+  cannot read, and has bluffed for years
+  reports to the governor's spies, and makes it all up
+  writes the rude verses that the whole town sings
+  knows a way under the town wall
+  started the fire that everyone blames on lightning
+  has a tax collector's seal in the flour bin
+  leaves food out for something in the cellar
+  is terrified of geese
+  once saw the heir to the throne, working in a kitchen
+  has been paying a neighbor's rent
+  owes a great deal to a very patient smuggler
+  dreams each night of the same unknown street
+  moved a boundary stone, and moves it a little every year
+  keeps a bag packed
+  answers letters that are meant for a dead judge
+  belongs to a forbidden choir
+  has never believed a word of the temple's teaching
+  holds half of a map
+  sold the same relic to three pilgrims
+  is the masked winner of last year's wrestling
+  """)
+
+// What siblings have in common. Each of them tells it the same way.
+pub const family_matters = phrases("""
+  They are still arguing over their mother's clock.
+  They write every month, in a cipher from childhood.
+  They have not spoken since the funeral.
+  They each hold a piece of one broken sword.
+  They own an orchard that none of them can find.
+  They swore never to say what happened at the mill.
+  They take turns to house an immortal parrot.
+  They meet each midsummer at a ruined inn.
+  They are paying off their father's last wager.
+  They all claim to have been the favorite.
+  They were scattered by the great flood.
+  They send one dreadful vase back and forth as a gift.
+  They have a claim to a very small throne.
+  They share a recipe that others would kill for.
+  """)
+
+// What partners have in common. These follow "Together they".
+pub const ventures = phrases("""
+  own a barge that is three weeks overdue
+  hold a contract with an army that has been disbanded
+  keep two sets of books, and have mixed them up
+  supply a monastery that pays in prophecies
+  are being sued by the guild
+  rent a warehouse with one locked room
+  have a method that will make them rich, once it works
+  owe the crown for a shipment that wolves ate
+  quietly fix prices along the post road
+  have a customer whom none of them has ever seen
+  bought a mule, and cannot agree whose it is
+  are courting the custom of the palace
+  move more in their crates than the labels say
+  are doing well, and find it suspicious
+  """)
+
+// The same, for partners who are still apprentices.
+pub const schemes = phrases("""
+  are saving for a stall, and have eleven pennies
+  trade their masters' secrets by post
+  sell the sweepings of their workshops
+  have designed a shop sign, and nothing else
+  plan to run away to the capital and undercut everyone
+  are hiding one very expensive mistake
+  have entered the guild's contest under a false name
+  own a set of tools that travels between them
+  """)

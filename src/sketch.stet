@@ -1,0 +1,86 @@
+// A short character sketch, for a game.
+import ./dossier { Dossier, Link }
+import ./empire { Empire }
+import ./english { capitalized, listed, with_article }
+import ./lore
+import ./person { Person }
+import ./ties { membership }
+
+pub data Sketch { title: Text, paragraphs: List<Text> }
+
+pub fn Sketch.of(empire: Empire, dossier: Dossier) -> Sketch {
+  person = dossier.person
+  Sketch {
+    title: "{person.name()} ({dossier.address.number()})",
+    paragraphs: [
+      introduction(empire, dossier),
+      character(person),
+      "{family(dossier)} {business(empire, dossier)}",
+    ],
+  }
+}
+
+fn introduction(empire: Empire, dossier: Dossier) -> Text {
+  person = dossier.person
+  hand = if person.traits.hand() == :left { "left-handed " } else { "" }
+  kind = capitalized(with_article("{hand}{person.occupation(empire)}"))
+  lives = if person.role == :lodger { "lodges" } else { "lives" }
+  "{kind} of the {person.people(empire)}, aged {person.years}, who {lives} at "
+    + "{dossier.address.in_full(empire)}{company(dossier)}."
+}
+
+// Such as ", with her husband Tam and 2 children".
+fn company(dossier: Dossier) -> Text {
+  var others = dossier.links
+    .filter(link => link.relation is :spouse | :parent)
+    .map(link => "{link.title} {link.person.given_name}")
+  children = dossier.links_of(:child).size
+  if children > 0 {
+    others.push(if children == 1 { "a child" } else { "{children} children" })
+  }
+
+  if others.is_empty() { return "" }
+  in_pronouns(dossier.person, ", with [their] ") + listed(others)
+}
+
+fn character(person: Person) -> Text {
+  look = person.dice.about("look").pick(lore.looks)
+  manner = person.dice.about("manner").pick(lore.manners)
+  wish = person.dice.about("wish").pick(lore.wishes)
+  secret = person.dice.about("secret").pick(lore.secrets)
+  person.given_name + in_pronouns(
+    person,
+    " has {look}, and {manner}. [They] wants {wish}. Secretly, [they] {secret}.",
+  )
+}
+
+// A child's siblings are at home, so a child's sketch leads to an aunt or an uncle instead.
+fn family(dossier: Dossier) -> Text {
+  person = dossier.person
+  if person.role == :child {
+    elder = dossier.links_of(:parents_sibling)[0]
+    return in_pronouns(person, "In trouble, [they] would run to [their] ") + "{located(elder)}."
+  }
+
+  siblings = dossier.links_of(:sibling).map(link => with_article(located(link)))
+  matter = person.brood.about("matter").pick(lore.family_matters)
+  in_pronouns(person, "[They] has ") + "{listed(siblings)}. {matter}"
+}
+
+fn business(empire: Empire, dossier: Dossier) -> Text {
+  person = dossier.person
+  partners = dossier.links_of(:partner).map(link => "{link.person.name()} in {link.town}")
+  ventures = if person.role == :child { lore.schemes } else { lore.ventures }
+  venture = membership(empire, :business, person.bed).dice.pick(ventures)
+  "{person.given_name} is in business with {listed(partners)}. Together they {venture}."
+}
+
+fn located(link: Link) -> Text { "{link.title} {link.person.given_name} in {link.town}" }
+
+fn in_pronouns(person: Person, phrase: Str) -> Text {
+  phrase
+    .replace("[They]", person.by_sex("She", "He"))
+    .replace("[they]", person.by_sex("she", "he"))
+    .replace("[them]", person.by_sex("her", "him"))
+    .replace("[their]", person.by_sex("her", "his"))
+}

@@ -1,0 +1,32 @@
+import ./census
+import ./samples { full_empire, someone }
+
+fn sketch_text(empire: Empire, bed: census.Bed) -> Text {
+  sketch = Sketch.of(empire, Dossier.of(empire, bed))
+  "{sketch.title}\n{sketch.paragraphs.join("\n")}"
+}
+
+fn last_sentence(text: Str) -> Text { text.split_text(". ").last() else "" }
+
+test "partners name each other, and tell the same story" (seed: u8, draw: u32) {
+  empire = full_empire("{seed}")
+  dossier = Dossier.of(empire, someone(empire, draw))
+  own = sketch_text(empire, dossier.person.bed)
+  partner = dossier.links_of(:partner)[0].person
+  theirs = sketch_text(empire, partner.bed)
+  expect own.contains(partner.name()) and theirs.contains(dossier.person.name())
+  expect last_sentence(own) == last_sentence(theirs)
+  expect not own.contains("[")
+}
+
+// Someone who printed this sketch must find the same person there with any later version.
+test "the first person of the sample empire" {
+  expect sketch_text(full_empire(), 0).lines()[..3] == [
+    "Kolua Maikehu (1.1.1.1.1)",
+    "A left-handed weaver of the Khazut, aged 39, who lives at No. 1 Willow Gate, Rawehako, "
+      + "Pemamiri, with her husband Momeo and a child.",
+    "Kolua has a voice like a door in winter, and asks after your mother by name. She wants to "
+      + "learn what is knocking under the floor. Secretly, she is the masked winner of last "
+      + "year's wrestling.",
+  ]
+}
