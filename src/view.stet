@@ -1,15 +1,14 @@
 // What the screen shows, and what each key does.
 import extra/term_ui as ui
-import extra/tui { Style }
 import ./app { App }
-
-const muted = Style { dim: true }
-const heading = Style { color: :yellow, bold: true }
+import ./styles { heading, muted }
+import ./tour_view
 
 // This runs several times for each key, so it changes the state only inside handlers.
 pub fn show(edit app: App) {
-  if app.charter is some(charter) {
-    ui.label("The empire of seed {charter.seed}")
+  if edit app.tour is some(tour) {
+    tour_view.show(edit tour)
+    ui.label(" Enter open  ← up  q quit", style: muted)
     if ui.is_pressed(:char('q')) { ui.quit() }
   } else {
     charter_form(edit app)

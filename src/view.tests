@@ -1,5 +1,8 @@
 // A Session runs the view with no terminal.
 
+const up = "\x1b[A"
+const down = "\x1b[B"
+const left = "\x1b[D"
 const clear = "\x15"
 
 // Returns the text on the screen after these keys are typed.
@@ -12,9 +15,30 @@ fn screen_after(keys: Str) -> Text {
 
 test "the form starts with a sample, and Enter accepts what's typed" {
   expect screen_after("").contains("Vessari, Orrow")
-  expect screen_after("{clear}moon\r").contains("seed moon")
+  expect screen_after("\r").contains("Empire of Woramfen")
+  expect not screen_after("{clear}moon\r").contains("Woramfen")
 }
 
 test "a form that's refused says why" {
   expect screen_after("\t{clear}\r").contains("Name from 1 to 10 peoples")
+}
+
+test "Enter goes down a level at a time" {
+  expect screen_after("\r").contains("11 provinces")
+  expect screen_after("\r\r").contains("75 towns")
+  expect screen_after("\r\r\r\r").contains("Maikehu, weaver")
+  expect screen_after("\r\r\r\r\r").contains("Kolua Maikehu, 39")
+  expect screen_after("\r\r\r\r\r").contains("Pemamiri › Rawehako › Willow Gate › No. 1")
+}
+
+test "a row's count is the total of the page that it opens" {
+  expect screen_after("\r").contains("419,950")
+  expect screen_after("\r{down}\r")
+    .lines()
+    .any(line => line.contains("Total") and line.contains("419,950"))
+}
+
+test "Left goes up to the row that was opened, and stops at the empire" {
+  expect screen_after("\r{down}{down}\r{left}{up}\r") == screen_after("\r{down}\r")
+  expect screen_after("\r{left}") == screen_after("\r")
 }

@@ -31,7 +31,7 @@ fn main() {
   var screen = tui.Pane.new(80, 24, 0)
   wait_for(terminal, edit screen, "A CENSUS OF NOWHERE")
   terminal.add("\r".bytes)
-  wait_for(terminal, edit screen, "seed nowhere")
+  wait_for(terminal, edit screen, "11 provinces")
   terminal.add("q".bytes)
 
   // Read to the end, since it can't end while the terminal's buffer is full.

@@ -1,0 +1,66 @@
+// The table of the places beneath one place, with their total.
+import extra/term_ui as ui
+import extra/tui { Style }
+import ./listing { Entry }
+import ./page { Directory }
+import ./places { Level }
+import ./styles { bar, bars, muted, plain, strong }
+
+const number_width = 4
+const count_width = 10
+
+// Every column has a fixed width, so that the list lines up with its heading and total whether or
+// not it has a scrollbar.
+data Columns { label: Size, chart: Size }
+
+data Cells { number: Text = "", label: Text = "", people: Text, chart: Text = "" }
+
+// Returns the row that's now selected.
+pub fn show(directory: Directory, selected: Size) -> Size {
+  rows = directory.listing.rows
+  total = directory.listing.total
+  most = rows.map(row => row.matches).max() else 0
+  var now_selected = selected
+  ui.panel(title(total.place.level, rows.size), width: :fill, () => ui.with_size((width, _) => {
+    columns = Columns.fitting(width)
+    columns.draw(Cells { people: "People" }, muted)
+    now_selected = ui.list("rows", rows.size, selected, i => {
+      number = "{rows[i].place.number} "
+      chart = bar(rows[i].matches, most, columns.chart)
+      columns.draw(Cells { ..counts(rows[i]), number, label: directory.labels[i], chart }, plain)
+    })
+
+    columns.draw(Cells { ..counts(total), label: "Total" }, strong)
+  }))
+
+  now_selected
+}
+
+fn title(level: Level, count: Int) -> Text {
+  match level {
+    :empire => count.with_noun("province")
+    :province => count.with_noun("town")
+    :town => count.with_noun("street")
+    :street => count.with_noun("household")
+    :household | :person => count.with_noun("person", "people")
+  }
+}
+
+fn counts(entry: Entry) -> Cells { Cells { people: entry.people.with_commas() } }
+
+// The labels get room first, and the chart has what's left.
+fn Columns.fitting(width: Size) -> Columns {
+  // One cell goes before the chart, and one is kept for the scrollbar.
+  room = max(width - number_width - count_width - 2, 0)
+  label = min(room, 24)
+  Columns { label, chart: room - label }
+}
+
+fn Columns.draw(self, cells: Cells, style: Style) {
+  ui.row(() => {
+    ui.label(cells.number, style: muted, align: :right, width: :fixed(number_width))
+    ui.label(cells.label, style: style, width: :fixed(@label))
+    ui.label(cells.people, style: style, align: :right, width: :fixed(count_width))
+    ui.label(" {cells.chart}", style: bars, width: :fixed(@chart + 1))
+  })
+}
