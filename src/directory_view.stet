@@ -11,23 +11,24 @@ const count_width = 10
 
 // Every column has a fixed width, so that the list lines up with its heading and total whether or
 // not it has a scrollbar.
-data Columns { label: Size, chart: Size }
+data Columns { label: Size, matches: Size, chart: Size }
 
-data Cells { number: Text = "", label: Text = "", people: Text, chart: Text = "" }
+data Cells { number: Text = "", label: Text = "", people: Text, matches: Text, chart: Text = "" }
 
 // Returns the row that's now selected.
-pub fn show(directory: Directory, selected: Size) -> Size {
+pub fn show(directory: Directory, is_filtered: Bool, selected: Size) -> Size {
   rows = directory.listing.rows
   total = directory.listing.total
   most = rows.map(row => row.matches).max() else 0
   var now_selected = selected
   ui.panel(title(total.place.level, rows.size), width: :fill, () => ui.with_size((width, _) => {
-    columns = Columns.fitting(width)
-    columns.draw(Cells { people: "People" }, muted)
+    columns = Columns.fitting(width, is_filtered)
+    columns.draw(Cells { people: "People", matches: "Matching" }, muted)
     now_selected = ui.list("rows", rows.size, selected, i => {
       number = "{rows[i].place.number} "
       chart = bar(rows[i].matches, most, columns.chart)
-      columns.draw(Cells { ..counts(rows[i]), number, label: directory.labels[i], chart }, plain)
+      style = if rows[i].matches == 0 { muted } else { plain }
+      columns.draw(Cells { ..counts(rows[i]), number, label: directory.labels[i], chart }, style)
     })
 
     columns.draw(Cells { ..counts(total), label: "Total" }, strong)
@@ -46,14 +47,18 @@ fn title(level: Level, count: Int) -> Text {
   }
 }
 
-fn counts(entry: Entry) -> Cells { Cells { people: entry.people.with_commas() } }
+fn counts(entry: Entry) -> Cells {
+  Cells { people: entry.people.with_commas(), matches: entry.matches.with_commas() }
+}
 
 // The labels get room first, and the chart has what's left.
-fn Columns.fitting(width: Size) -> Columns {
+fn Columns.fitting(width: Size, is_filtered: Bool) -> Columns {
+  matches = if is_filtered { count_width } else { 0 }
+
   // One cell goes before the chart, and one is kept for the scrollbar.
-  room = max(width - number_width - count_width - 2, 0)
+  room = max(width - number_width - count_width - matches - 2, 0)
   label = min(room, 24)
-  Columns { label, chart: room - label }
+  Columns { label, matches, chart: room - label }
 }
 
 fn Columns.draw(self, cells: Cells, style: Style) {
@@ -61,6 +66,7 @@ fn Columns.draw(self, cells: Cells, style: Style) {
     ui.label(cells.number, style: muted, align: :right, width: :fixed(number_width))
     ui.label(cells.label, style: style, width: :fixed(@label))
     ui.label(cells.people, style: style, align: :right, width: :fixed(count_width))
+    ui.label(cells.matches, style: style, align: :right, width: :fixed(@matches))
     ui.label(" {cells.chart}", style: bars, width: :fixed(@chart + 1))
   })
 }

@@ -4,6 +4,8 @@ pub const plain = Style {}
 pub const muted = Style { dim: true }
 pub const strong = Style { bold: true }
 pub const heading = Style { color: :yellow, bold: true }
+pub const hotkey = Style { color: :cyan, bold: true }
+pub const chosen = Style { color: :green, bold: true }
 pub const bars = Style { color: :cyan }
 
 const eighths: List<Text> = ["", "▏", "▎", "▍", "▌", "▋", "▊", "▉"]

@@ -3,7 +3,7 @@
 import ./empire { Empire }
 import ./page { Directory, trail_names }
 import ./places { Place, Trail }
-import ./traits { Filter }
+import ./traits { Answer, Filter, Question }
 
 pub type Tour {
   pub readonly empire: Empire,
@@ -40,10 +40,28 @@ pub fn Tour.go_up(edit self) {
   if @trail.size == 1 { return }
   left = @here()
   self = Tour.at(@empire, @filter, copy @trail[..@trail.size - 1], 0)
-  @select_place(left)
+  @select(@row_of(left))
 }
 
-fn Tour.select_place(edit self, place: Place) {
-  row = @directory.listing.rows.find_where(row => row.place == place)
-  @select(row else panic("a directory lists every place that has people"))
+fn Tour.row_of(self, place: Place) -> Size {
+  @directory.listing.rows.find_where(row => row.place == place)
+    else panic("a directory lists every place that has people")
+}
+
+// Steps through a question's answers, with "any" between the last and the first.
+pub fn Tour.cycle_filter(edit self, question: Question, step: Int) {
+  any_answer = @empire.last_answer(question) + 1
+  next = ((@filter.answer(question) else any_answer) + step).floor_mod(any_answer + 1)
+  answer: Answer? = if next == any_answer { none } else { next }
+  @set_filter(@filter.with_answer(question, answer))
+}
+
+pub fn Tour.clear_filter(edit self) { @set_filter(Filter.everyone()) }
+
+// The selection stays on its place, unless nobody there matches any more.
+fn Tour.set_filter(edit self, filter: Filter) {
+  place = @directory.listing.rows[@selected].place
+  self = Tour.at(@empire, filter, @trail, 0)
+  row = @row_of(place)
+  if @directory.listing.rows[row].matches > 0 { @select(row) }
 }

@@ -2,14 +2,59 @@
 import extra/term_ui as ui
 import extra/tui { Run }
 import ./directory_view
-import ./styles { heading }
+import ./styles { chosen, heading, hotkey, muted }
 import ./tour { Tour }
+import ./traits { Filter, Question }
+import ./wording { counted, wanted_text }
+
+// The key steps forward through a question's answers, and its capital steps back.
+table FilterKey | question: Question | forward: Char | back: Char | unset: Str {
+  people        | :people            | 'p'           | 'P'        | "any people"
+  trade         | :trade             | 't'           | 'T'        | "any trade"
+  age           | :age               | 'a'           | 'A'        | "any age"
+  sex           | :sex               | 's'           | 'S'        | "any sex"
+  hand          | :hand              | 'h'           | 'H'        | "either hand"
+}
 
 pub fn show(edit tour: Tour) {
   breadcrumbs(tour.names)
-  tour.select(directory_view.show(tour.directory, tour.selected))
+  ui.label(" {headline(tour)}")
+  tour.select(directory_view.show(tour.directory, is_filtered(tour), tour.selected))
+  filter_bar(edit tour)
   if ui.is_pressed(:enter) or ui.is_pressed(:right) { tour.open_selected() }
   if ui.is_pressed(:left) or ui.is_pressed(:escape) { tour.go_up() }
+}
+
+fn is_filtered(tour: Tour) -> Bool { tour.filter != Filter.everyone() }
+
+fn headline(tour: Tour) -> Text {
+  total = tour.directory.listing.total
+  found = counted(tour.empire, tour.filter, total.matches)
+  if is_filtered(tour) {
+    "{found} among {total.people.with_noun("resident")}"
+  } else {
+    "{found} in {total.place.households().with_noun("household")}"
+  }
+}
+
+fn filter_bar(edit tour: Tour) {
+  var runs = List<Run>()
+  for key in FilterKey.all {
+    if ui.is_pressed(:char(key.forward)) { tour.cycle_filter(key.question, 1) }
+    if ui.is_pressed(:char(key.back)) { tour.cycle_filter(key.question, -1) }
+    runs.push(Run { text: " {key.forward} ", style: hotkey })
+    runs.push(match wanted_text(tour.empire, tour.filter, key.question) {
+      some(wanted) => Run { text: "{wanted} ", style: chosen }
+      none => Run { text: "{key.unset} ", style: muted }
+    })
+  }
+
+  if is_filtered(tour) {
+    if ui.is_pressed(:char('x')) { tour.clear_filter() }
+    runs += [Run { text: " x ", style: hotkey }, Run { text: "clear", style: muted }]
+  }
+
+  ui.styled_text(runs)
 }
 
 // If the whole trail doesn't fit, the largest places are left out.

@@ -42,3 +42,20 @@ test "Left goes up to the row that was opened, and stops at the empire" {
   expect screen_after("\r{down}{down}\r{left}{up}\r") == screen_after("\r{down}\r")
   expect screen_after("\r{left}") == screen_after("\r")
 }
+
+test "single keys filter to something rare, and x clears the filter" {
+  expect screen_after("\r").contains("5,350,891 residents in")
+  expect screen_after("\rHT").contains("left-handed bell founders among 5,350,891 residents")
+  expect screen_after("\rhhttttttttttttt").contains("left-handed residents among")
+  expect screen_after("\rHTx") == screen_after("\r")
+}
+
+test "it makes no difference where on the way down a filter was set" {
+  expect screen_after("\ra\r\r") == screen_after("\r\r\ra")
+}
+
+test "a filter that nobody meets still lists the places" {
+  screen = screen_after("\r\r\r\rHTPA")
+  expect screen.contains("0 left-handed elderly bell founders of the Ilune among 325 residents")
+  expect screen.contains("Maikehu")
+}
