@@ -49,6 +49,7 @@ pub spec fn Cohort.headcount(self, empire: Empire, filter: Filter, from: Int, to
 
 pub fn Cohort.traits_at(self, empire: Empire, position: Count) -> Traits {
   require position < @size
+  decreases @doubt()
   claim result == @dealt(empire, position)
 
   question = @open_question() else return @first
@@ -66,6 +67,7 @@ pub fn Cohort.traits_at(self, empire: Empire, position: Count) -> Traits {
 
 pub fn Cohort.count(self, empire: Empire, filter: Filter, from: Count, to: Count) -> Count {
   require from <= to <= @size
+  decreases @doubt()
   claim result == @headcount(empire, filter, from, to)
 
   proof @is_counted_whole(empire, filter, from, to)

@@ -1,10 +1,10 @@
 // All that the census knows about one person: where they live, and everyone they name.
 import ./address { Address }
-import ./census { Bed }
+import ./census { Bed, bed_count, traits_of }
 import ./empire { Empire }
 import ./kin { is_related, related, Relation }
 import ./person { Person }
-import ./ties { is_person }
+import ./traits { Filter }
 
 // `title` is what they're called, such as "aunt".
 pub data Link { relation: Relation, title: Text, person: Person, town: Text, province: Text }
@@ -12,7 +12,7 @@ pub data Link { relation: Relation, title: Text, person: Person, town: Text, pro
 pub data Dossier { person: Person, address: Address, links: List<Link> }
 
 pub fn Dossier.of(empire: Empire, bed: Bed) -> Dossier {
-  proved require is_person(empire, bed)
+  require bed < bed_count(empire) and Filter.everyone().admits(traits_of(empire, bed))
   claim result.person.bed == bed
   claim every link in result.links { is_related(empire, link.relation, bed, link.person.bed) }
   claim every relation: Relation, other: Bed {

@@ -1,15 +1,45 @@
 // What there is to read about one place.
+import ./census { Bed }
+import ./dossier { Dossier }
 import ./empire { Empire }
 import ./listing { Listing }
 import ./person { Person }
 import ./place_names { empire_name, part_name, part_names }
 import ./places { Place, Trail }
+import ./sketch { Sketch }
 import ./traits { Filter }
+
+// `names` has one for each place on the trail to the page.
+pub data Page { names: List<Text>, body: Body }
+
+pub type Body = directory(Directory) | portrait(Portrait)
+
+pub data Portrait { dossier: Dossier, sketch: Sketch }
 
 // `labels` has one for each of the listing's rows.
 pub data Directory { listing: Listing, labels: List<Text> }
 
-pub fn Directory.of(empire: Empire, place: Place, filter: Filter) -> Directory {
+pub fn Page.of(empire: Empire, trail: Trail, filter: Filter) -> Page uses nothing {
+  place = trail[trail.size - 1]
+  body: Body = if place.level == :person {
+    dossier = Dossier.of(empire, place.beds.from)
+    :portrait(Portrait { sketch: Sketch.of(empire, dossier), dossier })
+  } else {
+    :directory(Directory.of(empire, place, filter))
+  }
+
+  Page { names: trail_names(empire, trail), body }
+}
+
+// Returns the first bed of the place or the person on each row.
+pub fn Page.first_beds(self) -> List<Bed> {
+  match @body {
+    :directory(directory) => directory.listing.rows.map(row => row.place.beds.from)
+    :portrait(portrait) => portrait.dossier.links.map(link => link.person.bed)
+  }
+}
+
+fn Directory.of(empire: Empire, place: Place, filter: Filter) -> Directory {
   listing = Listing.new(empire, place, filter)
   names = part_names(empire, place.parts(empire))
   labels = listing.rows.map(row => label(empire, row.place, names[row.place.number - 1]))
@@ -30,8 +60,7 @@ fn label(empire: Empire, place: Place, name: Str) -> Text {
   }
 }
 
-// Returns the name of each place on the trail.
-pub fn trail_names(empire: Empire, trail: Trail) -> List<Text> {
+fn trail_names(empire: Empire, trail: Trail) -> List<Text> {
   List.filled_by(trail.size, i => {
     match trail[i].level {
       :empire => empire_name(empire)

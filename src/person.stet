@@ -81,3 +81,7 @@ pub fn Person.occupation(self, empire: Empire) -> Text {
 pub fn Person.by_sex(self, female: Str, male: Str) -> Text {
   if @traits.sex() == :female { female } else { male }
 }
+
+pub fn Person.lives_with(self, other: Person) -> Bool {
+  @bed / beds_per_household == other.bed / beds_per_household
+}

@@ -1,51 +1,69 @@
 // One user's way through an empire. Only the page that's open exists: it's made anew at each
 // step, from the empire and the trail alone, so nothing that was seen before can affect it.
+import ./census { Bed }
 import ./empire { Empire }
-import ./page { Directory, trail_names }
-import ./places { Place, Trail }
+import ./page { Page }
+import ./places { Place, Trail, trail_to }
 import ./traits { Answer, Filter, Question }
+
+// A page that was left, and where the row that was selected on it leads.
+data Stop { trail: Trail, selected: Bed }
 
 pub type Tour {
   pub readonly empire: Empire,
   pub readonly filter: Filter,
   pub readonly trail: Trail,
-  pub readonly names: List<Text>,
-  pub readonly directory: Directory,
-  pub readonly selected: Size,
+  pub readonly page: Page,
+  pub readonly selected: Size = 0,
+  history: List<Stop> = [],
 }
+  // The page is the same whatever route or order led to it.
+  claim @page == Page.of(@empire, @trail, @filter)
 
 pub fn Tour.new(take empire: Empire) -> Tour {
-  Tour.at(empire, Filter.everyone(), [Place.whole(empire)], 0)
-}
-
-fn Tour.at(take empire: Empire, filter: Filter, take trail: Trail, selected: Size) -> Tour {
-  directory = Directory.of(empire, trail[trail.size - 1], filter)
-  Tour { names: trail_names(empire, trail), directory, empire, filter, trail, selected }
+  (filter, trail): (Filter, Trail) = (Filter.everyone(), [Place.whole(empire)])
+  Tour { page: Page.of(empire, trail, filter), empire, filter, trail }
 }
 
 pub fn Tour.here(self) -> Place { @trail[@trail.size - 1] }
 
-pub fn Tour.select(edit self, row: Size) {
-  require row < @directory.listing.rows.size
+pub fn Tour.select(edit self, row: Size) { @selected = row }
 
-  @selected = row
-}
-
+// Goes down to the selected place, or across to the selected relative or partner.
 pub fn Tour.open_selected(edit self) {
-  place = @directory.listing.rows[@selected].place
-  if place.level != :person { self = Tour.at(@empire, @filter, @trail + [place], 0) }
+  match @page.body {
+    :directory(directory) => @visit(@trail + [directory.listing.rows[@selected].place])
+    :portrait(_) => @visit(trail_to(@empire, @selected_bed()))
+  }
 }
 
 pub fn Tour.go_up(edit self) {
   if @trail.size == 1 { return }
   left = @here()
-  self = Tour.at(@empire, @filter, copy @trail[..@trail.size - 1], 0)
-  @select(@row_of(left))
+  @visit(copy @trail[..@trail.size - 1])
+  @select_bed(left.beds.from)
 }
 
-fn Tour.row_of(self, place: Place) -> Size {
-  @directory.listing.rows.find_where(row => row.place == place)
-    else panic("a directory lists every place that has people")
+pub fn Tour.go_back(edit self) {
+  stop = @history.pop() else return
+  @turn_to(stop.trail, @filter)
+  @select_bed(stop.selected)
+}
+
+fn Tour.visit(edit self, take trail: Trail) {
+  @history.push(Stop { trail: @trail, selected: @selected_bed() })
+  @turn_to(trail, @filter)
+}
+
+fn Tour.turn_to(edit self, take trail: Trail, filter: Filter) {
+  @page = Page.of(@empire, trail, filter)
+  (@trail, @filter, @selected) = (trail, filter, 0)
+}
+
+fn Tour.selected_bed(self) -> Bed { @page.first_beds()[@selected] }
+
+fn Tour.select_bed(edit self, bed: Bed) {
+  @select(@page.first_beds().find(bed) else panic("a page has the same rows under any filter"))
 }
 
 // Steps through a question's answers, with "any" between the last and the first.
@@ -60,8 +78,10 @@ pub fn Tour.clear_filter(edit self) { @set_filter(Filter.everyone()) }
 
 // The selection stays on its place, unless nobody there matches any more.
 fn Tour.set_filter(edit self, filter: Filter) {
-  place = @directory.listing.rows[@selected].place
-  self = Tour.at(@empire, filter, @trail, 0)
-  row = @row_of(place)
-  if @directory.listing.rows[row].matches > 0 { @select(row) }
+  bed = @selected_bed()
+  @turn_to(@trail, filter)
+  @select_bed(bed)
+  if @page.body is :directory(directory) and directory.listing.rows[@selected].matches == 0 {
+    @select(0)
+  }
 }

@@ -2,6 +2,8 @@
 import extra/term_ui as ui
 import extra/tui { Run }
 import ./directory_view
+import ./listing { Entry }
+import ./portrait_view
 import ./styles { chosen, heading, hotkey, muted }
 import ./tour { Tour }
 import ./traits { Filter, Question }
@@ -17,18 +19,31 @@ table FilterKey | question: Question | forward: Char | back: Char | unset: Str {
 }
 
 pub fn show(edit tour: Tour) {
-  breadcrumbs(tour.names)
-  ui.label(" {headline(tour)}")
-  tour.select(directory_view.show(tour.directory, is_filtered(tour), tour.selected))
-  filter_bar(edit tour)
+  breadcrumbs(tour.page.names)
+
+  // Each page is a component of its own, so that it isn't scrolled as far as the last one was.
+  var selected = tour.selected
+  ui.component("{tour.here().level} {tour.here().beds.from}", () => {
+    selected = match tour.page.body {
+      :directory(directory) => {
+        ui.label(" {headline(tour, directory.listing.total)}")
+        directory_view.show(directory, is_filtered(tour), tour.selected)
+      }
+      :portrait(portrait) => portrait_view.show(tour.empire, portrait, tour.selected)
+    }
+  })
+
+  tour.select(selected)
+
+  if tour.page.body is :directory(_) { filter_bar(edit tour) }
+  if ui.is_pressed(:backspace) { tour.go_back() }
   if ui.is_pressed(:enter) or ui.is_pressed(:right) { tour.open_selected() }
   if ui.is_pressed(:left) or ui.is_pressed(:escape) { tour.go_up() }
 }
 
 fn is_filtered(tour: Tour) -> Bool { tour.filter != Filter.everyone() }
 
-fn headline(tour: Tour) -> Text {
-  total = tour.directory.listing.total
+fn headline(tour: Tour, total: Entry) -> Text {
   found = counted(tour.empire, tour.filter, total.matches)
   if is_filtered(tour) {
     "{found} among {total.people.with_noun("resident")}"

@@ -8,7 +8,7 @@ import ./tour_view
 pub fn show(edit app: App) {
   if edit app.tour is some(tour) {
     tour_view.show(edit tour)
-    ui.label(" Enter open  ← up  q quit", style: muted)
+    ui.label(" Enter open  ← up  Backspace back  q quit", style: muted)
     if ui.is_pressed(:char('q')) { ui.quit() }
   } else {
     charter_form(edit app)

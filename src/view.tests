@@ -3,6 +3,7 @@
 const up = "\x1b[A"
 const down = "\x1b[B"
 const left = "\x1b[D"
+const backspace = "\x7f"
 const clear = "\x15"
 
 // Returns the text on the screen after these keys are typed.
@@ -58,4 +59,20 @@ test "a filter that nobody meets still lists the places" {
   screen = screen_after("\r\r\r\rHTPA")
   expect screen.contains("0 left-handed elderly bell founders of the Ilune among 325 residents")
   expect screen.contains("Maikehu")
+}
+
+const to_kolua = "\r\r\r\r\r\r"
+
+test "a person's page has their sketch, and leads to a brother who names them back" {
+  expect screen_after(to_kolua).contains("A left-handed weaver of the Khazut, aged 39")
+  brother = screen_after("{to_kolua}{down}{down}\r")
+  expect brother.contains("Memeo Maikehu (") and brother.contains("Nomaikiri ›")
+  expect brother.lines().any(line => line.contains("sister") and line.contains("Kolua Maikehu, 39"))
+}
+
+test "Backspace retraces the route, and Left goes up from wherever it led" {
+  expect screen_after("{to_kolua}{down}{down}\r{backspace}\r")
+    == screen_after("{to_kolua}{down}{down}\r")
+  expect screen_after("{to_kolua}{backspace.repeat(9)}") == screen_after("\r")
+  expect screen_after("{to_kolua}{down}{down}\r{left}").contains("Nomaikiri ›")
 }
