@@ -154,3 +154,68 @@ pub const schemes = phrases("""
   have entered the guild's contest under a false name
   own a set of tools that travels between them
   """)
+
+// These follow "A land of".
+pub const landscapes = phrases("""
+  salt marshes and stilt roads
+  terraced hills and slow rivers
+  black pine and early snow
+  chalk downs cut with giant figures
+  red canyons and rope bridges
+  drowned valleys and many ferries
+  wheat to the horizon
+  hot springs and sleeping volcanoes
+  cliffs, gulls and wrecks
+  orchards planted over old battlefields
+  high moors and standing stones
+  dunes that walk a mile a year
+  a thousand small lakes
+  cedar woods and broken aqueducts
+  fog, mostly
+  vineyards and watchtowers
+  reed beds and herons
+  limestone, hollow with caves
+  """)
+
+// These follow "Built".
+pub const sites = phrases("""
+  around a bridge with no river
+  in the ribs of an older city
+  on both sides of a waterfall
+  under a tower that leans more each year
+  where three roads disagree
+  around a tree that may not be touched
+  along a canal that was never finished
+  on the spot where an emperor's horse stopped
+  inside a quarry
+  beside a lake that rings in winter
+  around the feet of a fallen statue
+  on seven hills, five of them artificial
+  behind a wall that faces the wrong way
+  above a mine that nobody will discuss
+  around a shrine to a forgotten saint
+  on stilts, just in case
+  for a fair that never packed up
+  downwind of its own good fortune
+  at the last ford before the hills
+  around a well with stairs in it
+  """)
+
+pub const street_scenes = phrases("""
+  Washing hangs across it like flags.
+  It is steeper on the way back.
+  Every door is painted the same blue.
+  It floods each spring, and nobody minds.
+  A goat has the run of it.
+  It smells of bread until noon.
+  The upper floors almost touch.
+  Its pump is said to cure hiccups.
+  The lamplighter goes through it at a run.
+  It is paved with old gravestones.
+  Someone is always practising the horn.
+  Its two ends are not on speaking terms.
+  Cats sit on every sill.
+  The shutters close as strangers pass.
+  It was a grand address, once.
+  One long vine roofs the whole of it.
+  """)

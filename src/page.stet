@@ -6,6 +6,7 @@ import ./listing { Listing }
 import ./person { Person }
 import ./place_names { empire_name, part_name, part_names }
 import ./places { Place, Trail }
+import ./profile { Profile }
 import ./sketch { Sketch }
 import ./traits { Filter }
 
@@ -17,7 +18,7 @@ pub type Body = directory(Directory) | portrait(Portrait)
 pub data Portrait { dossier: Dossier, sketch: Sketch }
 
 // `labels` has one for each of the listing's rows.
-pub data Directory { listing: Listing, labels: List<Text> }
+pub data Directory { listing: Listing, labels: List<Text>, profile: Profile? }
 
 pub fn Page.of(empire: Empire, trail: Trail, filter: Filter) -> Page uses nothing {
   place = trail[trail.size - 1]
@@ -43,7 +44,7 @@ fn Directory.of(empire: Empire, place: Place, filter: Filter) -> Directory {
   listing = Listing.new(empire, place, filter)
   names = part_names(empire, place.parts(empire))
   labels = listing.rows.map(row => label(empire, row.place, names[row.place.number - 1]))
-  Directory { listing, labels }
+  Directory { listing, labels, profile: Profile.of(empire, place, filter) }
 }
 
 fn label(empire: Empire, place: Place, name: Str) -> Text {
@@ -55,7 +56,7 @@ fn label(empire: Empire, place: Place, name: Str) -> Text {
     }
     :person => {
       person = Person.in_bed(empire, place.beds.from)
-      "{person.name()}, {person.years}"
+      "{person.name()}, {person.years}, {person.kind(empire)} ({person.role})"
     }
   }
 }

@@ -78,6 +78,11 @@ pub fn Person.occupation(self, empire: Empire) -> Text {
   if @traits.age() == :apprentice { "apprentice {trade}" } else { trade }
 }
 
+// Such as "left-handed bell founder".
+pub fn Person.kind(self, empire: Empire) -> Text {
+  if @traits.hand() == :left { "left-handed {@occupation(empire)}" } else { @occupation(empire) }
+}
+
 pub fn Person.by_sex(self, female: Str, male: Str) -> Text {
   if @traits.sex() == :female { female } else { male }
 }

@@ -22,8 +22,7 @@ pub fn Sketch.of(empire: Empire, dossier: Dossier) -> Sketch {
 
 fn introduction(empire: Empire, dossier: Dossier) -> Text {
   person = dossier.person
-  hand = if person.traits.hand() == :left { "left-handed " } else { "" }
-  kind = capitalized(with_article("{hand}{person.occupation(empire)}"))
+  kind = capitalized(with_article(person.kind(empire)))
   lives = if person.role == :lodger { "lodges" } else { "lives" }
   "{kind} of the {person.people(empire)}, aged {person.years}, who {lives} at "
     + "{dossier.address.in_full(empire)}{company(dossier)}."

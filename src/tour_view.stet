@@ -3,7 +3,9 @@ import extra/term_ui as ui
 import extra/tui { Run }
 import ./directory_view
 import ./listing { Entry }
+import ./page { Directory }
 import ./portrait_view
+import ./profile_view
 import ./styles { chosen, heading, hotkey, muted }
 import ./tour { Tour }
 import ./traits { Filter, Question }
@@ -25,10 +27,7 @@ pub fn show(edit tour: Tour) {
   var selected = tour.selected
   ui.component("{tour.here().level} {tour.here().beds.from}", () => {
     selected = match tour.page.body {
-      :directory(directory) => {
-        ui.label(" {headline(tour, directory.listing.total)}")
-        directory_view.show(directory, is_filtered(tour), tour.selected)
-      }
+      :directory(directory) => place_page(tour, directory)
       :portrait(portrait) => portrait_view.show(tour.empire, portrait, tour.selected)
     }
   })
@@ -39,6 +38,20 @@ pub fn show(edit tour: Tour) {
   if ui.is_pressed(:backspace) { tour.go_back() }
   if ui.is_pressed(:enter) or ui.is_pressed(:right) { tour.open_selected() }
   if ui.is_pressed(:left) or ui.is_pressed(:escape) { tour.go_up() }
+}
+
+// Returns the row that's now selected. On a narrow screen, the profile is left out.
+fn place_page(tour: Tour, directory: Directory) -> Size {
+  ui.label(" {headline(tour, directory.listing.total)}")
+  var selected = tour.selected
+  ui.with_size((columns, _) => ui.row(height: :fill, () => {
+    selected = directory_view.show(directory, is_filtered(tour), tour.selected)
+    if columns >= 72 and directory.profile is some(profile) {
+      profile_view.show(tour.page.names[tour.page.names.size - 1], profile, columns * 2 / 5)
+    }
+  }))
+
+  selected
 }
 
 fn is_filtered(tour: Tour) -> Bool { tour.filter != Filter.everyone() }

@@ -76,3 +76,8 @@ test "Backspace retraces the route, and Left goes up from wherever it led" {
   expect screen_after("{to_kolua}{backspace.repeat(9)}") == screen_after("\r")
   expect screen_after("{to_kolua}{down}{down}\r{left}").contains("Nomaikiri ›")
 }
+
+test "a place is described, and its people are counted by people and by trade" {
+  expect screen_after("\r").lines().any(line => line.contains("Vessari") and line.contains(","))
+  expect screen_after("\r\r").contains("A land of") and screen_after("\r\r\r").contains("Built ")
+}
