@@ -1,6 +1,6 @@
 // census
 //
-// Opens an invented empire on the terminal.
+// Opens an invented empire on the terminal, and prints the bookmarks when the user leaves.
 import cli
 import io
 import screen_io { ScreenIo }
@@ -31,11 +31,15 @@ fn Options.draft(self) -> Draft {
 // How long the program has to finish after a signal such as SIGTERM.
 const time_to_stop = 5s
 
-// Takes over the terminal, runs the view until it ends, and then puts the terminal back.
+// The screen goes to the terminal even if standard output is a file, which then gets only the
+// sketches.
 fn run_on_screen(edit app: App) -> ui.Ending {
-  (ending, received) = terminal.full_screen(time_to_stop, screen => with ScreenIo = screen.io() {
-    ui.run(edit app, (edit draft, edit provider) => with ui.View = edit provider {
-      view.show(edit draft)
+  (ending, received) = terminal.take_over_output(() => {
+    terminal.full_screen(time_to_stop, screen => with ScreenIo = screen.io() {
+      // Without `uses_alt`, a key that quickly follows Esc would be lost.
+      ui.run(edit app, ui.Options { uses_alt: false }, (edit draft, edit provider) => {
+        with ui.View = edit provider { view.show(edit draft) }
+      })
     })
   })
 
@@ -44,15 +48,22 @@ fn run_on_screen(edit app: App) -> ui.Ending {
   ending
 }
 
+table exit_code(ending: ui.Ending) -> u8 {
+  :quit        => 0
+  :interrupted => 130  // as a shell reports Ctrl-C
+}
+
 fn main() -> u8 {
   options = cli.read<Options>("census") catch e { return cli.report(e) }
   var app = App { draft: options.draft() }
-  ending = run_on_screen(edit app) catch e {
-    return io.report(1, "census: can't use the terminal: {e}")
+  code: u8 = exit_code(run_on_screen(edit app)) catch e {
+    io.report(1, "census: can't use the terminal: {e}")
   }
 
-  match ending {
-    :quit => 0
-    :interrupted => 130  // as a shell reports Ctrl-C
+  // The bookmarks are printed however the screen ended.
+  io.write_stdout(app.bookmarks.printout()) catch e {
+    return io.report(1, "census: can't print the bookmarks: {e}")
   }
+
+  code
 }

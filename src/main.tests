@@ -44,3 +44,20 @@ test "it says so if there's no terminal" {
   Terminal.attached = false
   expect main() == 1 and Log.lines.any(line => line.contains("can't use the terminal"))
 }
+
+type Leaving = quit | interrupt | terminate | hang_up
+
+test "bookmarks are printed however the user leaves" {
+  run_as_written()
+  Terminal.has_piped_output = each(false, true)
+  Stdin.after(1s, "\r\r\r\r\r\rb")
+  match each(Leaving.all) {
+    :quit => Stdin.after(2s, "q")
+    :interrupt => Stdin.after(2s, "\x03")
+    :terminate => Signals.after(2s, :term)
+    :hang_up => Signals.after(2s, :hup)
+  }
+
+  _ = main()
+  expect Stdout.out.contains("\n## Kolua Maikehu (1.1.1.1.1)\n\nA left-handed weaver")
+}

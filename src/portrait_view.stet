@@ -8,8 +8,8 @@ import ./sketch { Sketch }
 import ./styles { muted }
 
 // Returns the row that's now selected.
-pub fn show(empire: Empire, portrait: Portrait, selected: Size) -> Size {
-  sketch_panel(portrait.sketch)
+pub fn show(empire: Empire, portrait: Portrait, is_bookmarked: Bool, selected: Size) -> Size {
+  sketch_panel(portrait.sketch, is_bookmarked)
   links = portrait.dossier.links
   var now_selected = selected
   ui.panel("Kin and partners", padding: (1, 0), () => {
@@ -21,10 +21,15 @@ pub fn show(empire: Empire, portrait: Portrait, selected: Size) -> Size {
   now_selected
 }
 
-pub fn sketch_panel(sketch: Sketch) {
-  ui.panel(sketch.title, gap: 1, padding: (1, 0), () => {
-    for paragraph in sketch.paragraphs { ui.text(paragraph) }
-  })
+pub fn sketch_panel(sketch: Sketch, is_bookmarked: Bool) {
+  ui.panel(
+    if is_bookmarked { "★ {sketch.title}" } else { sketch.title },
+    gap: 1,
+    padding: (1, 0),
+    () => {
+      for paragraph in sketch.paragraphs { ui.text(paragraph) }
+    },
+  )
 }
 
 fn link_row(empire: Empire, person: Person, link: Link) {

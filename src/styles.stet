@@ -1,12 +1,16 @@
-import extra/tui { Style }
+import extra/tui { Run, Style }
 
 pub const plain = Style {}
 pub const muted = Style { dim: true }
 pub const strong = Style { bold: true }
 pub const heading = Style { color: :yellow, bold: true }
-pub const hotkey = Style { color: :cyan, bold: true }
+const hotkey = Style { color: :cyan, bold: true }
 pub const chosen = Style { color: :green, bold: true }
 pub const bars = Style { color: :cyan }
+
+pub fn key_hint(key: Str, help: Str, style: Style) -> List<Run> {
+  [Run { text: " {key} ", style: hotkey }, Run { text: "{help} ", style }]
+}
 
 const eighths: List<Text> = ["", "▏", "▎", "▍", "▌", "▋", "▊", "▉"]
 

@@ -33,7 +33,18 @@ pub fn Tour.select(edit self, row: Size) { @selected = row }
 pub fn Tour.open_selected(edit self) {
   match @page.body {
     :directory(directory) => @visit(@trail + [directory.listing.rows[@selected].place])
-    :portrait(_) => @visit(trail_to(@empire, @selected_bed()))
+    :portrait(_) => @visit_person(@selected_bed())
+  }
+}
+
+pub fn Tour.visit_person(edit self, bed: Bed) { @visit(trail_to(@empire, bed)) }
+
+// Returns the person whose page is open, or the one who is selected in a household.
+pub fn Tour.person_in_view(self) -> Bed? {
+  match @here().level {
+    :person => @here().beds.from
+    :household => @selected_bed()
+    :empire | :province | :town | :street => none
   }
 }
 

@@ -1,12 +1,13 @@
 // The screen for exploring an empire, and its keys.
 import extra/term_ui as ui
 import extra/tui { Run }
+import ./bookmarks { Bookmarks }
 import ./directory_view
 import ./listing { Entry }
 import ./page { Directory }
 import ./portrait_view
 import ./profile_view
-import ./styles { chosen, heading, hotkey, muted }
+import ./styles { chosen, heading, key_hint, muted }
 import ./tour { Tour }
 import ./traits { Filter, Question }
 import ./wording { counted, wanted_text }
@@ -20,7 +21,7 @@ table FilterKey | question: Question | forward: Char | back: Char | unset: Str {
   hand          | :hand              | 'h'           | 'H'        | "either hand"
 }
 
-pub fn show(edit tour: Tour) {
+pub fn show(edit tour: Tour, bookmarks: Bookmarks) {
   breadcrumbs(tour.page.names)
 
   // Each page is a component of its own, so that it isn't scrolled as far as the last one was.
@@ -28,7 +29,10 @@ pub fn show(edit tour: Tour) {
   ui.component("{tour.here().level} {tour.here().beds.from}", () => {
     selected = match tour.page.body {
       :directory(directory) => place_page(tour, directory)
-      :portrait(portrait) => portrait_view.show(tour.empire, portrait, tour.selected)
+      :portrait(portrait) => {
+        is_bookmarked = bookmarks.find(tour.empire, portrait.dossier.person.bed) is not none
+        portrait_view.show(tour.empire, portrait, is_bookmarked, tour.selected)
+      }
     }
   })
 
@@ -70,16 +74,15 @@ fn filter_bar(edit tour: Tour) {
   for key in FilterKey.all {
     if ui.is_pressed(:char(key.forward)) { tour.cycle_filter(key.question, 1) }
     if ui.is_pressed(:char(key.back)) { tour.cycle_filter(key.question, -1) }
-    runs.push(Run { text: " {key.forward} ", style: hotkey })
-    runs.push(match wanted_text(tour.empire, tour.filter, key.question) {
-      some(wanted) => Run { text: "{wanted} ", style: chosen }
-      none => Run { text: "{key.unset} ", style: muted }
-    })
+    runs += match wanted_text(tour.empire, tour.filter, key.question) {
+      some(wanted) => key_hint("{key.forward}", wanted, chosen)
+      none => key_hint("{key.forward}", key.unset, muted)
+    }
   }
 
   if is_filtered(tour) {
     if ui.is_pressed(:char('x')) { tour.clear_filter() }
-    runs += [Run { text: " x ", style: hotkey }, Run { text: "clear", style: muted }]
+    runs += key_hint("x", "clear", muted)
   }
 
   ui.styled_text(runs)

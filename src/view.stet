@@ -1,18 +1,51 @@
 // What the screen shows, and what each key does.
 import extra/term_ui as ui
 import ./app { App }
-import ./styles { heading, muted }
+import ./bookmarks_view
+import ./styles { heading, key_hint, muted }
 import ./tour_view
 
 // This runs several times for each key, so it changes the state only inside handlers.
 pub fn show(edit app: App) {
-  if edit app.tour is some(tour) {
-    tour_view.show(edit tour)
-    ui.label(" Enter open  ← up  Backspace back  q quit", style: muted)
-    if ui.is_pressed(:char('q')) { ui.quit() }
-  } else {
-    charter_form(edit app)
+  ui.intercept_keys(_ => {
+    app.notice.clear()
+    false
+  })
+
+  match app.screen {
+    :form => charter_form(edit app)
+    :tour => tour_screen(edit app)
+    :bookmarks => {
+      bookmarks_view.show(edit app)
+      key_line([("Enter", "visit"), ("d", "remove"), ("Esc", "back"), ("q", "quit and print")])
+      if ui.is_pressed(:char('q')) { ui.quit() }
+    }
   }
+}
+
+fn tour_screen(edit app: App) {
+  edit tour = app.tour else panic("the tour's screen is shown only after a census is taken")
+  tour_view.show(edit tour, app.bookmarks)
+  if app.notice.is_empty() {
+    key_line([
+      ("→", "open"),
+      ("←", "up"),
+      ("⌫", "back"),
+      ("b", "bookmark"),
+      ("m", "marks"),
+      ("q", "quit"),
+    ])
+  } else {
+    ui.label(" {app.notice}", style: heading)
+  }
+
+  if ui.is_pressed(:char('b')) { app.toggle_bookmark() }
+  if ui.is_pressed(:char('m')) { app.screen = :bookmarks }
+  if ui.is_pressed(:char('q')) { ui.quit() }
+}
+
+fn key_line(keys: [(Str, Str)]) {
+  ui.styled_text(keys.flat_map(((key, help)) => key_hint(key, help, muted)))
 }
 
 fn charter_form(edit app: App) {
@@ -29,8 +62,14 @@ fn charter_form(edit app: App) {
 
     ui.text(app.notice, style: ui.theme().error)
     ui.spacer()
-    ui.label("Enter take the census  Tab next field  Ctrl-U clear  Esc leave", style: muted)
   })
+
+  key_line([
+    ("Enter", "take the census"),
+    ("Tab", "next field"),
+    ("Ctrl-U", "clear"),
+    ("Esc", "leave"),
+  ])
 
   if ui.is_pressed(:escape) { ui.quit() }
 }

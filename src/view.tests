@@ -81,3 +81,22 @@ test "a place is described, and its people are counted by people and by trade" {
   expect screen_after("\r").lines().any(line => line.contains("Vessari") and line.contains(","))
   expect screen_after("\r\r").contains("A land of") and screen_after("\r\r\r").contains("Built ")
 }
+
+test "b bookmarks a person, from their page or their household, and b again undoes it" {
+  expect screen_after("{to_kolua}b").contains("★ Kolua Maikehu")
+  expect screen_after("{to_kolua}{left}{down}bm").contains("★ Momeo Pelanga")
+  expect screen_after("{to_kolua}bbm").contains("0 bookmarks")
+}
+
+test "a place can't be bookmarked, and the notice goes at the next key" {
+  expect screen_after("\rb").contains("Only a person can be bookmarked")
+  expect screen_after("\rb{left}") == screen_after("\r")
+}
+
+test "a bookmark can be visited or removed" {
+  both = "{to_kolua}b\rb{left.repeat(5)}m"
+  expect screen_after(both).contains("2 bookmarks")
+  expect screen_after("{both}\r").contains("No. 1 › Kolua Maikehu")
+  expect screen_after("{both}d\r").contains("No. 1 › Momeo Pelanga")
+  expect screen_after("{both}{down}ddd\r").contains("0 bookmarks")
+}

@@ -1,0 +1,26 @@
+// The list of bookmarks, with the selected one's sketch.
+import extra/term_ui as ui
+import ./app { App }
+import ./portrait_view { sketch_panel }
+import ./styles { muted }
+
+pub fn show(edit app: App) {
+  items = app.bookmarks.items
+  var selected = app.selected_bookmark
+  ui.panel(items.size.with_noun("bookmark"), height: :fill, padding: (1, 0), () => {
+    if items.is_empty() {
+      ui.text("Press b on a person to bookmark them.", style: muted)
+    }
+
+    selected = ui.list("bookmarks", items.size, selected, i => ui.label(items[i].sketch.title))
+  })
+
+  if items.get(selected) is some(item) { sketch_panel(item.sketch, is_bookmarked: true) }
+  app.selected_bookmark = selected
+
+  if ui.is_pressed(:enter) { app.open_selected_bookmark() }
+  if ui.is_pressed(:char('d')) { app.remove_selected_bookmark() }
+  if ui.is_pressed(:escape) or ui.is_pressed(:char('m')) or ui.is_pressed(:backspace) {
+    app.screen = :tour
+  }
+}
