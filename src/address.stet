@@ -1,8 +1,9 @@
 // Where someone lives, in words and as a census number.
-import ./census { Bed }
+import ./census { Bed, count }
 import ./empire { Empire }
 import ./place_names { part_name }
-import ./places { Level, Trail, trail_to }
+import ./places { Level, Place, Trail, trail_to }
+import ./traits { Filter }
 
 pub data Address { trail: Trail }
 
@@ -22,3 +23,18 @@ pub fn Address.in_full(self, empire: Empire) -> Text {
 
 // Such as "3.14.27" for the 27th street of the 14th town in the third province.
 pub fn Address.number(self) -> Text { @trail[1..].map(place => "{place.number}").join(".") }
+
+// Returns none unless this is the census number of a person, or of a place that has people.
+pub fn Address.from_number(empire: Empire, number: Str) -> Address? {
+  var place = Place.whole(empire)
+  var trail: Trail = [place]
+  for part in number.trim().split('.') {
+    if place.level == :person { return none }
+    wanted = try part.to_int()
+    place = try place.parts(empire).first_where(each_part => each_part.number == wanted)
+    trail.push(place)
+  }
+
+  if count(empire, Filter.everyone(), place.beds) == 0 { return none }
+  Address { trail }
+}

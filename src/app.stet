@@ -1,18 +1,22 @@
 // The state of the interface, and what the user can do to it. This knows nothing about the screen.
+import ./address { Address }
 import ./bookmarks { Bookmarks }
 import ./charter { Draft }
+import ./dice { Dice }
 import ./empire { Empire }
 import ./tour { Tour }
 
 pub type Screen = form | tour | bookmarks
 
-// `notice` is a message that's shown until the next key.
+// `notice` is a message that's shown until the next key. `typed_number` is none unless the user is
+// being asked for a census number.
 pub data App {
   screen: Screen = :form,
   draft: Draft = Draft {},
   tour: Tour? = none,
   bookmarks: Bookmarks = Bookmarks.new(),
   selected_bookmark: Size = 0,
+  typed_number: Text? = none,
   notice: Text = "",
 }
 
@@ -24,6 +28,23 @@ pub fn App.take_census(edit self) {
   }
 
   (@tour, @screen) = (Tour.new(Empire.new(charter)), :tour)
+}
+
+pub fn App.visit_typed_number(edit self) {
+  number = @typed_number else return
+  edit tour = @tour else return
+  address = Address.from_number(tour.empire, number) else {
+    @notice = "The census has no such number."
+    return
+  }
+
+  tour.visit(address.trail)
+  @typed_number = none
+}
+
+pub fn App.visit_any_match(edit self, dice: Dice) {
+  edit tour = @tour else return
+  if not tour.visit_any_match(dice) { @notice = "Nobody here matches the filter." }
 }
 
 pub fn App.toggle_bookmark(edit self) {

@@ -1,6 +1,7 @@
 // One user's way through an empire. Only the page that's open exists: it's made anew at each
 // step, from the empire and the trail alone, so nothing that was seen before can affect it.
-import ./census { Bed }
+import ./census { Bed, find, rank }
+import ./dice { Dice }
 import ./empire { Empire }
 import ./page { Page }
 import ./places { Place, Trail, trail_to }
@@ -39,6 +40,16 @@ pub fn Tour.open_selected(edit self) {
 
 pub fn Tour.visit_person(edit self, bed: Bed) { @visit(trail_to(@empire, bed)) }
 
+// Visits one of those whom the filter admits here, or anywhere if a person's page is open. `dice`
+// choose which. Returns false if there's nobody to choose.
+pub fn Tour.visit_any_match(edit self, dice: Dice) -> Bool {
+  beds = (if @here().level == :person { @trail[0] } else { @here() }).beds
+  (first, end) = (rank(@empire, @filter, beds.from), rank(@empire, @filter, beds.to))
+  if first == end { return false }
+  @visit_person(find(@empire, @filter, first + dice.below(end - first)))
+  true
+}
+
 // Returns the person whose page is open, or the one who is selected in a household.
 pub fn Tour.person_in_view(self) -> Bed? {
   match @here().level {
@@ -61,7 +72,7 @@ pub fn Tour.go_back(edit self) {
   @select_bed(stop.selected)
 }
 
-fn Tour.visit(edit self, take trail: Trail) {
+pub fn Tour.visit(edit self, take trail: Trail) {
   @history.push(Stop { trail: @trail, selected: @selected_bed() })
   @turn_to(trail, @filter)
 }

@@ -2,6 +2,7 @@
 import extra/term_ui as ui
 import ./app { App }
 import ./bookmarks_view
+import ./dice { Dice }
 import ./styles { heading, key_hint, muted }
 import ./tour_view
 
@@ -31,6 +32,8 @@ fn tour_screen(edit app: App) {
       ("→", "open"),
       ("←", "up"),
       ("⌫", "back"),
+      ("r", "random"),
+      ("g", "go to"),
       ("b", "bookmark"),
       ("m", "marks"),
       ("q", "quit"),
@@ -41,7 +44,22 @@ fn tour_screen(edit app: App) {
 
   if ui.is_pressed(:char('b')) { app.toggle_bookmark() }
   if ui.is_pressed(:char('m')) { app.screen = :bookmarks }
+  if ui.is_pressed(:char('r')) { app.visit_any_match(Dice.new("{Random.below(1 << 48)}")) }
+  if ui.is_pressed(:char('g')) { app.typed_number = "" }
   if ui.is_pressed(:char('q')) { ui.quit() }
+  if app.typed_number is not none { number_dialog(edit app) }
+}
+
+fn number_dialog(edit app: App) {
+  ui.dialog("number", "Go to a census number", () => {
+    ui.label("province.town.street.household.person", style: muted)
+    if edit app.typed_number is some(typed)
+        and ui.text_input("number", edit typed, placeholder: "3.14 or 3.14.2.7.1") {
+      app.visit_typed_number()
+    }
+
+    if ui.is_pressed(:escape) { app.typed_number = none }
+  })
 }
 
 fn key_line(keys: [(Str, Str)]) {

@@ -100,3 +100,17 @@ test "a bookmark can be visited or removed" {
   expect screen_after("{both}d\r").contains("No. 1 › Momeo Pelanga")
   expect screen_after("{both}{down}ddd\r").contains("0 bookmarks")
 }
+
+test "g goes to a census number, which has the same page as by any other route" {
+  expect screen_after("\rg1.1.1.1.1\r") == screen_after(to_kolua)
+  expect screen_after("\rg2\r") == screen_after("\r{down}\r")
+  expect screen_after("\rg99\r").contains("The census has no such number")
+  expect screen_after("\rg99\r\x1b") == screen_after("\r")
+}
+
+test "r meets someone here whom the filter admits" {
+  screen = screen_after("\r\r\rHTr")
+  expect screen.contains("left-handed") and screen.contains("bell founder of the")
+  expect screen.contains("(1.1.")
+  expect screen_after("\r\r\r\rHTr").contains("Nobody here matches")
+}
