@@ -63,6 +63,7 @@ pub fn App.toggle_bookmark(edit self) {
 
 pub fn App.open_selected_bookmark(edit self) {
   bookmark = @bookmarks.items.get(@selected_bookmark) else return
+  if @tour?.empire != bookmark.empire { @tour = Tour.new(bookmark.empire) }
   if edit @tour is some(tour) { tour.visit_person(bookmark.bed) }
   @screen = :tour
 }

@@ -36,6 +36,7 @@ fn tour_screen(edit app: App) {
       ("g", "go to"),
       ("b", "bookmark"),
       ("m", "marks"),
+      ("n", "new"),
       ("q", "quit"),
     ])
   } else {
@@ -44,6 +45,7 @@ fn tour_screen(edit app: App) {
 
   if ui.is_pressed(:char('b')) { app.toggle_bookmark() }
   if ui.is_pressed(:char('m')) { app.screen = :bookmarks }
+  if ui.is_pressed(:char('n')) { app.screen = :form }
   if ui.is_pressed(:char('r')) { app.visit_any_match(Dice.new("{Random.below(1 << 48)}")) }
   if ui.is_pressed(:char('g')) { app.typed_number = "" }
   if ui.is_pressed(:char('q')) { ui.quit() }
@@ -86,10 +88,12 @@ fn charter_form(edit app: App) {
     ("Enter", "take the census"),
     ("Tab", "next field"),
     ("Ctrl-U", "clear"),
-    ("Esc", "leave"),
+    ("Esc", if app.tour is none { "quit" } else { "back" }),
   ])
 
-  if ui.is_pressed(:escape) { ui.quit() }
+  if ui.is_pressed(:escape) {
+    if app.tour is none { ui.quit() } else { app.screen = :tour }
+  }
 }
 
 // Returns true when Enter is pressed in the field.

@@ -114,3 +114,14 @@ test "r meets someone here whom the filter admits" {
   expect screen.contains("(1.1.")
   expect screen_after("\r\r\r\rHTr").contains("Nobody here matches")
 }
+
+test "n returns to the form, and Esc comes back from it" {
+  expect screen_after("\r\rn").contains("A CENSUS OF NOWHERE")
+  expect screen_after("\r\rn{clear}moon\x1b") == screen_after("\r\r")
+}
+
+test "bookmarks outlast their empire, and lead back into it" {
+  in_another = "{to_kolua}bn{clear}moon\r"
+  expect not screen_after(in_another).contains("Woramfen")
+  expect screen_after("{in_another}m\r").contains("★ Kolua Maikehu")
+}
