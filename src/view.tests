@@ -1,4 +1,7 @@
 // A Session runs the view with no terminal.
+import ./empire { Empire }
+import ./page { Page }
+import ./places { trail_to }
 
 const up = "\x1b[A"
 const down = "\x1b[B"
@@ -124,4 +127,45 @@ test "bookmarks outlast their empire, and lead back into it" {
   in_another = "{to_kolua}bn{clear}moon\r"
   expect not screen_after(in_another).contains("Woramfen")
   expect screen_after("{in_another}m\r").contains("★ Kolua Maikehu")
+}
+
+table Press          | keys: Str {
+  open               | "\r"
+  open_to_the_bottom | "\r\r\r\r\r"
+  go_up              | "\x1b[D"
+  go_back            | "\x7f"
+  next_row           | "\x1b[B"
+  last_row           | "\x1b[F"
+  cancel             | "\x1b"
+  people             | "p"
+  trade              | "T"
+  age                | "a"
+  sex                | "s"
+  hand               | "H"
+  unfilter           | "x"
+  random             | "r"
+  number             | "g2.3.4"
+  bookmark           | "b"
+  bookmarks          | "m"
+  remove             | "d"
+  new                | "n"
+}
+
+type Presses = List<Press> where it.size <= 25
+
+test "no keys break it at any size, and where they lead is as if it were opened first" (
+  presses: Presses,
+  columns: u8,
+  rows: u8,
+) {
+  var app = App {}, session = ui.Session.new((columns, rows % 64))
+  for press in [Press.open] + presses {
+    session.send_keys(press.keys)
+    _ = session.render((edit provider) => with ui.View = edit provider { show(edit app) })
+  }
+
+  wandered = app.tour else panic("the first Enter takes a census")
+  place = wandered.here()
+  trail = trail_to(wandered.empire, place.beds.from)[..Int(place.level) + 1]
+  expect wandered.page == Page.of(Empire.new(wandered.empire.charter), copy trail, wandered.filter)
 }

@@ -1,19 +1,30 @@
-// Types into the built program, PROGRAM, on a terminal of its own, and checks what it draws.
-//
-// Keep this to starting, a key or two and quitting. Test whole screens with a ui.Session.
+// Types into the built program, PROGRAM, on a terminal of its own, and checks what it draws. The
+// empire has as many peoples and trades as the form allows, so each key has the most to count.
 import exec
 import net
 import settings
 import tasks
 import extra/tui
 
-// Plays the program's output on `screen`, which is a terminal emulator, until that shows `text`.
-fn wait_for(terminal: net.Conn, edit screen: tui.Pane, text: Str) {
+// A key takes a few hundredths of a second. This leaves room for a slow, busy machine.
+const slowest_key = 2s
+
+// Types the keys, and plays the output on `screen`, which is a terminal emulator, until that shows
+// `text`.
+fn press(terminal: net.Conn, edit screen: tui.Pane, keys: Str, text: Str) {
+  start = Clock.monotonic()
+  terminal.add(keys.bytes)
   while not screen.frame(0).text().contains(text) {
     output = tasks.limit_waits(10s, () => terminal.next()) catch _ { none }
     _ = screen.push(output else panic("it didn't show {text}, but {screen.frame(0).text()}"))
   }
+
+  time = Clock.monotonic() - start
+  Console.print("{time}: {text}")
+  if time > slowest_key { panic("it took {time} to show {text}") }
 }
+
+fn names(kind: Str, count: Int) -> Text { List.filled_by(count, i => "{kind}{i + 1}").join(",") }
 
 fn main() {
   program = settings.program("PROGRAM") else panic("PROGRAM isn't set")
@@ -25,14 +36,26 @@ fn main() {
     input_permit: exec.any_input(),
   }
 
-  // To pass arguments, write "{program} ARG" in place of `program`.
   :started(child) = exec.start(program, options) else panic("it didn't start")
   terminal = Exec.stream(child, :input) else panic("it has no terminal")
   var screen = tui.Pane.new(80, 24, 0)
-  wait_for(terminal, edit screen, "A CENSUS OF NOWHERE")
-  terminal.add("\r".bytes)
-  wait_for(terminal, edit screen, "11 provinces")
-  terminal.add("q".bytes)
+  for (keys, text) in [
+    ("", "A CENSUS OF NOWHERE"),
+    ("\t\x15{names("Folk", 10)}\t\x15{names("trade", 30)}", "trade30"),
+    ("\r", "11 provinces"),
+    ("H", "left-handed residents"),
+    ("\r", "75 towns"),
+    ("\r", "169 streets"),
+    ("\r", "households"),
+    ("r", "Kin and partners"),
+    ("b", "Bookmarked"),
+    ("g7\r", "towns"),
+    ("T", "left-handed trade30s"),
+    ("r", "Kin and partners"),
+    ("q", "## "),
+  ] {
+    press(terminal, edit screen, keys, text)
+  }
 
   // Read to the end, since it can't end while the terminal's buffer is full.
   while tasks.limit_waits(10s, () => terminal.next()) is not none {}
