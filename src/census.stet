@@ -5,7 +5,7 @@ part proofs/census
 import ./cohorts { Cohort }
 import ./empire { Empire }
 import ./layouts { beds_per_household }
-import ./sieve { Count }
+import ./sieve { are_in_order, Count }
 import ./traits { Filter, Traits }
 
 pub type Bed = Int where 0 <= it <= beds_per_household << 24
@@ -45,6 +45,34 @@ pub fn count(empire: Empire, filter: Filter, beds: Beds) -> Int {
   }
 
   total
+}
+
+// Returns the count between each border and the next.
+pub fn count_between(empire: Empire, filter: Filter, borders: [Int]) -> List<Int> {
+  proved require borders.size > 0 and are_in_order(borders, 0, bed_count(empire))
+  claim result.size == borders.size - 1
+  claim every i, total in result {
+    total == door_to_door(empire, filter, borders[i], borders[i + 1])
+  }
+
+  var totals = List.filled(borders.size - 1, 0)
+  for seat in 0..beds_per_household {
+    invariant totals.size == borders.size - 1
+    invariant every i, total in totals {
+      total == first_seats_headcount(empire, filter, borders[i], borders[i + 1], seat)
+    }
+
+    at_seat = borders.map(border => Int(households_before(border, seat)))
+    Cohort.of_seat(empire, seat).add_counts(empire, filter, at_seat, edit totals)
+  }
+
+  prove every i, total in totals {
+    total == door_to_door(empire, filter, borders[i], borders[i + 1])
+  } by {
+    seats_add_up(empire, filter, borders[i], borders[i + 1])
+  }
+
+  totals
 }
 
 // Returns how many households have their bed at this seat before `bed`.

@@ -51,3 +51,12 @@ test "a household has one people and one layout, and a workshop has one trade" {
     }
   }
 }
+
+test "counting between many borders agrees with counting each run" (seed: u8, cuts: List<u8>) {
+  empire = small_empire(seed, 43)
+  filter = Filter.everyone().with_answer(:sex, 1)
+  borders = ([0] + cuts.map(cut => Int(cut))).sorted()
+  expect count_between(empire, filter, borders) == List.filled_by(cuts.size, i => {
+    count(empire, filter, Beds { from: borders[i], to: borders[i + 1] })
+  })
+}

@@ -5,7 +5,7 @@
 part proofs/cohorts
 
 import ./empire { Choice, Empire }
-import ./sieve { Count, Sieve }
+import ./sieve { are_in_order, Count, Sieve }
 import ./traits { Filter, question_count, Question, Traits }
 
 // A line of beds, each of whose answers is somewhere from the one in `first` to the one in `last`.
@@ -80,6 +80,33 @@ pub fn Cohort.count(self, empire: Empire, filter: Filter, from: Count, to: Count
   (kept_from, kept_to) = (sieve.kept_before(from), sieve.kept_before(to))
   kept.count(empire, filter, kept_from, kept_to)
     + passed.count(empire, filter, from - kept_from, to - kept_to)
+}
+
+// Adds to each total the count between a border and the next. This is much faster than a
+// `count` for each, since they share their sieves.
+pub fn Cohort.add_counts(self, empire: Empire, filter: Filter, borders: [Int], edit totals: [Int]) {
+  proved require borders.size == totals.size + 1 and are_in_order(borders, 0, @size)
+  decreases @doubt()
+  claim every i in 0..totals.size {
+    totals[i] == (old totals)[i] + @headcount(empire, filter, borders[i], borders[i + 1])
+  }
+
+  proof @is_counted_whole_between(empire, filter, borders)
+  if borders[0] == borders[totals.size] or @is_ruled_out_by(filter) { return }
+  if @is_admitted_by(filter) {
+    for i in 0..totals.size { totals[i] += borders[i + 1] - borders[i] }
+    return
+  }
+
+  question = @open_question() else panic("a filter admits a settled cohort or rules it out")
+  Division { sieve, kept, passed } = @divide(empire, question)
+  kept_borders = sieve.kept_before_each(borders)
+  passed_borders = List.filled_by(borders.size, i => borders[i] - kept_borders[i])
+  proof @is_counted_in_parts_between(
+    empire, filter, question, borders, kept_borders, passed_borders,
+  )
+  kept.add_counts(empire, filter, kept_borders, edit totals)
+  passed.add_counts(empire, filter, passed_borders, edit totals)
 }
 
 fn Cohort.is_ruled_out_by(self, filter: Filter) -> Bool {

@@ -1,5 +1,5 @@
 // One page of the census: a place's counts, and those of each place directly beneath it.
-import ./census { bed_count, count, door_to_door }
+import ./census { bed_count, count, count_between, door_to_door }
 import ./empire { Empire }
 import ./places { is_cut_into, Place }
 import ./traits { Filter }
@@ -38,6 +38,9 @@ pub fn Listing.new(empire: Empire, place: Place, filter: Filter) -> Listing {
   claim every row in result.rows { row.is_true(empire, filter) }
 
   parts = place.parts(empire)
+  borders = [Int(place.beds.from)] + parts.map(part => Int(part.beds.to))
+  people = count_between(empire, Filter.everyone(), borders)
+  matches = count_between(empire, filter, borders)
   var matching = List<Entry>(), others = List<Entry>()
   for i, part in parts {
     spec reached = if i == 0 { place.beds.from } else { parts[i - 1].beds.to }
@@ -50,7 +53,7 @@ pub fn Listing.new(empire: Empire, place: Place, filter: Filter) -> Listing {
     invariant every row in matching { row.is_true(empire, filter) }
     invariant every row in others { row.is_true(empire, filter) }
 
-    row = Entry.new(empire, part, filter)
+    row = Entry { place: part, people: people[i], matches: matches[i] }
     if row.matches != 0 { matching.push(row) } else if row.people != 0 { others.push(row) }
   }
 

@@ -64,6 +64,41 @@ pub fn Sieve.kept_before(self, position: Count) -> Count {
   passed + min(offset, part.kept)
 }
 
+// The positions are in order, and none is outside `first..=last`.
+pub spec fn are_in_order(positions: [Int], first: Int, last: Int) -> Bool {
+  (every position in positions { first <= position <= last })
+    and every i in 0..positions.size, j in i..positions.size { positions[i] <= positions[j] }
+}
+
+// Does `kept_before` for many positions, and halves each part of the line only once.
+pub fn Sieve.kept_before_each(self, positions: [Int]) -> List<Int> {
+  proved require are_in_order(positions, 0, @size)
+  claim result.size == positions.size
+  claim every i, position in positions { result[i] == @rank(position) }
+
+  var ranks = List.filled(positions.size, 0)
+  @fill_ranks(positions, 0, 0, edit ranks)
+  ranks
+}
+
+// This sieve is the part of a longer one that begins at `start`, after `passed` kept items.
+fn Sieve.fill_ranks(self, positions: [Int], start: Int, passed: Int, edit ranks: [Int]) {
+  proved require ranks.size == positions.size and are_in_order(positions, start, start + @size)
+  decreases @size
+  claim every i, position in positions { ranks[i] == passed + @rank(position - start) }
+
+  if positions.size <= 1 or @kept == 0 or @kept == @size {
+    for i, position in positions { ranks[i] = passed + @kept_before(position - start) }
+    return
+  }
+
+  (left, right) = @halves()
+  middle = start + left.size
+  split = positions.partition_point(position => position < middle)
+  left.fill_ranks(positions[..split], start, passed, edit ranks[..split])
+  right.fill_ranks(positions[split..], middle, passed + left.kept, edit ranks[split..])
+}
+
 fn Sieve.halves(self) -> (Sieve, Sieve) {
   require @size >= 2
   claim result.0.size == @size / 2 and result.0.size + result.1.size == @size

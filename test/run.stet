@@ -6,7 +6,7 @@ import settings
 import tasks
 import extra/tui
 
-// A key takes a few hundredths of a second. This leaves room for a slow, busy machine.
+// The slowest key takes about a quarter of a second. This leaves room for a slow, busy machine.
 const slowest_key = 2s
 
 // Types the keys, and plays the output on `screen`, which is a terminal emulator, until that shows

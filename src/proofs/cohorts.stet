@@ -48,3 +48,56 @@ proof fn Cohort.is_counted_in_parts(
     parts.sieve.keeps_each_item_at_most_once(to - 1, to)
   }
 }
+
+proof fn Cohort.is_counted_whole_between(self, empire: Empire, filter: Filter, borders: [Int]) {
+  require are_in_order(borders, 0, @size)
+  claim every i in 0..borders.size - 1 {
+    (if @is_ruled_out_by(filter) { @headcount(empire, filter, borders[i], borders[i + 1]) == 0 })
+      and if @is_admitted_by(filter) {
+        @headcount(empire, filter, borders[i], borders[i + 1]) == borders[i + 1] - borders[i]
+      }
+  } by {
+    @is_counted_whole(empire, filter, borders[i], borders[i + 1])
+  }
+}
+
+proof fn Cohort.is_counted_in_parts_between(
+  self,
+  empire: Empire,
+  filter: Filter,
+  question: Question,
+  borders: [Int],
+  kept: [Int],
+  passed: [Int],
+) {
+  require are_in_order(borders, 0, @size), @open_question() == question
+  require kept.size == borders.size, passed.size == borders.size
+
+  spec parts = @divide(empire, question)
+
+  require every i, border in borders {
+    kept[i] == parts.sieve.rank(border) and passed[i] == border - kept[i]
+  }
+
+  claim are_in_order(kept, 0, parts.kept.size) and are_in_order(passed, 0, parts.passed.size)
+  claim every i in 0..borders.size - 1 {
+    @headcount(empire, filter, borders[i], borders[i + 1])
+      == parts.kept.headcount(empire, filter, kept[i], kept[i + 1])
+        + parts.passed.headcount(empire, filter, passed[i], passed[i + 1])
+  } by {
+    @is_counted_in_parts(empire, filter, question, borders[i], borders[i + 1])
+  }
+
+  prove every i in 0..borders.size {
+    0 <= kept[i] <= parts.kept.size and 0 <= passed[i] <= parts.passed.size
+  } by {
+    parts.sieve.keeps_each_item_at_most_once(0, borders[i])
+    parts.sieve.keeps_each_item_at_most_once(borders[i], @size)
+  }
+
+  prove every i in 0..borders.size, j in i..borders.size {
+    kept[i] <= kept[j] and passed[i] <= passed[j]
+  } by {
+    parts.sieve.keeps_each_item_at_most_once(borders[i], borders[j])
+  }
+}
