@@ -37,6 +37,9 @@ pub fn Listing.new(empire: Empire, place: Place, filter: Filter) -> Listing {
   claim result.total.place == place and result.total.is_true(empire, filter)
   claim every row in result.rows { row.is_true(empire, filter) }
 
+  // Every row is one of the place's own parts.
+  claim every row in result.rows { place.parts(empire).has(row.place) }
+
   parts = place.parts(empire)
   borders = [Int(place.beds.from)] + parts.map(part => Int(part.beds.to))
   people = count_between(empire, Filter.everyone(), borders)
@@ -50,8 +53,8 @@ pub fn Listing.new(empire: Empire, place: Place, filter: Filter) -> Listing {
       == door_to_door(empire, Filter.everyone(), place.beds.from, reached)
     invariant matching.sum(row => row.matches) + others.sum(row => row.matches)
       == door_to_door(empire, filter, place.beds.from, reached)
-    invariant every row in matching { row.is_true(empire, filter) }
-    invariant every row in others { row.is_true(empire, filter) }
+    invariant every row in matching { row.is_true(empire, filter) and parts.has(row.place) }
+    invariant every row in others { row.is_true(empire, filter) and parts.has(row.place) }
 
     row = Entry { place: part, people: people[i], matches: matches[i] }
     if row.matches != 0 { matching.push(row) } else if row.people != 0 { others.push(row) }
