@@ -73,15 +73,16 @@ fn charter_form(edit app: App) {
     ui.label("A CENSUS OF NOWHERE", style: heading)
     ui.text("Describe an empire, and the clerks will count everyone in it.", style: muted)
     ui.label("")
-    is_submitted = [
-      field("Seed: any word or number", edit app.draft.seed),
-      field("Peoples: commonest first", edit app.draft.peoples),
-      field("Trades: singular, commonest first", edit app.draft.trades),
-    ].has(true)
-    if is_submitted { app.take_census() }
+    ui.scroll("fields", takes_focus: false, () => {
+      is_submitted = [
+        field("Seed: any word or number", edit app.draft.seed),
+        field("Peoples: commonest first", edit app.draft.peoples),
+        field("Trades: singular, commonest first", edit app.draft.trades),
+      ].has(true)
+      if is_submitted { app.take_census() }
+    })
 
     ui.text(app.notice, style: ui.theme().error)
-    ui.spacer()
   })
 
   key_line([

@@ -10,8 +10,8 @@ const backspace = "\x7f"
 const clear = "\x15"
 
 // Returns the text on the screen after these keys are typed.
-fn screen_after(keys: Str) -> Text {
-  var app = App {}, session = ui.Session.new((80, 24))
+fn screen_after(keys: Str, rows: Int = 24) -> Text {
+  var app = App {}, session = ui.Session.new((80, rows))
   session.send_keys(keys)
   frame = session.render((edit provider) => with ui.View = edit provider { show(edit app) })
   frame.text()
@@ -21,6 +21,10 @@ test "the form starts with a sample, and Enter accepts what's typed" {
   expect screen_after("").contains("Vessari, Orrow")
   expect screen_after("\r").contains("Empire of Woramfen")
   expect not screen_after("{clear}moon\r").contains("Woramfen")
+}
+
+test "on a short screen, the form scrolls to the field that has the focus" {
+  expect screen_after("\t\t", rows: 12).contains("farmer, weaver")
 }
 
 test "a form that's refused says why" {
