@@ -1,5 +1,7 @@
 // The phrases that sketches are made from. None names a trade or a people, since the user chooses
 // those. In each, [they], [them] and [their] stand for the person's own pronouns.
+//
+// A phrase is picked by its position, so adding one changes people whom users have already met.
 
 fn phrases(text: Str) -> List<Text> { text.lines().map(line => "{line}") }
 
@@ -29,6 +31,30 @@ pub const looks = phrases("""
   shoulders like a ferry's ramp
   a smell of cloves about [them]
   a pair of cracked spectacles
+  a tame jackdaw on one shoulder
+  ears that blush before [they] does
+  a braid long enough to sit on
+  a silver tooth, on loan
+  the walk of someone crossing a deck
+  a scarf in every weather
+  a dimple that gets [them] out of things
+  pockets that clink
+  a face that everyone thinks they know
+  a sunburn shaped like a window
+  one sleeve always rolled
+  a sneeze that is famous locally
+  a scar with three different stories
+  a head of height on everyone else
+  the eyes of a tired heron
+  buttons that are all different
+  a birthmark like a map of the province
+  a way of appearing without footsteps
+  a cough that [they] uses as an opinion
+  straw in [their] hair, somehow
+  a splendid singing voice and one song
+  knuckles that crack like kindling
+  mourning clothes, for nobody in particular
+  a squint from years of doubting people
   """)
 
 // These follow "and".
@@ -57,6 +83,30 @@ pub const manners = phrases("""
   cannot leave a knot untied
   is early for everything, and resents it
   trusts strangers more than friends
+  names all of [their] tools
+  reads omens in spilled things
+  cannot pass a puddle without looking in
+  corrects the town crier
+  laughs only at [their] own misfortunes
+  borrows things and returns them improved
+  speaks to children as if to judges
+  rehearses arguments on the way to them
+  forgets every name but no face
+  bows to magpies
+  never says goodbye, just leaves
+  keeps bringing the talk around to eels
+  straightens other people's collars
+  swears by gods that nobody else has heard of
+  pays for everything in the smallest coins
+  tells the truth at the worst moments
+  has a cousin's remedy for everything
+  walks guests all the way home
+  whittles when [they] is worried
+  agrees warmly, then does the opposite
+  sniffs every cup before drinking
+  collects keys without locks
+  predicts rain daily
+  leaves the last bite of every meal for luck
   """)
 
 // These follow "wants".
@@ -81,6 +131,30 @@ pub const wishes = phrases("""
   to get the moon's calendar corrected
   a witness for a duel that [they] hopes to avoid
   to open the chest that came with the house
+  to be believed about the lights on the hill
+  a second opinion on a prophecy
+  to get a friend out of the debtors' prison
+  to taste a lemon
+  the name of whoever has been using [their] name
+  to lose a follower in a green cloak
+  to bury an old soldier in the right country
+  a quiet word with the hangman
+  to beat the priest at chess
+  to have the river moved back where it was
+  a buyer for forty identical left boots
+  to find the door that [their] key fits
+  to be asked for advice, by anyone
+  one more look at a painting in the palace
+  to break off a promise made at a fair
+  a cure for a neighbor's ghost
+  to send money to someone without their knowing
+  passage on any ship at all
+  to have a street named after a certain dog
+  proof that the weights in the market are false
+  to finish a wall that [their] grandfather began
+  a translator for a letter [they] found in a fish
+  to get through the next festival unnoticed
+  revenge, of a small and fitting kind
   """)
 
 // These follow "Secretly, [they]".
@@ -105,6 +179,30 @@ pub const secrets = phrases("""
   holds half of a map
   sold the same relic to three pilgrims
   is the masked winner of last year's wrestling
+  can hear the river talking, and finds it dull
+  was swapped at birth, and has the receipt
+  shelters a deserter in the loft
+  has read everyone's letters
+  is writing a history that could get [them] hanged
+  lets the prisoners' dogs out at night
+  found the lost pay chest, and dares not spend it
+  is the ghost that haunts the granary
+  has a pardon, signed and blank
+  cheats at dice, in order to lose
+  knows that the town's saint is buried somewhere else
+  has been declared dead in another province
+  breeds pigeons for both sides of a feud
+  once let a wanted man go, and gets a gift each year
+  walks in [their] sleep to the same locked gate
+  hates the work, and is superb at it
+  speaks a language that [they] never learned
+  forged the town's charter, after spilling soup on it
+  gave the wrong directions to an army
+  is saving up to disappear
+  grows a banned flower behind the privy
+  has the only key to the old prison
+  made up a festival that is now a tradition
+  lied to the census taker about one thing
   """)
 
 // What siblings have in common. Each of them tells it the same way.

@@ -25,8 +25,7 @@ test "the first person of the sample empire" {
     "Kolua Maikehu (1.1.1.1.1)",
     "A left-handed weaver of the Khazut, aged 39, who lives at No. 1 Willow Gate, Rawehako, "
       + "Pemamiri, with her husband Momeo and a child.",
-    "Kolua has a voice like a door in winter, and asks after your mother by name. She wants to "
-      + "learn what is knocking under the floor. Secretly, she is the masked winner of last "
-      + "year's wrestling.",
+    "Kolua has a dimple that gets her out of things, and asks after your mother by name. She wants "
+      + "proof that the weights in the market are false. Secretly, she is terrified of geese.",
   ]
 }
