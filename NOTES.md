@@ -14,5 +14,21 @@
 3. A place or a person is the same whatever route or order led there, today or tomorrow.
 4. If one person names another as a relative or a partner, the other names them back.
 5. Everyone has a relative and a business partner in another town.
-6. Nothing is made until I open it, so an empire of millions answers each key at once.
+6. Nothing is made until I open it, so an empire of millions never keeps me waiting.
 7. Every bookmark that I keep is printed, however I leave.
+
+## Other rules that a user would notice
+- Any text is a seed. Its case matters, and stray spaces don't.
+- The order and number of peoples and trades shape the empire, but their spelling doesn't. A name
+  can't be listed twice.
+- Only the peoples and trades that were entered exist. One person in ten is left-handed.
+- A household is of one people. Children live with their parents until twenty, and take the family
+  name of the head of the house. Nobody changes their name at marriage.
+- Grown siblings are of one people and generation, and partners of one trade and generation. A child's
+  relatives elsewhere are aunts, uncles and cousins. The parents of grown people aren't recorded.
+- Under a filter, rows with no matches are dimmed and go last. The filter stays set while you move,
+  and doesn't hide anyone's kin.
+- On a person's page, `r` picks from the whole empire.
+- Only people can be bookmarked. Bookmarks last through a change of empire, and print in the order
+  they were made, under the seed, peoples and trades that open their empire again.
+- Ctrl-C exits with 130, after printing the bookmarks.
