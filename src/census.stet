@@ -57,7 +57,6 @@ pub fn count_between(empire: Empire, filter: Filter, borders: [Int]) -> List<Int
 
   var totals = List.filled(borders.size - 1, 0)
   for seat in 0..beds_per_household {
-    invariant totals.size == borders.size - 1
     invariant every i, total in totals {
       total == first_seats_headcount(empire, filter, borders[i], borders[i + 1], seat)
     }

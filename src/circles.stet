@@ -35,7 +35,6 @@ pub fn Line.circle_with(self, rank: Size) -> List<Size> {
 
   // Those who don't fill a column make a further, shorter row.
   for row in 0..@size / columns + 1 {
-    invariant every member in members { member < @size }
     invariant every other in 0..@size {
       members.has(other) == (other / columns < row and @circle_of(other) == circle)
     }

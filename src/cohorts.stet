@@ -54,9 +54,6 @@ pub fn Cohort.traits_at(self, empire: Empire, position: Count) -> Traits {
 
   question = @open_question() else return @first
   Division { sieve, kept, passed } = @divide(empire, question)
-  proof sieve.keeps_each_item_at_most_once(0, position)
-  proof sieve.keeps_each_item_at_most_once(position, position + 1)
-  proof sieve.keeps_each_item_at_most_once(position + 1, @size)
   rank = sieve.kept_before(position)
   if sieve.kept_before(position + 1) > rank {
     kept.traits_at(empire, rank)

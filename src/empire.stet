@@ -40,8 +40,6 @@ pub fn Empire.sieve(self, choice: Choice, size: Count) -> Sieve {
 
   var kept_weight = 0, total_weight = 0
   for answer in choice.first..choice.last + 1 {
-    invariant 0 <= kept_weight <= total_weight <= 1024 * answer
-
     total_weight += @weight(choice, answer)
     if answer <= choice.middle { kept_weight = total_weight }
   }

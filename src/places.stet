@@ -80,7 +80,6 @@ fn borders_of(size: Size, weights: Weights) -> List<Int> {
   for i, weight in weights {
     invariant passed == weights[..i].sum() and 0 <= passed <= total
     invariant borders.size == i + 1 and borders[0] == 0 and borders[i] == size * passed / total
-    invariant every j in 1..borders.size { borders[j - 1] <= borders[j] <= size }
 
     passed += weight
     borders.push(size * passed / total)

@@ -21,11 +21,7 @@ pub fn Shuffle.forward(self, number: Size) -> Size {
   claim result == @after(rounds, number)
 
   var moved = number
-  for round in 0..rounds {
-    invariant moved == @after(round, number) and moved < @size
-
-    moved = @swap(round, moved)
-  }
+  for round in 0..rounds { moved = @swap(round, moved) }
 
   moved
 }
@@ -38,7 +34,6 @@ pub fn Shuffle.backward(self, shuffled: Size) -> Size {
 
   var moved = shuffled
   for round in reverse 0..rounds {
-    invariant moved < @size
     invariant every number in 0..@size {
       (@after(rounds, number) == shuffled) == (@after(round, number) == moved)
     }

@@ -48,8 +48,8 @@ pub fn Sieve.kept_before(self, position: Count) -> Count {
 
   var part = self, offset: Int = position, passed = 0
   while 0 < offset < part.size and 0 < part.kept < part.size {
+    // The answer is what's kept before this part, plus what's kept in it before the offset.
     invariant @rank(position) == passed + part.rank(offset)
-    invariant 0 <= offset <= part.size and 0 <= passed <= position - offset
 
     (left, right) = part.halves()
     if offset < left.size {

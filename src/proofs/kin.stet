@@ -10,15 +10,11 @@ proof fn siblings_are_mutual(empire: Empire) {
   claim every bed: Bed, other: Bed {
     are_siblings(empire, bed, other) == are_siblings(empire, other, bed)
   }
-
-  homes_are_mutual(empire, :sibling)
 }
 
 proof fn relations_are_mutual(empire: Empire, relation: Relation, bed: Bed, other: Bed) {
   claim is_related(empire, relation, bed, other)
-      == is_related(empire, inverse(relation), other, bed) by {
-    cases relation
-  }
+    == is_related(empire, inverse(relation), other, bed)
 
   homes_are_mutual(empire, relation)
   homes_are_mutual(empire, :parent)

@@ -7,17 +7,10 @@ proof fn pool_is_its_filter(pool: Pool) {
   }
 }
 
-proof fn comes_earlier(empire: Empire, filter: Filter, bed: Int, later: Int) {
-  require 0 <= bed < later, filter.admits(occupant(empire, bed))
-  claim door_to_door(empire, filter, 0, bed) < door_to_door(empire, filter, 0, later)
-}
-
 proof fn ranks_are_distinct(empire: Empire, filter: Filter) {
   claim every bed: Bed, later: Bed {
     if bed < later and filter.admits(occupant(empire, bed)) {
       door_to_door(empire, filter, 0, bed) < door_to_door(empire, filter, 0, later)
     }
-  } by {
-    comes_earlier(empire, filter, bed, later)
   }
 }
