@@ -44,7 +44,8 @@ the program never crashes is only tested.
 - That every route to a place finds the same places above it, and that a seed gives the same empire
   from one version to the next.
 - That everyone has a relative and a partner in another town. That needs no town to hold five
-  twelfths of one generation of a people or a trade. The most in 1,500 seeds was a fifth.
+  twelfths of one generation of a people or a trade. In one survey of 1,500 seeds, the most that a
+  town held of the rarest ones was about a fifth.
 - That the side panel's counts by people and by trade add up to the place's.
 - That households and families make sense: names, ages, and the stories that sketches share.
 - Drawing the screen, the keys, and printing the bookmarks.
