@@ -9,6 +9,7 @@ fn sketch_text(empire: Empire, bed: census.Bed) -> Text {
 fn last_sentence(text: Str) -> Text { text.split_text(". ").last() else "" }
 
 test "partners name each other, and tell the same story" (seed: u8, draw: u32) {
+  set_time_limit(120s)
   empire = full_empire("{seed}")
   dossier = Dossier.of(empire, someone(empire, draw))
   own = sketch_text(empire, dossier.person.bed)

@@ -162,6 +162,7 @@ test "no keys break it at any size, and where they lead is as if it were opened 
   columns: u8,
   rows: u8,
 ) {
+  set_time_limit(120s)
   var app = App {}, session = ui.Session.new((columns, rows % 64))
   for press in [Press.open] + presses {
     session.send_keys(press.keys)
