@@ -1,12 +1,25 @@
 // Empires and filters that several modules' tests share.
 import ./census { Bed, bed_count, find, rank }
-import ./charter { Draft }
+import ./charter { Draft, max_peoples, max_trades }
 import ./empire { Empire }
 import ./sieve { Count }
 import ./traits { Filter, Hand }
 
 pub fn full_empire(seed: Str = "nowhere") -> Empire {
   Empire.new(Draft { seed }.parse() catch _ { panic("the sample charter is valid") })
+}
+
+// Returns a list as it's typed in the form, such as "folk 1,folk 2".
+pub fn numbered(kind: Str, count: Int) -> Text {
+  List.filled_by(count, i => "{kind} {i + 1}").join(",")
+}
+
+pub type PeopleCount = Int where 1 <= it <= max_peoples
+pub type TradeCount = Int where 1 <= it <= max_trades
+
+pub fn numbered_empire(seed: Str, peoples: PeopleCount, trades: TradeCount) -> Empire {
+  draft = Draft { seed, peoples: numbered("folk", peoples), trades: numbered("trade", trades) }
+  Empire.new(draft.parse() catch _ { panic("that charter is valid") })
 }
 
 // An empire that's small enough to visit everyone in it.

@@ -1,0 +1,126 @@
+// Someone who printed a sketch must find the same person there with any later version. So if a
+// pinned text or number here no longer matches, mend the code, and leave the pin as it is.
+import fnv
+import ./census { bed_count, find, rank }
+import ./charter { Draft }
+import ./listing { Entry }
+import ./lore
+import ./places { trail_to }
+import ./profile { Share }
+import ./samples { full_empire, left_handed_bell_founders, numbered_empire }
+
+table Pinned | fingerprint: Str {
+  sample     | "18351051586979901898"
+  moon       | "16278214357380701050"
+  smallest   | "7509889996883132358"
+  largest    | "2564756630595046515"
+}
+
+const golden = embed "golden/"
+
+fn Pinned.empire(self) -> Empire {
+  match self {
+    :sample => full_empire()
+    :moon => Empire.new(
+      Draft { seed: "Old Moon ☾", peoples: "Élves, Giants", trades: "farmer, witch, spy" }.parse()
+    )
+    :smallest => numbered_empire("1", 1, 1)
+    :largest => numbered_empire("87687", 10, 30)
+  }
+}
+
+fn fingerprint(lines: [Text]) -> Text { "{fnv.hash_64(lines.join("\n"))}" }
+
+// Returns people at even steps through those whom the filter admits, from the first to the last.
+fn spread(empire: Empire, filter: Filter, count: Int) -> List<Bed> {
+  last = rank(empire, filter, bed_count(empire)) - 1
+  List.filled_by(count, i => find(empire, filter, last * i / (count - 1)))
+}
+
+fn counts(entry: Entry) -> Text { "{entry.matches} of {entry.people}" }
+
+fn listed(shares: [Share]) -> Text { shares.map(share => "{share.name} {share.count}").join(", ") }
+
+// All that a page says, except that a table's rows after the first are only a fingerprint.
+fn transcript(empire: Empire, page: Page) -> List<Text> {
+  var lines: List<Text> = ["# {page.names.join(" › ")}"]
+  match page.body {
+    :directory(Directory { listing, labels, profile }) => {
+      rows = List.filled_by(labels.size, i => {
+        "{listing.rows[i].place.number}. {labels[i]}: {counts(listing.rows[i])}"
+      })
+
+      lines += ["{counts(listing.total)} in {rows.size} rows ({fingerprint(rows)})", rows[0]]
+      if profile is some(panel) {
+        lines += [panel.description, listed(panel.peoples), listed(panel.trades)]
+      }
+    }
+    :portrait(Portrait { dossier, sketch }) => {
+      lines += [sketch.title] + sketch.paragraphs
+      for link in dossier.links {
+        other = link.person
+        lines.push(
+          "- {link.title} {other.name()}, {other.years}, {other.kind(empire)}, "
+            + "in bed {other.bed} in {link.town}, {link.province}"
+        )
+      }
+    }
+  }
+
+  lines.map(line => "{line.trim()}") + [""]
+}
+
+// The pages of the first and last people, a child, and one of the rarest, with the way down to
+// them.
+fn pinned_pages(empire: Empire) -> Text {
+  (everyone, rare) = (Filter.everyone(), left_handed_bell_founders(empire))
+  child = spread(empire, everyone.with_answer(:age, 0), 3)[1]
+  var pages =
+    spread(empire, everyone, 2).map(bed => Page.of(empire, trail_to(empire, bed), everyone))
+  for (bed, filter) in [(child, everyone), (spread(empire, rare, 4)[1], rare)] {
+    trail = trail_to(empire, bed)
+    for size in 1..=trail.size { pages.push(Page.of(empire, copy trail[..size], filter)) }
+  }
+
+  pages.flat_map(page => transcript(empire, page)).join("\n")
+}
+
+// A little about many places and people: every town's name and size, and people all over.
+fn pinned_facts(empire: Empire) -> Text {
+  var facts = List<Text>()
+  for province in Place.whole(empire).parts(empire) {
+    towns = province.parts(empire)
+    for i, name in part_names(empire, towns) { facts.push("{name} {towns[i].households()}") }
+  }
+
+  for household in 0..empire.households by 49_999 {
+    for bed in household * 6..household * 6 + 6 {
+      if not Filter.everyone().admits(census.traits_of(empire, bed)) { continue }
+      person = Person.in_bed(empire, bed)
+      facts.push("{person.name()} {person.years} {person.role} {person.traits.answers[..]}")
+    }
+  }
+
+  fingerprint(facts)
+}
+
+test "pages from all over an empire read as they did in the first version" {
+  set_time_limit(120s)
+  pinned = each(Pinned.all)
+  (_, text) = golden.first_where(file => file.0 == "{pinned.name}.txt") else panic("it has a file")
+  expect pinned_pages(pinned.empire()).lines() == text.utf8_lossy().lines()
+}
+
+test "every town, and people all over, are as they were in the first version" {
+  set_time_limit(120s)
+  pinned = each(Pinned.all)
+  expect pinned_facts(pinned.empire()) == pinned.fingerprint
+}
+
+// The pages above use only some of the phrases.
+test "no phrase has been added, moved or reworded" {
+  of_people = lore.looks + lore.manners + lore.wishes + lore.secrets
+  of_circles = lore.family_matters + lore.ventures + lore.schemes
+  of_places = lore.landscapes + lore.sites + lore.street_scenes
+  expect fingerprint(of_people + of_circles + of_places) == "9171547890843066687"
+}
