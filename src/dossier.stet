@@ -19,12 +19,18 @@ pub fn Dossier.of(empire: Empire, bed: Bed) -> Dossier {
     if is_related(empire, relation, bed, other) { has_link(result.links, relation, other) }
   }
 
+  // Nobody is listed twice as the same relation.
+  claim result.links.all_distinct(link => (link.relation, link.person.bed))
+
   var links = List<Link>()
   for i, relation in Relation.all {
     invariant every link in links { is_related(empire, link.relation, bed, link.person.bed) }
     invariant every done in Relation.all[..i], other: Bed {
       if is_related(empire, done, bed, other) { has_link(links, done, other) }
     }
+
+    invariant every link in links { Int(link.relation) < i }
+    invariant links.all_distinct(link => (link.relation, link.person.bed))
 
     links += related(empire, relation, bed).map(other => Link.to(empire, relation, other))
   }

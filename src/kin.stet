@@ -153,7 +153,9 @@ pub fn related(empire: Empire, relation: Relation, bed: Bed) -> List<Bed> {
     result.has(other) == is_related(empire, relation, bed, other)
   }
 
-  match relation {
+  claim result.all_distinct(other => other)
+
+  found = match relation {
     :spouse | :parent | :child | :housemate => at_home(empire, relation, bed)
     :sibling => siblings(empire, bed)
     :partner => tied_to(empire, :business, bed)
@@ -161,6 +163,9 @@ pub fn related(empire: Empire, relation: Relation, bed: Bed) -> List<Bed> {
     :siblings_child => children_of(empire, siblings(empire, bed))
     :cousin => children_of(empire, parents_siblings(empire, bed))
   }
+
+  // If a sibling of each parent married a sibling of the other, their children are found twice.
+  Set.of(found).keys()
 }
 
 // If one person names another, the other names them back.

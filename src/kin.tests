@@ -35,3 +35,10 @@ test "nobody is their own relative, or a relative twice over" (household: u16) {
     expect related(empire, :spouse, bed).size <= 1 and related(empire, :parent, bed).size <= 2
   }
 }
+
+// In this household, a sibling of each parent married a sibling of the other.
+test "a cousin on both sides is named once" {
+  empire = full_empire()
+  expect related(empire, :cousin, 1_634_270) == [4_461_206, 4_461_207, 4_461_208, 6_835_742]
+  expect related(empire, :cousin, 6_835_742) == [1_634_270, 4_461_206, 4_461_207, 4_461_208]
+}
