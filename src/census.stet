@@ -24,6 +24,13 @@ pub spec fn door_to_door(empire: Empire, filter: Filter, from: Int, to: Int) -> 
   range_list(from, to).count(bed => filter.admits(occupant(empire, bed)))
 }
 
+// A count of zero means that nobody there fits the filter.
+pub proof fn misses_nobody(empire: Empire, filter: Filter, from: Int, to: Int) {
+  claim every bed in from..to {
+    if filter.admits(occupant(empire, bed)) { door_to_door(empire, filter, from, to) > 0 }
+  }
+}
+
 pub fn traits_of(empire: Empire, bed: Bed) -> Traits {
   require bed < bed_count(empire)
   claim result == occupant(empire, bed)

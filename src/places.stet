@@ -32,12 +32,16 @@ pub spec fn is_cut_into(beds: Beds, parts: [Place]) -> Bool {
     and parts[0].beds.from == beds.from
     and parts[parts.size - 1].beds.to == beds.to
     and every i in 1..parts.size { parts[i - 1].beds.to == parts[i].beds.from }
-    and every part in parts { part.beds.to <= beds.to }
+    and every part in parts { beds.from <= part.beds.from and part.beds.to <= beds.to }
 }
 
 pub fn Place.parts(self, empire: Empire) -> List<Place> {
   require @level != :person
   claim is_cut_into(@beds, result)
+  claim every i, part in result { part.number == i + 1 and Int(part.level) == Int(@level) + 1 }
+  claim every i in 0..result.size, j in i + 1..result.size {
+    result[i].beds.to <= result[j].beds.from
+  }
 
   level = Level.all[Int(@level) + 1]
   unit = if level == :person { 1 } else { beds_per_household }
