@@ -6,7 +6,7 @@ import ./cohorts { Cohort }
 import ./empire { Empire }
 import ./layouts { beds_per_household }
 import ./sieve { are_in_order, Count }
-import ./traits { Filter, Traits }
+import ./traits { Answer, Filter, Question, Traits }
 
 pub type Bed = Int where 0 <= it <= beds_per_household << 24
 
@@ -24,11 +24,18 @@ pub spec fn door_to_door(empire: Empire, filter: Filter, from: Int, to: Int) -> 
   range_list(from, to).count(bed => filter.admits(occupant(empire, bed)))
 }
 
-// A count of zero means that nobody there fits the filter.
-pub proof fn misses_nobody(empire: Empire, filter: Filter, from: Int, to: Int) {
-  claim every bed in from..to {
-    if filter.admits(occupant(empire, bed)) { door_to_door(empire, filter, from, to) > 0 }
-  }
+// The same, of only those who give this answer.
+pub spec fn giving(
+  empire: Empire,
+  filter: Filter,
+  question: Question,
+  answer: Int,
+  from: Int,
+  to: Int,
+) -> Int {
+  range_list(from, to).count(
+    bed => filter.admits(occupant(empire, bed)) and occupant(empire, bed).answer(question) == answer
+  )
 }
 
 pub fn traits_of(empire: Empire, bed: Bed) -> Traits {

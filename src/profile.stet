@@ -1,5 +1,5 @@
 // What a place is like: a line of description, and who lives there by people and by trade.
-import ./census { count }
+import ./census { count, door_to_door, giving }
 import ./empire { Empire }
 import ./english { plural }
 import ./lore
@@ -12,8 +12,40 @@ pub data Share { name: Text, count: Int }
 // The shares are of those whom the filter admits, with the largest first and none empty.
 pub data Profile { description: Text, peoples: List<Share>, trades: List<Share> }
 
+// The shares add up to the place's count, and each is the true count of the answer that it names.
+pub spec fn is_breakdown(
+  shares: [Share],
+  empire: Empire,
+  place: Place,
+  filter: Filter,
+  question: Question,
+) -> Bool {
+  shares.sum(share => share.count) == door_to_door(empire, filter, place.beds.from, place.beds.to)
+    and every share in shares { share.is_true(empire, place, filter, question) }
+}
+
+pub spec fn Share.is_true(
+  self,
+  empire: Empire,
+  place: Place,
+  filter: Filter,
+  question: Question,
+) -> Bool {
+  names = if question == :people { empire.charter.peoples[..] } else { empire.charter.trades[..] }
+  any answer, name in names {
+    @name == name
+      and @count == giving(empire, filter, question, answer, place.beds.from, place.beds.to)
+  }
+}
+
 // Returns none for a household, which is small enough to read whole.
 pub fn Profile.of(empire: Empire, place: Place, filter: Filter) -> Profile? {
+  claim (result is none) == (place.level is :household | :person)
+  claim if result is some(profile) {
+    is_breakdown(profile.peoples, empire, place, filter, :people)
+      and is_breakdown(profile.trades, empire, place, filter, :trade)
+  }
+
   dice = place.dice(empire).about("description")
   scene = match place.level {
     :empire => "Grown from the seed \"{empire.charter.seed}\"."
@@ -37,6 +69,12 @@ pub fn Profile.of(empire: Empire, place: Place, filter: Filter) -> Profile? {
 }
 
 fn counts_by(empire: Empire, place: Place, filter: Filter, question: Question) -> List<Int> {
+  claim result.size == empire.last_answer(question) + 1
+  claim every answer, number in result {
+    number == giving(empire, filter, question, answer, place.beds.from, place.beds.to)
+  }
+
+  proof census.narrowing_counts_one_answer(empire, filter, question, place.beds.from, place.beds.to)
   List.filled_by(empire.last_answer(question) + 1, answer => {
     is_ruled_out = filter.answer(question) is some(wanted) and wanted != answer
     if is_ruled_out {
@@ -48,8 +86,17 @@ fn counts_by(empire: Empire, place: Place, filter: Filter, question: Question) -
 }
 
 fn shares(empire: Empire, place: Place, filter: Filter, question: Question) -> List<Share> {
+  proved require question is :people | :trade
+  claim is_breakdown(result, empire, place, filter, question)
+
+  spec (from, to) = (place.beds.from, place.beds.to)
+  proof census.answers_add_up(empire, filter, question, from, to)
   var found = List<Share>()
   for answer, number in counts_by(empire, place, filter, question) {
+    invariant found.sum(share => share.count)
+      == range_list(0, answer).sum(done => giving(empire, filter, question, done, from, to))
+    invariant every share in found { share.is_true(empire, place, filter, question) }
+
     if number > 0 {
       found.push(Share { name: answer_text(empire, question, answer), count: number })
     }
@@ -80,6 +127,11 @@ pub fn condensed(all_shares: [Share], rows: Size) -> List<Share> {
   require rows >= 1
   claim result.size <= rows
   claim result.sum(share => share.count) == all_shares.sum(share => share.count)
+  claim if all_shares.size <= rows {
+    result == all_shares
+  } else {
+    result[..rows - 1] == all_shares[..rows - 1]
+  }
 
   if all_shares.size <= rows { return copy all_shares }
   rest = all_shares[rows - 1..]

@@ -1,5 +1,5 @@
 import ./places { trail_to }
-import ./samples { full_empire, left_handed_bell_founders }
+import ./samples { AnyCharter, full_empire, left_handed_bell_founders, some_filter, someone }
 
 test "the shares by people and by trade each add up to the place's count" {
   empire = full_empire()
@@ -10,6 +10,27 @@ test "the shares by people and by trade each add up to the place's count" {
     expect profile.peoples.sum(share => share.count) == count(empire, filter, place.beds)
     expect profile.trades.sum(share => share.count) == count(empire, filter, place.beds)
     expect profile.description == Profile.of(empire, place, everyone)?.description
+  }
+}
+
+test "a street's shares are what a walk along it finds, largest first" (
+  charter: AnyCharter,
+  draw: u32,
+) {
+  empire = charter.empire()
+  (street, filter) = (trail_to(empire, someone(empire, draw))[3], some_filter(empire, draw))
+  var peoples = Map<Text, Int>(), trades = Map<Text, Int>()
+  for bed in street.beds.from..street.beds.to {
+    traits = census.traits_of(empire, bed)
+    if not filter.admits(traits) { continue }
+    peoples.increment(empire.charter.peoples[traits.answer(:people)])
+    trades.increment(empire.charter.trades[traits.answer(:trade)])
+  }
+
+  profile = Profile.of(empire, street, filter) else panic("a street has a profile")
+  for (shown, walked) in [(profile.peoples, peoples), (profile.trades, trades)] {
+    expect Map.of(shown, share => (share.name, share.count)) == walked and shown.size == walked.size
+    expect shown.map(share => -share.count).is_sorted()
   }
 }
 

@@ -3,7 +3,7 @@ import ./census { Bed, bed_count, find, rank }
 import ./charter { Draft, max_peoples, max_trades }
 import ./empire { Empire }
 import ./sieve { Count }
-import ./traits { Filter, Hand }
+import ./traits { Filter, Hand, Question }
 
 pub fn full_empire(seed: Str = "nowhere") -> Empire {
   Empire.new(Draft { seed }.parse() catch _ { panic("the sample charter is valid") })
@@ -22,6 +22,11 @@ pub fn numbered_empire(seed: Str, peoples: PeopleCount, trades: TradeCount) -> E
   Empire.new(draft.parse() catch _ { panic("that charter is valid") })
 }
 
+// As a test's parameter, this gives empires with any numbers of peoples and trades.
+pub data AnyCharter { seed: u16, peoples: PeopleCount, trades: TradeCount }
+
+pub fn AnyCharter.empire(self) -> Empire { numbered_empire("{@seed}", @peoples, @trades) }
+
 // An empire that's small enough to visit everyone in it.
 pub fn small_empire(seed: Int, households: Count) -> Empire {
   draft = Draft { seed: "{seed}", peoples: "Elves, Giants", trades: "farmer, smith, bell founder" }
@@ -38,4 +43,17 @@ pub fn left_handed_bell_founders(empire: Empire) -> Filter {
   Filter.everyone()
     .with_answer(:hand, Int(Hand.left))
     .with_answer(:trade, empire.last_answer(:trade))
+}
+
+// Returns one of the filters that the keys can set. It leaves most questions open.
+pub fn some_filter(empire: Empire, draw: u32) -> Filter {
+  var filter = Filter.everyone()
+  for question in [Question.people, :trade, :age, :sex, :hand] {
+    dice = empire.dice.at(draw).about(question.name)
+    if dice.below(3) == 0 {
+      filter = filter.with_answer(question, dice.at(0).below(empire.last_answer(question) + 1))
+    }
+  }
+
+  filter
 }

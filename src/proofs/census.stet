@@ -42,3 +42,60 @@ proof fn seats_add_up(empire: Empire, filter: Filter, from: Int, to: Int) {
   one_more_bed(empire, filter, from, max(from, to - 1), beds_per_household)
   if from < to { seats_add_up(empire, filter, from, to - 1) }
 }
+
+// A count of zero means that nobody there fits the filter.
+pub proof fn misses_nobody(empire: Empire, filter: Filter, from: Int, to: Int) {
+  claim every bed in from..to {
+    if filter.admits(occupant(empire, bed)) { door_to_door(empire, filter, from, to) > 0 }
+  }
+}
+
+pub proof fn narrowing_counts_one_answer(
+  empire: Empire,
+  filter: Filter,
+  question: Question,
+  from: Int,
+  to: Int,
+) {
+  claim every answer: Answer {
+    giving(empire, filter, question, answer, from, to)
+      == if filter.answer(question) is some(wanted) and wanted != answer {
+        0
+      } else {
+        door_to_door(empire, filter.with_answer(question, answer), from, to)
+      }
+  }
+}
+
+// Everyone gives exactly one of a question's answers.
+pub proof fn answers_add_up(
+  empire: Empire,
+  filter: Filter,
+  question: Question,
+  from: Int,
+  to: Int,
+) {
+  decreases to - from
+
+  spec answers = range_list(0, empire.last_answer(question) + 1)
+  claim door_to_door(empire, filter, from, to)
+    == answers.sum(answer => giving(empire, filter, question, answer, from, to))
+
+  if from < to {
+    answers_add_up(empire, filter, question, from, to - 1)
+    gives_a_listed_answer(empire, question, to - 1)
+    sum_differs_at(
+      answers,
+      occupant(empire, to - 1).answer(question),
+      answer => giving(empire, filter, question, answer, from, to),
+      answer => giving(empire, filter, question, answer, from, to - 1),
+    )
+  }
+}
+
+proof fn gives_a_listed_answer(empire: Empire, question: Question, bed: Int) {
+  claim occupant(empire, bed).answer(question) <= empire.last_answer(question)
+
+  Cohort.of_seat(empire, bed.floor_mod(beds_per_household))
+    .deals_within_its_answers(empire, bed / beds_per_household)
+}

@@ -1,6 +1,6 @@
 part of cohorts
 
-proof fn Cohort.deals_within_its_answers(self, empire: Empire, position: Int) {
+pub proof fn Cohort.deals_within_its_answers(self, empire: Empire, position: Int) {
   decreases @doubt()
   claim every i in 0..question_count {
     @first.answers[i] <= @dealt(empire, position).answers[i] <= @last.answers[i]
