@@ -2,7 +2,7 @@
 import ./census { Bed, count }
 import ./empire { Empire }
 import ./place_names { part_name }
-import ./places { Level, Place, Trail, trail_to }
+import ./places { leads_down, Level, Place, Trail, trail_to }
 import ./traits { Filter }
 
 pub data Address { trail: Trail }
@@ -26,9 +26,13 @@ pub fn Address.number(self) -> Text { @trail[1..].map(place => "{place.number}")
 
 // Returns none unless this is the census number of a person, or of a place that has people.
 pub fn Address.from_number(empire: Empire, number: Str) -> Address? {
+  claim if result is some(address) { leads_down(empire, address.trail) }
+
   var place = Place.whole(empire)
   var trail: Trail = [place]
   for part in number.trim().split('.') {
+    invariant leads_down(empire, trail) and trail[trail.size - 1] == place
+
     if place.level == :person { return none }
     wanted = try part.to_int()
     place = try place.parts(empire).first_where(each_part => each_part.number == wanted)

@@ -1,6 +1,6 @@
 // All that the census knows about one person: where they live, and everyone they name.
 import ./address { Address }
-import ./census { Bed, bed_count, traits_of }
+import ./census { Bed, bed_count, occupant, traits_of }
 import ./empire { Empire }
 import ./kin { is_related, related, Relation }
 import ./person { Person }
@@ -11,16 +11,25 @@ pub data Link { relation: Relation, title: Text, person: Person, town: Text, pro
 
 pub data Dossier { person: Person, address: Address, links: List<Link> }
 
+// It's about the person in this bed, and it has all of their relations and no others. Nobody is
+// listed twice as the same relation.
+pub spec fn Dossier.is_true(self, empire: Empire, bed: Int) -> Bool {
+  @person.bed == bed
+    and @person.traits == occupant(empire, bed)
+    and (every link in @links { is_related(empire, link.relation, bed, link.person.bed) })
+    and (every relation: Relation, other: Bed {
+      if is_related(empire, relation, bed, other) { has_link(@links, relation, other) }
+    })
+    and @links.all_distinct(link => (link.relation, link.person.bed))
+}
+
 pub fn Dossier.of(empire: Empire, bed: Bed) -> Dossier {
   require bed < bed_count(empire) and Filter.everyone().admits(traits_of(empire, bed))
-  claim result.person.bed == bed
-  claim every link in result.links { is_related(empire, link.relation, bed, link.person.bed) }
-  claim every relation: Relation, other: Bed {
-    if is_related(empire, relation, bed, other) { has_link(result.links, relation, other) }
-  }
+  claim result.is_true(empire, bed)
 
-  // Nobody is listed twice as the same relation.
-  claim result.links.all_distinct(link => (link.relation, link.person.bed))
+  // Everyone who is named has the name, age and trade that their own page gives them.
+  claim result.person == Person.in_bed(empire, bed)
+  claim every link in result.links { link.person == Person.in_bed(empire, link.person.bed) }
 
   var links = List<Link>()
   for i, relation in Relation.all {
@@ -30,9 +39,10 @@ pub fn Dossier.of(empire: Empire, bed: Bed) -> Dossier {
     }
 
     invariant every link in links { Int(link.relation) < i }
+    invariant every link in links { link.person == Person.in_bed(empire, link.person.bed) }
     invariant links.all_distinct(link => (link.relation, link.person.bed))
 
-    links += related(empire, relation, bed).map(other => Link.to(empire, relation, other))
+    links += links_to(empire, relation, related(empire, relation, bed))
   }
 
   Dossier { person: Person.in_bed(empire, bed), address: Address.of(empire, bed), links }
@@ -42,8 +52,20 @@ pub spec fn has_link(links: [Link], relation: Relation, other: Int) -> Bool {
   any link in links { link.relation == relation and link.person.bed == other }
 }
 
+fn links_to(empire: Empire, relation: Relation, beds: [Bed]) -> List<Link> {
+  claim result.size == beds.size
+  claim every i, link in result { link.relation == relation and link.person.bed == beds[i] }
+  claim every link in result { link.person == Person.in_bed(empire, link.person.bed) }
+
+  var links = List<Link>()
+  for bed in beds { links.push(Link.to(empire, relation, bed)) }
+
+  links
+}
+
 fn Link.to(empire: Empire, relation: Relation, bed: Bed) -> Link {
   claim result.relation == relation and result.person.bed == bed
+  claim result.person == Person.in_bed(empire, bed)
 
   person = Person.in_bed(empire, bed)
   address = Address.of(empire, bed)

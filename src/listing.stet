@@ -18,6 +18,42 @@ pub spec fn Entry.is_true(self, empire: Empire, filter: Filter) -> Bool {
     and @matches == door_to_door(empire, filter, @place.beds.from, @place.beds.to)
 }
 
+pub spec fn Listing.is_true(self, empire: Empire, place: Place, filter: Filter) -> Bool {
+  @adds_up()
+    and @total.place == place
+    and @total.is_true(empire, filter)
+    and (every row in @rows { row.is_true(empire, filter) })
+    and @has_each_part_once(empire, place)
+    and @has_each_person_once(empire, place)
+}
+
+// Every count equals the sum of the counts beneath it.
+pub spec fn Listing.adds_up(self) -> Bool {
+  @total.people == @rows.sum(row => row.people) and @total.matches == @rows.sum(row => row.matches)
+}
+
+// The rows are just the place's own parts that aren't empty, and none is listed twice.
+pub spec fn Listing.has_each_part_once(self, empire: Empire, place: Place) -> Bool {
+  (every row in @rows {
+    row.place.is_part_of(place, empire) and (row.people > 0 or row.matches > 0)
+  })
+    and @rows.all_distinct(row => row.place.number)
+    and every part: Place {
+      if part.is_part_of(place, empire) and population(empire, part) > 0 {
+        any row in @rows { row.place == part }
+      }
+    }
+}
+
+// Everyone who lives in the place is counted in exactly one row.
+pub spec fn Listing.has_each_person_once(self, empire: Empire, place: Place) -> Bool {
+  every bed: Bed {
+    if place.holds(bed) and Filter.everyone().admits(occupant(empire, bed)) {
+      @rows.count(row => row.place.holds(bed)) == 1
+    }
+  }
+}
+
 fn Entry.new(empire: Empire, place: Place, filter: Filter) -> Entry {
   require place.beds.to <= bed_count(empire)
   claim result.place == place and result.is_true(empire, filter)
@@ -32,34 +68,7 @@ fn Entry.new(empire: Empire, place: Place, filter: Filter) -> Entry {
 // Empty beds are left out, and rows that have no matches come last.
 pub fn Listing.new(empire: Empire, place: Place, filter: Filter) -> Listing {
   require place.level != :person, place.beds.to <= bed_count(empire)
-
-  // Every count equals the sum of the counts beneath it.
-  claim result.total.people == result.rows.sum(row => row.people)
-  claim result.total.matches == result.rows.sum(row => row.matches)
-
-  // Every count is what going from door to door would find.
-  claim result.total.place == place and result.total.is_true(empire, filter)
-  claim every row in result.rows { row.is_true(empire, filter) }
-
-  // Every row is one of the place's own parts, and isn't empty.
-  claim every row in result.rows { place.parts(empire).has(row.place) }
-  claim every row in result.rows { row.people > 0 or row.matches > 0 }
-
-  // Every part that has people is listed, and none is listed twice.
-  claim every part in place.parts(empire) {
-    if population(empire, part) > 0 {
-      any row in result.rows { row.place == part }
-    }
-  }
-
-  claim result.rows.all_distinct(row => row.place.number)
-
-  // Everyone who lives in the place is counted in exactly one row.
-  claim every bed: Bed {
-    if place.holds(bed) and Filter.everyone().admits(occupant(empire, bed)) {
-      result.rows.count(row => row.place.holds(bed)) == 1
-    }
-  }
+  claim result.is_true(empire, place, filter)
 
   parts = place.parts(empire)
   borders = [Int(place.beds.from)] + parts.map(part => Int(part.beds.to))

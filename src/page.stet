@@ -20,7 +20,27 @@ pub data Portrait { dossier: Dossier, sketch: Sketch }
 // `labels` has one for each of the listing's rows.
 pub data Directory { listing: Listing, labels: List<Text>, profile: Profile? }
 
+// Its table and side panel, or its person and their relations, are the true ones for this place.
+pub spec fn Page.is_true(self, empire: Empire, place: Place, filter: Filter) -> Bool {
+  match @body {
+    :directory(directory) => place.level != :person and directory.is_true(empire, place, filter)
+    :portrait(portrait) =>
+      place.level == :person and portrait.dossier.is_true(empire, place.beds.from)
+  }
+}
+
+pub spec fn Directory.is_true(self, empire: Empire, place: Place, filter: Filter) -> Bool {
+  @listing.is_true(empire, place, filter)
+    and @labels.size == @listing.rows.size
+    and match @profile {
+      some(profile) => profile.is_true(empire, place, filter)
+      none => place.level == :household
+    }
+}
+
 pub fn Page.of(empire: Empire, trail: Trail, filter: Filter) -> Page uses nothing {
+  claim result.is_true(empire, trail[trail.size - 1], filter)
+
   place = trail[trail.size - 1]
   body: Body = if place.level == :person {
     dossier = Dossier.of(empire, place.beds.from)
@@ -41,6 +61,8 @@ pub fn Page.first_beds(self) -> List<Bed> {
 }
 
 fn Directory.of(empire: Empire, place: Place, filter: Filter) -> Directory {
+  claim result.is_true(empire, place, filter)
+
   listing = Listing.new(empire, place, filter)
   names = part_names(empire, place.parts(empire))
   labels = listing.rows.map(row => label(empire, row.place, names[row.place.number - 1]))

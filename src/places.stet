@@ -13,6 +13,9 @@ pub type Place { pub readonly level: Level, pub readonly number: Int, pub readon
   // No border runs through a household.
   claim @level == :person
     or (@beds.from % beds_per_household == 0 and @beds.to % beds_per_household == 0)
+  // No place stands for two households, or two people.
+  claim if @level == :household { @beds.to - @beds.from <= beds_per_household }
+  claim if @level == :person { @beds.to - @beds.from <= 1 }
 
 pub Place is Equal
 
@@ -78,12 +81,18 @@ fn Place.part_weights(self, empire: Empire) -> Weights {
 fn borders_of(size: Size, weights: Weights) -> List<Int> {
   claim result.size == weights.size + 1 and result[0] == 0 and result[weights.size] == size
   claim every i in 1..result.size { result[i - 1] <= result[i] <= size }
+  claim if size == weights.size and every weight in weights { weight == 1 } {
+    every i, border in result { border == i }
+  }
 
   total = weights.sum()
   var borders: List<Int> = [0], passed = 0
   for i, weight in weights {
     invariant passed == weights[..i].sum() and 0 <= passed <= total
     invariant borders.size == i + 1 and borders[0] == 0 and borders[i] == size * passed / total
+    invariant if size == weights.size and every each_weight in weights { each_weight == 1 } {
+      total == size and passed == i and every j, border in borders { border == j }
+    }
 
     passed += weight
     borders.push(size * passed / total)
@@ -95,13 +104,49 @@ fn borders_of(size: Size, weights: Weights) -> List<Int> {
 // The places that hold one another, from the empire down to some place in it.
 pub type Trail = List<Place> where it.size > 0
 
+// The trail starts at the whole empire, and each later place is a part of the one before it.
+pub spec fn leads_down(empire: Empire, trail: [Place]) -> Bool {
+  trail.size > 0
+    and trail[0] == Place.whole(empire)
+    and every i in 1..trail.size { trail[i].is_part_of(trail[i - 1], empire) }
+}
+
+pub spec fn Place.is_part_of(self, whole: Place, empire: Empire) -> Bool {
+  whole.level != :person and whole.parts(empire) returns _ and whole.parts(empire).has(self)
+}
+
+// There's only one way down to a bed, so trails that reach it at the same depth are the same.
+pub proof fn one_way_down(empire: Empire, a: [Place], b: [Place], bed: Bed) {
+  require leads_down(empire, a), leads_down(empire, b), a.size == b.size
+  require a[a.size - 1].holds(bed), b[b.size - 1].holds(bed)
+  decreases a.size
+  claim a == b
+
+  if a.size > 1 { one_way_down(empire, a[..a.size - 1], b[..b.size - 1], bed) }
+}
+
+pub proof fn descends_a_level_at_a_time(empire: Empire, trail: [Place]) {
+  require leads_down(empire, trail)
+  decreases trail.size
+  claim every i, place in trail { Int(place.level) == i and place.beds.to <= bed_count(empire) }
+
+  if trail.size > 1 { descends_a_level_at_a_time(empire, trail[..trail.size - 1]) }
+}
+
 // Returns the trail from the empire down to one bed.
 pub fn trail_to(empire: Empire, bed: Bed) -> Trail {
   require bed < bed_count(empire)
+  claim leads_down(empire, result) and result.size == Level.all.size
+  claim every place in result { place.holds(bed) }
+  claim result[result.size - 1].level == :person and result[result.size - 1].beds.from == bed
 
   var place = Place.whole(empire)
   var trail: Trail = [place]
   while place.level != :person {
+    invariant leads_down(empire, trail) and trail[trail.size - 1] == place
+    invariant trail.size == Int(place.level) + 1
+    invariant every above in trail { above.holds(bed) }
+
     place = place.parts(empire).first_where(part => part.holds(bed))
       else panic("a place's parts cover it")
     trail.push(place)

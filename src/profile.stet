@@ -12,6 +12,11 @@ pub data Share { name: Text, count: Int }
 // The shares are of those whom the filter admits, with the largest first and none empty.
 pub data Profile { description: Text, peoples: List<Share>, trades: List<Share> }
 
+pub spec fn Profile.is_true(self, empire: Empire, place: Place, filter: Filter) -> Bool {
+  is_breakdown(@peoples, empire, place, filter, :people)
+    and is_breakdown(@trades, empire, place, filter, :trade)
+}
+
 // The shares add up to the place's count, and each is the true count of the answer that it names.
 pub spec fn is_breakdown(
   shares: [Share],
@@ -41,10 +46,7 @@ pub spec fn Share.is_true(
 // Returns none for a household, which is small enough to read whole.
 pub fn Profile.of(empire: Empire, place: Place, filter: Filter) -> Profile? {
   claim (result is none) == (place.level is :household | :person)
-  claim if result is some(profile) {
-    is_breakdown(profile.peoples, empire, place, filter, :people)
-      and is_breakdown(profile.trades, empire, place, filter, :trade)
-  }
+  claim if result is some(profile) { profile.is_true(empire, place, filter) }
 
   dice = place.dice(empire).about("description")
   scene = match place.level {

@@ -2,9 +2,11 @@
 // step, from the empire and the trail alone, so nothing that was seen before can affect it.
 import ./census { Bed, find, rank }
 import ./dice { Dice }
+import ./dossier { has_link }
 import ./empire { Empire }
+import ./kin { inverse, Relation }
 import ./page { Page }
-import ./places { Place, Trail, trail_to }
+import ./places { leads_down, Place, Trail, trail_to }
 import ./traits { Answer, Filter, Question }
 
 // A page that was left, and where the row that was selected on it leads.
@@ -18,8 +20,37 @@ pub type Tour {
   pub readonly selected: Size = 0,
   history: List<Stop> = [],
 }
-  // The page is the same whatever route or order led to it.
+  // The page doesn't depend on what was opened before it, and its counts and relations are true.
   claim @page == Page.of(@empire, @trail, @filter)
+  claim @page.is_true(@empire, @trail[@trail.size - 1], @filter)
+  // The places above it are the true ones, however it was reached. So are those of earlier pages.
+  claim leads_down(@empire, @trail)
+  claim every stop in @history { leads_down(@empire, stop.trail) }
+  // No key makes the filter count empty beds.
+  claim @filter.is_of_people()
+
+// A place or a person is the same whatever route or order led there. Two tours are at the same
+// place if they're at the same level, and some bed is in both of their places.
+pub proof fn is_the_same_by_any_route(a: Tour, b: Tour, bed: Bed) {
+  require a.empire == b.empire, a.filter == b.filter
+  require a.here().level == b.here().level, a.here().holds(bed), b.here().holds(bed)
+  claim a.trail == b.trail and a.page == b.page
+
+  places.descends_a_level_at_a_time(a.empire, a.trail)
+  places.descends_a_level_at_a_time(b.empire, b.trail)
+  places.one_way_down(a.empire, a.trail, b.trail, bed)
+}
+
+// If one person's page names another, the other's page names them back.
+pub proof fn pages_name_each_other(a: Tour, b: Tour, relation: Relation) {
+  require a.empire == b.empire
+  claim if a.page.body is :portrait(own) and b.page.body is :portrait(other) {
+    has_link(own.dossier.links, relation, other.dossier.person.bed)
+      == has_link(other.dossier.links, inverse(relation), own.dossier.person.bed)
+  }
+
+  kin.relations_are_mutual(a.empire, relation, a.here().beds.from, b.here().beds.from)
+}
 
 pub fn Tour.new(take empire: Empire) -> Tour {
   (filter, trail): (Filter, Trail) = (Filter.everyone(), [Place.whole(empire)])
@@ -32,13 +63,27 @@ pub fn Tour.select(edit self, row: Size) { @selected = row }
 
 // Goes down to the selected place, or across to the selected relative or partner.
 pub fn Tour.open_selected(edit self) {
+  claim @empire == old @empire and @filter == old @filter
+  claim match (old @page).body {
+    :directory(directory) => @here() == directory.listing.rows[old @selected].place
+    :portrait(portrait) => @is_at_person(portrait.dossier.links[old @selected].person.bed)
+  }
+
   match @page.body {
     :directory(directory) => @visit(@trail + [directory.listing.rows[@selected].place])
     :portrait(_) => @visit_person(@selected_bed())
   }
 }
 
-pub fn Tour.visit_person(edit self, bed: Bed) { @visit(trail_to(@empire, bed)) }
+pub spec fn Tour.is_at_person(self, bed: Int) -> Bool {
+  @trail[@trail.size - 1].level == :person and @trail[@trail.size - 1].beds.from == bed
+}
+
+pub fn Tour.visit_person(edit self, bed: Bed) {
+  claim @is_at_person(bed) and @empire == old @empire and @filter == old @filter
+
+  @visit(trail_to(@empire, bed))
+}
 
 // Visits one of those whom the filter admits here, or anywhere if a person's page is open. `dice`
 // choose which. Returns false if there's nobody to choose.
@@ -73,11 +118,16 @@ pub fn Tour.go_back(edit self) {
 }
 
 pub fn Tour.visit(edit self, take trail: Trail) {
+  proved require leads_down(@empire, trail)
+
   @history.push(Stop { trail: @trail, selected: @selected_bed() })
   @turn_to(trail, @filter)
 }
 
 fn Tour.turn_to(edit self, take trail: Trail, filter: Filter) {
+  proved require leads_down(@empire, trail) and filter.is_of_people()
+  claim @trail == old trail and @filter == filter and @empire == old @empire
+
   @page = Page.of(@empire, trail, filter)
   (@trail, @filter, @selected) = (trail, filter, 0)
 }
@@ -90,6 +140,8 @@ fn Tour.select_bed(edit self, bed: Bed) {
 
 // Steps through a question's answers, with "any" between the last and the first.
 pub fn Tour.cycle_filter(edit self, question: Question, step: Int) {
+  proved require question != :presence
+
   any_answer = @empire.last_answer(question) + 1
   next = ((@filter.answer(question) else any_answer) + step).floor_mod(any_answer + 1)
   answer: Answer? = if next == any_answer { none } else { next }
@@ -100,6 +152,8 @@ pub fn Tour.clear_filter(edit self) { @set_filter(Filter.everyone()) }
 
 // The selection stays on its place, unless nobody there matches any more.
 fn Tour.set_filter(edit self, filter: Filter) {
+  proved require filter.is_of_people()
+
   bed = @selected_bed()
   @turn_to(@trail, filter)
   @select_bed(bed)

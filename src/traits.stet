@@ -53,6 +53,8 @@ pub fn Filter.admits(self, traits: Traits) -> Bool {
   every i in 0..question_count { @wanted[i] is none or @wanted[i] == traits.answers[i] }
 }
 
+pub spec fn Filter.is_of_people(self) -> Bool { @answer(:presence) == Int(Presence.occupied) }
+
 test "a filter admits those who give every answer that it wants" {
   left_handed = Filter.everyone().with_answer(:hand, Int(Hand.left))
   expect left_handed.admits(Traits { answers: [3, 1, 0, 2, 9, 1, 1] })

@@ -12,7 +12,7 @@ proof fn siblings_are_mutual(empire: Empire) {
   }
 }
 
-proof fn relations_are_mutual(empire: Empire, relation: Relation, bed: Bed, other: Bed) {
+pub proof fn relations_are_mutual(empire: Empire, relation: Relation, bed: Bed, other: Bed) {
   claim is_related(empire, relation, bed, other)
     == is_related(empire, inverse(relation), other, bed)
 
