@@ -26,6 +26,9 @@
   name of the head of the house. Nobody changes their name at marriage.
 - Grown siblings are of one people and generation, and partners of one trade and generation. A child's
   relatives elsewhere are aunts, uncles and cousins. The parents of grown people aren't recorded.
+- If all of someone's partners would live in their own town, they get one more: the next person of
+  their trade and generation beyond that town. Both sketches say "also deals with".
+- A cousin on both sides of the family is listed once.
 - Under a filter, rows with no matches are dimmed and go last. The filter stays set while you move,
   and doesn't hide anyone's kin.
 - On a person's page, `r` picks from the whole empire.

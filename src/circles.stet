@@ -4,6 +4,8 @@
 // The line is folded into twelve rows, and each row is shuffled. A circle takes every third, fourth
 // or sixth row of one column. Its members are therefore about a sixth of the line apart or more,
 // which is what puts them in different towns.
+part proofs/circles
+
 import ./dice { Dice }
 import ./shuffle { Shuffle }
 
@@ -44,6 +46,49 @@ pub fn Line.circle_with(self, rank: Size) -> List<Size> {
   }
 
   members
+}
+
+// Everyone in a circle with this one has a rank from `from` up to `to`.
+pub spec fn Line.encloses(self, from: Int, to: Int, rank: Size) -> Bool {
+  opaque
+
+  claim if result { from <= rank < to }
+
+  rank < @size and every other in 0..@size {
+    if @circle_of(other) == @circle_of(rank) { from <= other < to }
+  }
+}
+
+pub fn Line.is_enclosed(self, from: Int, to: Int, rank: Size) -> Bool {
+  require rank < @size
+  claim result == @encloses(from, to, rank)
+
+  members = @circle_with(rank)
+  stray = members.first_where(member => not (from <= member < to)) else return true
+  prove members.has(stray) and @circle_of(stray) == @circle_of(rank)
+  false
+}
+
+// No circle fits in this many ranks, which is about five twelfths of the line.
+pub fn Line.too_few_for_a_circle(self) -> Int { @size / full_rows * 5 }
+
+// Returns the ranks whose whole circle is from `from` up to `to`.
+pub fn Line.enclosed(self, from: Size, to: Size) -> List<Size> {
+  require from <= to <= @size
+  claim every rank: Size { result.has(rank) == @encloses(from, to, rank) }
+
+  proof @circles_are_wide(from, to)
+  if to - from <= @too_few_for_a_circle() { return [] }
+  var found = List<Size>()
+  for rank in from..to {
+    invariant every other: Size {
+      found.has(other) == (other < rank and @encloses(from, to, other))
+    }
+
+    if @is_enclosed(from, to, rank) { found.push(rank) }
+  }
+
+  found
 }
 
 // Returns the dice for whatever a circle's members have in common.

@@ -18,3 +18,11 @@ test "in a long line, a circle's members are far apart" (rank: u16) {
 test "someone who is alone in a line is alone in a circle" {
   expect Line { dice: Dice.new("line"), size: 1 }.circle_with(0) == [0]
 }
+
+test "a stretch of the line encloses just the circles that lie in it" (size: u8, a: u8, b: u8) {
+  line = Line { dice: Dice.new("line"), size: size % 60 + 1 }
+  (from, to) = (a % (line.size + 1) / 3, line.size - b % (line.size + 1) / 3)
+  expect line.enclosed(from, to) == List
+    .filled_by(line.size, rank => Size(rank))
+    .filter(rank => line.circle_with(rank).all(member => from <= member < to))
+}

@@ -1,7 +1,8 @@
 // Everyone whom a person names. Those at home follow from the household's layout, grown siblings
-// and partners from ties, and the wider family from putting those together.
+// and partners from ties and agents, and the wider family from putting those together.
 part proofs/kin
 
+import ./agents { agent_of, clients_of, has_agent }
 import ./census { Bed, bed_count, occupant, traits_of }
 import ./empire { Empire }
 import ./layouts { beds_per_household, member_at, Role }
@@ -100,6 +101,21 @@ fn siblings(empire: Empire, bed: Bed) -> List<Bed> {
   at_home(empire, :sibling, bed) + far
 }
 
+spec fn are_partners(empire: Empire, bed: Int, other: Int) -> Bool {
+  are_tied(empire, :business, bed, other)
+    or has_agent(empire, bed, other)
+    or has_agent(empire, other, bed)
+}
+
+fn partners(empire: Empire, bed: Bed) -> List<Bed> {
+  proved require is_person(empire, bed)
+  claim every other: Bed { result.has(other) == are_partners(empire, bed, other) }
+
+  var found = tied_to(empire, :business, bed) + clients_of(empire, bed)
+  if agent_of(empire, bed) is some(agent) { found.push(agent) }
+  found
+}
+
 spec fn is_parents_sibling(empire: Empire, bed: Int, other: Int) -> Bool {
   any parent: Bed {
     is_at_home(empire, :parent, bed, parent) and are_siblings(empire, parent, other)
@@ -135,7 +151,7 @@ pub spec fn is_related(empire: Empire, relation: Relation, bed: Int, other: Int)
   match relation {
     :spouse | :parent | :child | :housemate => is_at_home(empire, relation, bed, other)
     :sibling => are_siblings(empire, bed, other)
-    :partner => are_tied(empire, :business, bed, other)
+    :partner => are_partners(empire, bed, other)
     :parents_sibling => is_parents_sibling(empire, bed, other)
     :siblings_child => any parent: Bed {
       are_siblings(empire, bed, parent) and is_at_home(empire, :child, parent, other)
@@ -158,7 +174,7 @@ pub fn related(empire: Empire, relation: Relation, bed: Bed) -> List<Bed> {
   found = match relation {
     :spouse | :parent | :child | :housemate => at_home(empire, relation, bed)
     :sibling => siblings(empire, bed)
-    :partner => tied_to(empire, :business, bed)
+    :partner => partners(empire, bed)
     :parents_sibling => parents_siblings(empire, bed)
     :siblings_child => children_of(empire, siblings(empire, bed))
     :cousin => children_of(empire, parents_siblings(empire, bed))

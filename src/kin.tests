@@ -1,5 +1,5 @@
 import ./places { trail_to }
-import ./samples { full_empire, small_empire, someone }
+import ./samples { full_empire, numbered_empire, small_empire, someone }
 
 fn town_of(empire: Empire, bed: Bed) -> Bed { trail_to(empire, bed)[2].beds.from }
 
@@ -41,4 +41,16 @@ test "a cousin on both sides is named once" {
   empire = full_empire()
   expect related(empire, :cousin, 1_634_270) == [4_461_206, 4_461_207, 4_461_208, 6_835_742]
   expect related(empire, :cousin, 6_835_742) == [1_634_270, 4_461_206, 4_461_207, 4_461_208]
+}
+
+// A search of some 35 million seeds found these. The town is the empire's first in the last two.
+test "someone whose whole circle lives in their town has a partner elsewhere, who names them back" {
+  (seed, bed) =
+    each(("3664903", 788_455), ("46771419", 5_413_651), ("8801012", 348), ("65055941", 4818))
+  empire = numbered_empire(seed, 1, 30)
+  home = town_of(empire, bed)
+  expect tied_to(empire, :business, bed).all(other => town_of(empire, other) == home)
+
+  far = related(empire, :partner, bed).filter(other => town_of(empire, other) != home)
+  expect far.size == 1 and related(empire, :partner, far[0]).has(bed)
 }

@@ -133,6 +133,34 @@ pub proof fn descends_a_level_at_a_time(empire: Empire, trail: [Place]) {
   if trail.size > 1 { descends_a_level_at_a_time(empire, trail[..trail.size - 1]) }
 }
 
+pub spec fn Place.is_town_of(self, empire: Empire) -> Bool {
+  opaque
+
+  any province: Place {
+    province.is_part_of(Place.whole(empire), empire) and @is_part_of(province, empire)
+  }
+}
+
+pub proof fn towns_never_overlap(empire: Empire) {
+  claim every a: Place, b: Place, bed: Bed {
+    if a.is_town_of(empire) and b.is_town_of(empire) and a.holds(bed) and b.holds(bed) { a == b }
+  }
+}
+
+pub fn town_of(empire: Empire, bed: Bed) -> Place {
+  require bed < bed_count(empire)
+  claim result.is_town_of(empire) and result.level == :town
+  claim result.holds(bed) and result.beds.to <= bed_count(empire)
+
+  Place.whole(empire).part_holding(empire, bed).part_holding(empire, bed)
+}
+
+fn Place.part_holding(self, empire: Empire, bed: Bed) -> Place {
+  claim result.is_part_of(self, empire) and result.holds(bed)
+
+  @parts(empire).first_where(part => part.holds(bed)) else panic("a place's parts cover it")
+}
+
 // Returns the trail from the empire down to one bed.
 pub fn trail_to(empire: Empire, bed: Bed) -> Trail {
   require bed < bed_count(empire)
@@ -147,8 +175,7 @@ pub fn trail_to(empire: Empire, bed: Bed) -> Trail {
     invariant trail.size == Int(place.level) + 1
     invariant every above in trail { above.holds(bed) }
 
-    place = place.parts(empire).first_where(part => part.holds(bed))
-      else panic("a place's parts cover it")
+    place = place.part_holding(empire, bed)
     trail.push(place)
   }
 

@@ -68,10 +68,24 @@ fn family(dossier: Dossier) -> Text {
 
 fn business(empire: Empire, dossier: Dossier) -> Text {
   person = dossier.person
-  partners = dossier.links_of(:partner).map(link => "{link.person.name()} in {link.town}")
-  ventures = if person.role == :child { lore.schemes } else { lore.ventures }
-  venture = membership(empire, :business, person.bed).dice.pick(ventures)
-  "{person.given_name} is in business with {listed(partners)}. Together they {venture}."
+  circle = membership(empire, :business, person.bed).dice
+
+  // An agent or a client has no part in the circle's venture.
+  var partners = List<Text>(), others = List<Text>()
+  for link in dossier.links_of(:partner) {
+    name = "{link.person.name()} in {link.town}"
+    is_in_circle = membership(empire, :business, link.person.bed).dice == circle
+    if is_in_circle { partners.push(name) } else { others.push(name) }
+  }
+
+  venture = circle.pick(if person.role == :child { lore.schemes } else { lore.ventures })
+  dealings = if others.is_empty() {
+    ""
+  } else {
+    " {person.given_name} also deals with {listed(others)}."
+  }
+
+  "{person.given_name} is in business with {listed(partners)}. Together they {venture}.{dealings}"
 }
 
 fn located(link: Link) -> Text { "{link.title} {link.person.given_name} in {link.town}" }

@@ -1,5 +1,5 @@
 import ./census
-import ./samples { full_empire, someone }
+import ./samples { full_empire, numbered_empire, someone }
 
 fn sketch_text(empire: Empire, bed: census.Bed) -> Text {
   sketch = Sketch.of(empire, Dossier.of(empire, bed))
@@ -18,6 +18,18 @@ test "partners name each other, and tell the same story" (seed: u8, draw: u32) {
   expect own.contains(partner.name()) and theirs.contains(dossier.person.name())
   expect last_sentence(own) == last_sentence(theirs)
   expect not own.contains("[")
+}
+
+test "an agent and their clients name each other, apart from their own circles" {
+  empire = numbered_empire("3664903", 1, 30)
+  client = Dossier.of(empire, 788_455)
+  agent = client.links_of(:partner)[1].person
+  expect sketch_text(empire, client.person.bed).ends_with(
+    "Pelwen is in business with Paira Braiddick in Denennick. Together they are doing well, and "
+      + "find it suspicious. Pelwen also deals with Llythan Gathellan in Pyraig."
+  )
+  expect last_sentence(sketch_text(empire, agent.bed))
+    == "Llythan also deals with {client.person.name()} in Denennick and Paira Braiddick in Denennick."
 }
 
 // Someone who printed this sketch must find the same person there with any later version.

@@ -25,7 +25,14 @@ pub fn Pool.filter(self) -> Filter {
   Filter.everyone().with_answer(@tie.shared, @shared).with_answer(:age, @age)
 }
 
-fn Pool.dice(self, empire: Empire) -> Dice { empire.dice.about(@tie.name).at(@shared).at(@age) }
+// How many of the pool sleep before this bed.
+pub spec fn Pool.before(self, empire: Empire, bed: Int) -> Int {
+  door_to_door(empire, @filter(), 0, bed)
+}
+
+pub spec fn Pool.size(self, empire: Empire) -> Int { @before(empire, bed_count(empire)) }
+
+pub fn Pool.dice(self, empire: Empire) -> Dice { empire.dice.about(@tie.name).at(@shared).at(@age) }
 
 pub spec fn is_person(empire: Empire, bed: Int) -> Bool {
   0 <= bed < bed_count(empire) and Filter.everyone().admits(occupant(empire, bed))
@@ -52,9 +59,9 @@ pub spec fn circle_at(empire: Empire, pool: Pool, bed: Int) -> Circle? {
 }
 
 // Where someone stands in the line of their pool.
-data Standing { pool: Pool, line: Line, rank: Size }
+pub data Standing { pool: Pool, line: Line, rank: Size }
 
-fn Standing.of(empire: Empire, tie: Tie, bed: Bed) -> Standing {
+pub fn Standing.of(empire: Empire, tie: Tie, bed: Bed) -> Standing {
   pool = Pool.of(tie, census.traits_of(empire, bed))
   size = census.rank(empire, pool.filter(), bed_count(empire))
   line = Line { dice: pool.dice(empire), size }

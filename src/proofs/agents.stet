@@ -1,0 +1,50 @@
+part of agents
+
+// One of the pool lives in a place just if their rank is among the place's ranks.
+proof fn ranks_follow_beds(empire: Empire, pool: Pool, place: Place) {
+  claim every bed: Bed {
+    if pool.filter().admits(occupant(empire, bed)) {
+      place.holds(bed)
+        == (pool.before(empire, place.beds.from)
+          <= pool.before(empire, bed)
+          < pool.before(empire, place.beds.to))
+    }
+  }
+
+  ties.ranks_are_distinct(empire, pool.filter())
+}
+
+proof fn clients_live_with_previous(empire: Empire, agent: Bed, previous: Bed, town: Place) {
+  spec pool = pool_at(empire, agent)
+  spec own = pool.before(empire, agent)
+
+  require is_person(empire, agent),
+    previous < bed_count(empire),
+    pool.filter().admits(occupant(empire, previous))
+  require pool.before(empire, previous) + 1 == if own == 0 { pool.size(empire) } else { own }
+  require town.is_town_of(empire), town.holds(previous), town.beds.to <= bed_count(empire)
+
+  claim every client: Bed {
+    has_agent(empire, client, agent)
+      == (not town.holds(agent)
+        and client < bed_count(empire)
+        and pool.filter().admits(occupant(empire, client))
+        and is_homebound(empire, pool, town, client))
+  }
+
+  places.towns_never_overlap(empire)
+  ties.pool_is_its_filter(pool)
+  ties.ranks_are_distinct(empire, pool.filter())
+  ranks_follow_beds(empire, pool, town)
+  prove every other: Place {
+    if pool.before(empire, other.beds.from)
+        <= pool.before(empire, previous)
+        < pool.before(empire, other.beds.to) {
+      other.holds(previous)
+    }
+  } by {
+    ranks_follow_beds(empire, pool, other)
+  }
+
+  prove if not town.holds(agent) { first_beyond(empire, pool, town) == own }
+}
