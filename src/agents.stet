@@ -4,10 +4,9 @@
 part proofs/agents
 
 import ./census { Bed, bed_count, find, occupant, rank }
-import ./circles { Line }
 import ./empire { Empire }
 import ./places { Place, town_of }
-import ./ties { is_person, Pool, Standing }
+import ./ties { is_homebound, is_person, Pool, Standing }
 
 pub spec fn has_agent(empire: Empire, client: Int, agent: Int) -> Bool {
   opaque
@@ -19,24 +18,13 @@ pub spec fn has_agent(empire: Empire, client: Int, agent: Int) -> Bool {
       town.is_town_of(empire)
         and town.beds.from <= client < town.beds.to
         and not (town.beds.from <= agent < town.beds.to)
-        and is_homebound(empire, pool_at(empire, client), town, client)
+        and is_homebound(empire, pool_at(empire, client), town.beds, client)
         and pool_at(empire, client).before(empire, agent)
           == first_beyond(empire, pool_at(empire, client), town)
     }
 }
 
 pub spec fn pool_at(empire: Empire, bed: Int) -> Pool { Pool.of(:business, occupant(empire, bed)) }
-
-// This person's whole circle lives in the town.
-pub spec fn is_homebound(empire: Empire, pool: Pool, town: Place, bed: Int) -> Bool {
-  (size, own) = (pool.size(empire), pool.before(empire, bed))
-  0 <= own < size <= bed_count(empire)
-    and Line { dice: pool.dice(empire), size }.encloses(
-      pool.before(empire, town.beds.from),
-      pool.before(empire, town.beds.to),
-      own,
-    )
-}
 
 // The rank of the first of the pool after the town. The line goes round from its end to its start.
 pub spec fn first_beyond(empire: Empire, pool: Pool, town: Place) -> Int {

@@ -6,7 +6,8 @@ import ./agents { agent_of, clients_of, has_agent }
 import ./census { Bed, bed_count, occupant, traits_of }
 import ./empire { Empire }
 import ./layouts { beds_per_household, member_at, Role }
-import ./ties { are_tied, is_person, tied_to }
+import ./places { Place }
+import ./ties { are_tied, is_homebound, is_person, Pool, tied_to }
 import ./traits { Filter, Traits }
 
 // What someone is to the person who names them.
@@ -201,4 +202,47 @@ pub proof fn names_only_people(empire: Empire, relation: Relation, bed: Bed, oth
   claim if related(empire, relation, bed) returns named and named.has(other) {
     is_person(empire, other)
   }
+}
+
+// Everyone has a partner in another town, unless their town holds everyone of their trade and
+// generation.
+pub proof fn has_a_partner_in_another_town(empire: Empire, bed: Bed, town: Place) {
+  spec pool = Pool.of(:business, occupant(empire, bed))
+
+  require is_person(empire, bed), town.is_town_of(empire), town.holds(bed)
+  require pool.living_in(empire, town.beds) < pool.size(empire)
+
+  claim any other: Bed {
+    is_related(empire, :partner, bed, other) and not town.holds(other)
+  }
+
+  if is_homebound(empire, pool, town.beds, bed) {
+    agents.the_homebound_have_an_agent(empire, bed, town)
+  } else {
+    ties.is_tied_beyond(empire, :business, bed, town.beds)
+  }
+}
+
+// Every grown person has a sibling in another town, who is an aunt or uncle to their children,
+// unless their town holds over five twelfths of their people and generation.
+pub proof fn has_a_relative_in_another_town(empire: Empire, bed: Bed, town: Place) {
+  spec pool = Pool.of(:blood, occupant(empire, bed))
+
+  require is_person(empire, bed), town.is_town_of(empire), town.holds(bed)
+  require not occupant(empire, bed).lives_with_parents()
+  require pool.living_in(empire, town.beds) <= pool.size(empire) / 12 * 5
+
+  claim any other: Bed {
+    is_related(empire, :sibling, bed, other) and not town.holds(other)
+  }
+
+  claim every child: Bed {
+    if is_related(empire, :parent, child, bed) {
+      any other: Bed {
+        is_related(empire, :parents_sibling, child, other) and not town.holds(other)
+      }
+    }
+  }
+
+  ties.is_tied_beyond_a_small_share(empire, :blood, bed, town.beds)
 }

@@ -1,5 +1,7 @@
+import ./census { find, rank }
+import ./traits { Question }
 import ./places { trail_to }
-import ./samples { full_empire, numbered_empire, small_empire, someone }
+import ./samples { AnyCharter, full_empire, numbered_empire, small_empire, someone }
 
 fn town_of(empire: Empire, bed: Bed) -> Bed { trail_to(empire, bed)[2].beds.from }
 
@@ -19,6 +21,20 @@ test "in a small empire, everyone who is named names back" {
 test "everyone has a relative and a partner in another town" (seed: u8, draw: u32) {
   empire = full_empire("{seed}")
   bed = someone(empire, draw)
+  home = town_of(empire, bed)
+  relatives = related(empire, :sibling, bed) + related(empire, :parents_sibling, bed)
+  expect relatives.any(other => town_of(empire, other) != home)
+  expect related(empire, :partner, bed).any(other => town_of(empire, other) != home)
+}
+
+test "the rarest have a relative and a partner in another town, under any charter" (
+  charter: AnyCharter,
+  draw: u8,
+) {
+  empire = charter.empire()
+  question = each(Question.people, :trade)
+  rarest = Filter.everyone().with_answer(question, empire.last_answer(question))
+  bed = find(empire, rarest, (rank(empire, rarest, bed_count(empire)) - 1) * draw / 255)
   home = town_of(empire, bed)
   relatives = related(empire, :sibling, bed) + related(empire, :parents_sibling, bed)
   expect relatives.any(other => town_of(empire, other) != home)

@@ -136,6 +136,8 @@ pub proof fn descends_a_level_at_a_time(empire: Empire, trail: [Place]) {
 pub spec fn Place.is_town_of(self, empire: Empire) -> Bool {
   opaque
 
+  claim if result { @level == :town and @beds.to <= bed_count(empire) }
+
   any province: Place {
     province.is_part_of(Place.whole(empire), empire) and @is_part_of(province, empire)
   }
@@ -149,8 +151,7 @@ pub proof fn towns_never_overlap(empire: Empire) {
 
 pub fn town_of(empire: Empire, bed: Bed) -> Place {
   require bed < bed_count(empire)
-  claim result.is_town_of(empire) and result.level == :town
-  claim result.holds(bed) and result.beds.to <= bed_count(empire)
+  claim result.is_town_of(empire) and result.holds(bed)
 
   Place.whole(empire).part_holding(empire, bed).part_holding(empire, bed)
 }

@@ -3,7 +3,7 @@
 // order of its beds, the line is divided into circles, and a circle's members are tied.
 part proofs/ties
 
-import ./census { Bed, bed_count, door_to_door, occupant }
+import ./census { Bed, bed_count, Beds, door_to_door, occupant }
 import ./circles { Circle, Line }
 import ./dice { Dice }
 import ./empire { Empire }
@@ -32,6 +32,10 @@ pub spec fn Pool.before(self, empire: Empire, bed: Int) -> Int {
 
 pub spec fn Pool.size(self, empire: Empire) -> Int { @before(empire, bed_count(empire)) }
 
+pub spec fn Pool.living_in(self, empire: Empire, beds: Beds) -> Int {
+  door_to_door(empire, @filter(), beds.from, beds.to)
+}
+
 pub fn Pool.dice(self, empire: Empire) -> Dice { empire.dice.about(@tie.name).at(@shared).at(@age) }
 
 pub spec fn is_person(empire: Empire, bed: Int) -> Bool {
@@ -56,6 +60,17 @@ pub spec fn circle_at(empire: Empire, pool: Pool, bed: Int) -> Circle? {
   } else {
     none
   }
+}
+
+// This person's whole circle sleeps in these beds.
+pub spec fn is_homebound(empire: Empire, pool: Pool, beds: Beds, bed: Int) -> Bool {
+  (size, own) = (pool.size(empire), pool.before(empire, bed))
+  0 <= own < size <= bed_count(empire)
+    and Line { dice: pool.dice(empire), size }.encloses(
+      pool.before(empire, beds.from),
+      pool.before(empire, beds.to),
+      own,
+    )
 }
 
 // Where someone stands in the line of their pool.

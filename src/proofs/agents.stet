@@ -29,7 +29,7 @@ proof fn clients_live_with_previous(empire: Empire, agent: Bed, previous: Bed, t
       == (not town.holds(agent)
         and client < bed_count(empire)
         and pool.filter().admits(occupant(empire, client))
-        and is_homebound(empire, pool, town, client))
+        and is_homebound(empire, pool, town.beds, client))
   }
 
   places.towns_never_overlap(empire)
@@ -47,4 +47,22 @@ proof fn clients_live_with_previous(empire: Empire, agent: Bed, previous: Bed, t
   }
 
   prove if not town.holds(agent) { first_beyond(empire, pool, town) == own }
+}
+
+// Someone whose circle is all in their town has an agent elsewhere, unless their whole pool is too.
+pub proof fn the_homebound_have_an_agent(empire: Empire, bed: Bed, town: Place) {
+  spec pool = pool_at(empire, bed)
+
+  require is_person(empire, bed),
+    town.is_town_of(empire),
+    town.holds(bed),
+    town.beds.to <= bed_count(empire)
+  require is_homebound(empire, pool, town.beds, bed),
+    pool.living_in(empire, town.beds) < pool.size(empire)
+
+  claim any agent: Bed { has_agent(empire, bed, agent) and not town.holds(agent) }
+
+  ties.pool_is_its_filter(pool)
+  ranks_follow_beds(empire, pool, town)
+  ties.every_rank_is_taken(empire, pool, first_beyond(empire, pool, town), bed_count(empire))
 }

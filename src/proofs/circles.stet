@@ -34,3 +34,18 @@ proof fn Line.has_a_member_in_row(self, from: Size, to: Size, rank: Size, row: S
   prove member < @size and member / @columns() == row and member % @columns() == offset
   prove @circle_of(member) == @circle_of(rank)
 }
+
+// Someone in a circle with this one whose rank is outside `from..to`.
+pub spec fn Line.stray(self, from: Int, to: Int, rank: Size) -> Int? {
+  opaque
+
+  require rank < @size
+  claim match result {
+    some(other) =>
+      0 <= other < @size and @circle_of(other) == @circle_of(rank) and not (from <= other < to)
+    none => @encloses(from, to, rank)
+  }
+
+  range_list(0, @size)
+    .first_where(other => @circle_of(other) == @circle_of(rank) and not (from <= other < to))
+}
