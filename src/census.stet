@@ -38,6 +38,15 @@ pub spec fn giving(
   )
 }
 
+// How the peoples and trades are spelled doesn't change who sleeps in any bed.
+pub proof fn spelling_moves_nobody(a: Empire, b: Empire, bed: Bed) {
+  require a.is_shaped_like(b)
+  claim occupant(a, bed) == occupant(b, bed)
+
+  Cohort.of_seat(a, bed % beds_per_household)
+    .is_dealt_whatever_the_spelling(a, b, bed / beds_per_household)
+}
+
 pub fn traits_of(empire: Empire, bed: Bed) -> Traits {
   require bed < bed_count(empire)
   claim result == occupant(empire, bed)

@@ -13,6 +13,24 @@ pub fn Empire.new(take charter: Charter) -> Empire {
   Empire { charter, dice, households: dice.about("size").between(1_600_000, 3_400_000) }
 }
 
+// The two may differ only in how their peoples and trades are spelled.
+pub spec fn Empire.is_shaped_like(self, other: Empire) -> Bool {
+  @dice == other.dice
+    and @households == other.households
+    and @charter.peoples.size == other.charter.peoples.size
+    and @charter.trades.size == other.charter.trades.size
+}
+
+pub proof fn seed_and_sizes_give_the_shape(a: Charter, b: Charter) {
+  require a.seed == b.seed, a.peoples.size == b.peoples.size, a.trades.size == b.trades.size
+  claim Empire.new(a).is_shaped_like(Empire.new(b))
+}
+
+pub proof fn sieves_ignore_spelling(a: Empire, b: Empire, choice: Choice, size: Count) {
+  require a.is_shaped_like(b)
+  claim a.sieve(choice, size) == b.sieve(choice, size)
+}
+
 pub fn Empire.last_answer(self, question: Question) -> Answer {
   match question {
     :people => @charter.peoples.size - 1

@@ -7,7 +7,10 @@ import ./listing { Entry }
 import ./lore
 import ./places { trail_to }
 import ./profile { Share }
-import ./samples { full_empire, left_handed_bell_founders, numbered_empire }
+import ./samples {
+  AnyCharter, full_empire, left_handed_bell_founders, numbered, numbered_empire, some_filter,
+  someone,
+}
 
 table Pinned | fingerprint: Str {
   sample     | "18351051586979901898"
@@ -123,4 +126,37 @@ test "no phrase has been added, moved or reworded" {
   of_circles = lore.family_matters + lore.ventures + lore.schemes
   of_places = lore.landscapes + lore.sites + lore.street_scenes
   expect fingerprint(of_people + of_circles + of_places) == "9171547890843066687"
+}
+
+// The new names are longer, and sort the other way.
+fn respelled(empire: Empire) -> Empire {
+  charter = empire.charter
+  peoples = List.filled_by(charter.peoples.size, i => "Élder Kin {99 - i}").join(",")
+  trades = List.filled_by(charter.trades.size, i => "odd-jobber {99 - i}").join(",")
+  Empire.new(Draft { seed: charter.seed, peoples, trades }.parse())
+}
+
+// A street may be named after a trade, so the names of streets are left out.
+fn without_spelling(page: Page) -> (List<Text>, Listing?, List<Person>, List<Text>) {
+  names = copy page.names.first_items(3)
+  match page.body {
+    :directory(directory) => (names, directory.listing, [], [])
+    :portrait(Portrait { dossier, sketch }) => {
+      people = [dossier.person] + dossier.links.map(link => link.person)
+      (names, none, people, [sketch.title] + sketch.paragraphs[1..])
+    }
+  }
+}
+
+test "respelling the peoples and trades changes no place, count, person or story" (
+  charter: AnyCharter,
+  draw: u32,
+) {
+  set_time_limit(120s)
+  empire = charter.empire()
+  (trail, filter) = (trail_to(empire, someone(empire, draw)), some_filter(empire, draw))
+  for size in [draw % 5 + 1, 6] {
+    expect without_spelling(Page.of(respelled(empire), copy trail[..size], filter))
+      == without_spelling(Page.of(empire, copy trail[..size], filter))
+  }
 }

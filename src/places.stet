@@ -55,6 +55,12 @@ pub fn Place.parts(self, empire: Empire) -> List<Place> {
   })
 }
 
+// How the peoples and trades are spelled moves no border.
+pub proof fn spelling_moves_no_border(a: Empire, b: Empire, place: Place) {
+  require a.is_shaped_like(b), place.level != :person
+  claim Place.whole(a) == Place.whole(b) and place.parts(a) == place.parts(b)
+}
+
 type Weight = Int where 1 <= it <= 1 << 20
 type Weights = List<Weight> where it.size > 0
 

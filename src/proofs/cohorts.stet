@@ -101,3 +101,22 @@ proof fn Cohort.is_counted_in_parts_between(
     parts.sieve.keeps_each_item_at_most_once(borders[i], borders[j])
   }
 }
+
+pub proof fn Cohort.is_dealt_whatever_the_spelling(self, a: Empire, b: Empire, position: Int) {
+  require a.is_shaped_like(b)
+  decreases @doubt()
+  claim @dealt(a, position) == @dealt(b, position)
+
+  if @open_question() is some(question) {
+    (first, last) = (@first.answer(question), @last.answer(question))
+    empire.sieves_ignore_spelling(
+      a,
+      b,
+      Choice { seat: @seat, settled: @first, question, first, middle: (first + last) / 2, last },
+      @size,
+    )
+    Division { sieve, kept, passed } = @divide(a, question)
+    kept.is_dealt_whatever_the_spelling(a, b, sieve.rank(position))
+    passed.is_dealt_whatever_the_spelling(a, b, position - sieve.rank(position))
+  }
+}
