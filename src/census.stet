@@ -47,6 +47,16 @@ pub proof fn spelling_moves_nobody(a: Empire, b: Empire, bed: Bed) {
     .is_dealt_whatever_the_spelling(a, b, bed / beds_per_household)
 }
 
+// A household is of one people, and all of its members agree on how it's made up.
+pub proof fn a_household_agrees(empire: Empire, a: Bed, b: Bed) {
+  require a / beds_per_household == b / beds_per_household
+  claim occupant(empire, a).answer(:people) == occupant(empire, b).answer(:people)
+  claim occupant(empire, a).answer(:layout) == occupant(empire, b).answer(:layout)
+
+  Cohort.of_seat(empire, a % beds_per_household)
+    .deals_seats_alike(empire, b % beds_per_household, a / beds_per_household)
+}
+
 pub fn traits_of(empire: Empire, bed: Bed) -> Traits {
   require bed < bed_count(empire)
   claim result == occupant(empire, bed)

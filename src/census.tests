@@ -1,5 +1,5 @@
 import ./layouts { member_at }
-import ./samples { full_empire, left_handed_bell_founders, small_empire }
+import ./samples { AnyCharter, full_empire, left_handed_bell_founders, small_empire }
 import ./traits { Question }
 
 fn all_beds(empire: Empire) -> Beds { Beds { from: 0, to: bed_count(empire) } }
@@ -31,9 +31,8 @@ test "the answers to any question add up to the whole population" {
   expect counts.sum() == count(empire, Filter.everyone(), beds)
 }
 
-test "a household has one people and one layout, and a workshop has one trade" {
-  empire = full_empire()
-  for household in 0..empire.households by 9973 {
+fn expect_whole_households(empire: Empire, step: Int) {
+  for household in 0..empire.households by step {
     head = traits_of(empire, household * 6)
     var trades = Map<u8, Int>()
     for seat in 0..6 {
@@ -50,6 +49,14 @@ test "a household has one people and one layout, and a workshop has one trade" {
       }
     }
   }
+}
+
+test "a household has one people and one layout, and a workshop has one trade" {
+  expect_whole_households(full_empire(), 9973)
+}
+
+test "households are whole under any charter" (charter: AnyCharter) {
+  expect_whole_households(charter.empire(), 99_991)
 }
 
 test "counting between many borders agrees with counting each run" (seed: u8, cuts: List<u8>) {

@@ -72,6 +72,12 @@ pub fn Empire.sieve(self, choice: Choice, size: Count) -> Sieve {
   Sieve { size, kept, clumping: clumping(choice.question), terrain, luck: luck.at(0) }
 }
 
+// Every seat of a household gets the same sieves for its people and its layout.
+pub proof fn Empire.sieves_seats_alike(self, choice: Choice, seat: Int, size: Count) {
+  require choice.question is :people | :layout
+  claim @sieve(choice, size) == @sieve(Choice { ..choice, seat }, size)
+}
+
 type Weight = Int where 0 <= it <= 1024
 
 fn Empire.weight(self, choice: Choice, answer: Answer) -> Weight {

@@ -120,3 +120,26 @@ pub proof fn Cohort.is_dealt_whatever_the_spelling(self, a: Empire, b: Empire, p
     passed.is_dealt_whatever_the_spelling(a, b, position - sieve.rank(position))
   }
 }
+
+pub proof fn Cohort.deals_seats_alike(self, empire: Empire, seat: Int, position: Int) {
+  decreases @doubt()
+
+  spec other = Cohort { ..self, seat }
+  claim @dealt(empire, position).answer(:people) == other.dealt(empire, position).answer(:people)
+  claim @dealt(empire, position).answer(:layout) == other.dealt(empire, position).answer(:layout)
+
+  if @open_question() is some(question) and question is :people | :layout {
+    (first, last) = (@first.answer(question), @last.answer(question))
+    empire.sieves_seats_alike(
+      Choice { seat: @seat, settled: @first, question, first, middle: (first + last) / 2, last },
+      seat,
+      @size,
+    )
+    Division { sieve, kept, passed } = @divide(empire, question)
+    kept.deals_seats_alike(empire, seat, sieve.rank(position))
+    passed.deals_seats_alike(empire, seat, position - sieve.rank(position))
+  } else {
+    @deals_within_its_answers(empire, position)
+    other.deals_within_its_answers(empire, position)
+  }
+}
