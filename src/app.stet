@@ -22,6 +22,8 @@ pub data App {
 
 // Opens the empire that the form describes, or says what's wrong with the form.
 pub fn App.take_census(edit self) {
+  claim @bookmarks.items == old @bookmarks.items
+
   charter = @draft.parse() catch problem {
     @notice = problem.message()
     return
@@ -62,6 +64,11 @@ pub fn App.toggle_bookmark(edit self) {
 }
 
 pub fn App.open_selected_bookmark(edit self) {
+  claim @bookmarks.items == old @bookmarks.items
+  claim if @bookmarks.items.get(old @selected_bookmark) is some(bookmark) {
+    @tour is some(tour) and tour.empire == bookmark.empire and tour.is_at_person(bookmark.bed)
+  }
+
   bookmark = @bookmarks.items.get(@selected_bookmark) else return
   if @tour?.empire != bookmark.empire { @tour = Tour.new(bookmark.empire) }
   if edit @tour is some(tour) { tour.visit_person(bookmark.bed) }

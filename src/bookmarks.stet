@@ -12,15 +12,34 @@ const print_width = 78.0
 pub data Bookmark { empire: Empire, bed: Bed, sketch: Sketch }
 
 pub type Bookmarks { pub readonly items: List<Bookmark> = [] }
+  // Nobody is bookmarked twice.
+  claim every j, later in @items, i in 0..j { not @items[i].is_of(later.empire, later.bed) }
+
+pub fn Bookmark.is_of(self, empire: Empire, bed: Bed) -> Bool { @bed == bed and @empire == empire }
+
+pub spec fn Bookmarks.has(self, empire: Empire, bed: Bed) -> Bool {
+  any item in @items { item.bed == bed and item.empire == empire }
+}
 
 pub fn Bookmarks.new() -> Bookmarks { Bookmarks {} }
 
 pub fn Bookmarks.find(self, empire: Empire, bed: Bed) -> Size? {
-  @items.find_where(item => item.bed == bed and item.empire == empire)
+  @items.find_where(item => item.is_of(empire, bed))
 }
 
 // Bookmarks a person, or removes the bookmark that they have. Returns true if one was added.
 pub fn Bookmarks.toggle(edit self, empire: Empire, bed: Bed) -> Bool {
+  claim result == not (old self).has(empire, bed) and result == @has(empire, bed)
+
+  // The other bookmarks stay, in the order they were made.
+  claim if result {
+    @items[..@items.size - 1] == old @items
+  } else {
+    any i, item in old @items {
+      item.is_of(empire, bed) and @items == (old @items).without(i)
+    }
+  }
+
   if @find(empire, bed) is some(position) {
     @remove(position)
     return false
@@ -30,7 +49,12 @@ pub fn Bookmarks.toggle(edit self, empire: Empire, bed: Bed) -> Bool {
   true
 }
 
-pub fn Bookmarks.remove(edit self, position: Size) { _ = @items.remove(position) }
+pub fn Bookmarks.remove(edit self, position: Size) {
+  require position < @items.size
+  claim @items == (old @items).without(position)
+
+  _ = @items.remove(position)
+}
 
 // Each empire's sketches come after what's needed to open that empire again.
 pub fn Bookmarks.printout(self) -> Text {

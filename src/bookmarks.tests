@@ -1,3 +1,4 @@
+import ./charter { Draft }
 import ./samples { full_empire }
 
 fn headings(bookmarks: Bookmarks) -> List<Text> {
@@ -19,4 +20,38 @@ test "the same bed in another empire is another person" {
   var bookmarks = Bookmarks.new()
   expect bookmarks.toggle(full_empire(), 0) and bookmarks.toggle(full_empire("moon"), 0)
   expect headings(bookmarks).map(line => line.starts_with("# ")) == [true, false, true, false]
+}
+
+test "every word of every sketch is printed, under its own empire, as the empires alternate" {
+  var bookmarks = Bookmarks.new(), expected = List<Text>()
+  for (seed, bed) in [("nowhere", 2), ("moon", 0), ("nowhere", 1)] {
+    empire = full_empire(seed)
+    _ = bookmarks.toggle(empire, bed)
+    sketch = Sketch.of(empire, Dossier.of(empire, bed))
+    expected += [charter_block(empire), "##", sketch.title] + sketch.paragraphs
+  }
+
+  expect bookmarks.printout().words().list() == expected.join(" ").words().list()
+}
+
+fn expect_to_open_again(draft: Draft) {
+  charter = draft.parse() catch _ { return }
+  lines = charter_block(Empire.new(charter)).lines()
+  retyped = Draft {
+    seed: lines[2].trim_prefix("- Seed: "),
+    peoples: lines[3].trim_prefix("- Peoples: "),
+    trades: lines[4].trim_prefix("- Trades: "),
+  }
+
+  expect lines.size == 5 and retyped.parse() == charter
+}
+
+test "what's printed above the sketches opens their empire again" (typed: Text) {
+  expect_to_open_again(Draft { seed: "{typed}a{typed}" })
+  expect_to_open_again(Draft { peoples: "{typed}a,{typed}b", trades: "a{typed},b{typed}" })
+}
+
+test "odd spaces and marks survive being printed and typed again" {
+  odd = each(" ", "\t", "\n", "\u{a0}", "\u{3000} ", ", ", "- Seed: ", "e\u{301}", "☾")
+  expect_to_open_again(Draft { seed: "{odd}a{odd}b{odd}", trades: "{odd}a{odd}b{odd}" })
 }

@@ -7,6 +7,7 @@ import screen_io { ScreenIo }
 import terminal
 import extra/term_ui as ui
 import ./app { App }
+import ./bookmarks { Bookmarks }
 import ./charter { Draft }
 import ./view
 
@@ -54,6 +55,14 @@ table exit_code(ending: ui.Ending) -> u8 {
 }
 
 fn main() -> u8 {
+  // However the screen ends, the program then tries to write out the bookmarks.
+  claim after run_on_screen(_) returned _ { Bookmarks.printout called }
+  claim after run_on_screen(_) failed _ { Bookmarks.printout called }
+  claim after Bookmarks.printout(_) returned _ { io.write_stdout called }
+  claim before io.write_stdout(bytes) {
+    last Bookmarks.printout returned text and bytes == text.bytes
+  }
+
   options = cli.read<Options>("census") catch e { return cli.report(e) }
   var app = App { draft: options.draft() }
   code: u8 = exit_code(run_on_screen(edit app)) catch e {

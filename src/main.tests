@@ -2,6 +2,7 @@
 import sockets { FakeSignals }
 import system { FakeEnv, FakeLog, FakeStdin, FakeStdout }
 import unix { FakeTerminal }
+import ./samples { full_empire }
 
 with Env = FakeEnv.new(),
   Log = FakeLog.new(),
@@ -45,19 +46,43 @@ test "it says so if there's no terminal" {
   expect main() == 1 and Log.lines.any(line => line.contains("can't use the terminal"))
 }
 
-type Leaving = quit | interrupt | terminate | hang_up
+table Leaving      | keys: Str | signal: unix.SignalKind? {
+  quit             | "q"       | none
+  quit_from_list   | "mq"      | none
+  ctrl_c           | "\x03"    | none
+  ctrl_c_in_dialog | "g1\x03"  | none
+  ctrl_c_in_form   | "nx\x03"  | none
+  end_of_input     | ""        | none
+  terminate        | ""        | :term
+  hang_up          | ""        | :hup
+  interrupt_signal | ""        | :int
+  quit_signal      | ""        | :quit
+}
 
-test "bookmarks are printed however the user leaves" {
+// The keys are typed in one burst with those that leave, so no screen is drawn between them.
+fn leave_after(keys: Str, leaving: Leaving) {
   run_as_written()
   Terminal.has_piped_output = each(false, true)
-  Stdin.after(1s, "\r\r\r\r\r\rb")
-  match each(Leaving.all) {
-    :quit => Stdin.after(2s, "q")
-    :interrupt => Stdin.after(2s, "\x03")
-    :terminate => Signals.after(2s, :term)
-    :hang_up => Signals.after(2s, :hup)
+  Stdin.stays_open = leaving != :end_of_input
+  Stdin.after(1s, "{keys}{leaving.keys}")
+  if leaving.signal is some(signal) { Signals.after(2s, signal) }
+  _ = main()
+}
+
+test "bookmarks are printed however the user leaves" {
+  leave_after("\r\r\r\r\r\rb", each(Leaving.all))
+  expect Stdout.out.contains("\n## Kolua Maikehu (1.1.1.1.1)\n\nA left-handed weaver")
+}
+
+test "every bookmark that's kept is printed whole, from each empire, and no other" {
+  // Mark three people, unmark the second, and mark one in another empire.
+  keys = "\rg1.1.1.1.1\rbg1.1.1.1.2\rbg1.1.1.2.2\rbg1.1.1.1.2\rbn\x15moon\rg1.1.1.1.1\rb"
+  leave_after(keys, each(Leaving.quit, :hang_up))
+
+  var kept = Bookmarks.new()
+  for (seed, bed) in [("nowhere", 0), ("nowhere", 7), ("moon", 0)] {
+    _ = kept.toggle(full_empire(seed), bed)
   }
 
-  _ = main()
-  expect Stdout.out.contains("\n## Kolua Maikehu (1.1.1.1.1)\n\nA left-handed weaver")
+  expect Stdout.out.ends_with(kept.printout()) and kept.printout().count("\n## ") == 3
 }

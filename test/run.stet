@@ -1,28 +1,10 @@
 // Types into the built program, PROGRAM, on a terminal of its own, and checks what it draws. The
 // empire has as many peoples and trades as the form allows, so each key has the most to count.
 import exec
-import net
 import settings
 import tasks
 import extra/tui
-
-// The slowest key takes about a quarter of a second. This leaves room for a slow, busy machine.
-const slowest_key = 2s
-
-// Types the keys, and plays the output on `screen`, which is a terminal emulator, until that shows
-// `text`.
-fn press(terminal: net.Conn, edit screen: tui.Pane, keys: Str, text: Str) {
-  start = Clock.monotonic()
-  terminal.add(keys.bytes)
-  while not screen.frame(0).text().contains(text) {
-    output = tasks.limit_waits(10s, () => terminal.next()) catch _ { none }
-    _ = screen.push(output else panic("it didn't show {text}, but {screen.frame(0).text()}"))
-  }
-
-  time = Clock.monotonic() - start
-  Console.print("{time}: {text}")
-  if time > slowest_key { panic("it took {time} to show {text}") }
-}
+import ./typing { press }
 
 fn names(kind: Str, count: Int) -> Text { List.filled_by(count, i => "{kind}{i + 1}").join(",") }
 

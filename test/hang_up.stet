@@ -1,0 +1,64 @@
+// Closes the terminal under the built program, PROGRAM, whose output goes elsewhere, as in
+// `census > cast.md`. It has to print its bookmark anyway, and nothing of the screen.
+import exec
+import settings
+import tasks
+import extra/tui
+import ./typing { press }
+
+// This is the text that the first version printed.
+const expected = """
+  # Empire of Dalwold
+
+  - Seed: moon
+  - Peoples: Elves, Giants
+  - Trades: farmer, witch, spy
+
+  ## Pillie Wenwell (7.5.3.9.1)
+
+  A farmer of the Elves, aged 46, who lives at No. 9 Lantern Rise, Twedham,
+  Tavfen, with her husband Wedlard and 3 children.
+
+  Pillie has a silver tooth, on loan, and cannot pass a puddle without looking
+  in. She wants someone to carry a sealed letter, and ask nothing. Secretly, she
+  gave the wrong directions to an army.
+
+  She has a sister Harret in Polavfen and a sister Middie in Relien. They are
+  paying off their father's last wager. Pillie is in business with Twodla Timby
+  in Manidfen, Dovard Crinwick in Hidford and Crollam Pirwick in Salien.
+  Together they bought a mule, and cannot agree whose it is.
+  """
+
+fn bookmark_and_hang_up(child: exec.Child) {
+  terminal = Exec.stream(child, :input) else panic("it has no terminal")
+  var screen = tui.Pane.new(80, 24, 0)
+  for (keys, text) in [
+    ("", "A CENSUS OF NOWHERE"),
+    ("\x15moon\t\x15Elves, Giants\t\x15farmer, witch, spy\r", "provinces"),
+    ("g7.5.3.9.1\r", "Kin and partners"),
+    ("b", "Bookmarked"),
+  ] {
+    press(terminal, edit screen, keys, text)
+  }
+
+  _ = Net.close(terminal)
+}
+
+fn main() {
+  program = settings.program("PROGRAM") else panic("PROGRAM isn't set")
+  options = exec.Start {
+    input: :terminal,
+    output: :pipe,
+    rows: 24,
+    columns: 80,
+    input_permit: exec.any_input(),
+  }
+
+  :started(child) = exec.start(program, options) else panic("it didn't start")
+  output = Exec.stream(child, :output) else panic("it has no output")
+  bookmark_and_hang_up(child)
+
+  var printed = List<u8>()
+  while tasks.limit_waits(10s, () => output.next()) is some(piece) { printed.extend(piece) }
+  if printed.utf8_lossy() != "{expected}\n" { panic("it printed {printed.utf8_lossy()}") }
+}
