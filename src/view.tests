@@ -1,7 +1,9 @@
 // A Session runs the view with no terminal.
+import ./charter { Draft }
 import ./empire { Empire }
 import ./page { Page }
-import ./places { trail_to }
+import ./places { Level, trail_to }
+import ./samples { AnyCharter, numbered }
 
 const up = "\x1b[A"
 const down = "\x1b[B"
@@ -11,10 +13,14 @@ const clear = "\x15"
 
 // Returns the text on the screen after these keys are typed.
 fn screen_after(keys: Str, rows: Int = 24) -> Text {
-  var app = App {}, session = ui.Session.new((80, rows))
+  var app = App {}
+  screen_of(edit app, keys, rows)
+}
+
+fn screen_of(edit app: App, keys: Str, rows: Int) -> Text {
+  var session = ui.Session.new((80, rows))
   session.send_keys(keys)
-  frame = session.render((edit provider) => with ui.View = edit provider { show(edit app) })
-  frame.text()
+  session.render((edit provider) => with ui.View = edit provider { show(edit app) }).text()
 }
 
 test "the form starts with a sample, and Enter accepts what's typed" {
@@ -133,6 +139,49 @@ test "bookmarks outlast their empire, and lead back into it" {
   expect screen_after("{in_another}m\r").contains("★ Kolua Maikehu")
 }
 
+// Returns the numbers on each line of the table, which is panel 0, or of the one beside it.
+fn numbers_in(screen: Str, panel: Int) -> List<List<Int>> {
+  screen.lines()
+    .filter_map(line => line.split_text("│").get(1 + 2 * panel))
+    .map(cell => cell.words().filter_map(word => word.replace(",", "").to_int()))
+}
+
+// Returns the People and Matching columns, with the total last.
+fn table_counts(screen: Str) -> List<(Int, Int)> {
+  numbers_in(screen, 0)
+    .filter(numbers => numbers.size >= 2)
+    .map(numbers => (numbers[numbers.size - 2], numbers[numbers.size - 1]))
+}
+
+// Returns the sum of each of the side panel's charts.
+fn chart_sums(screen: Str) -> List<Int> {
+  numbers_in(screen, 1)
+    .split_where(numbers => numbers.is_empty())
+    .filter(chart => not chart.is_empty())
+    .map(chart => chart.sum(numbers => numbers[numbers.size - 1]))
+}
+
+test "the numbers on the screen add up, all the way down to someone who fits the filter" (
+  charter: AnyCharter,
+) {
+  set_time_limit(120s)
+  (peoples, trades) = (numbered("folk", charter.peoples), numbered("trade", charter.trades))
+  var app = App { draft: Draft { seed: "{charter.seed}", peoples, trades } }
+  var keys: Text = "\r{["H", "TH", "Pas", "tAS"][charter.seed % 4]}", opened: (Int, Int)? = none
+  for level in Level.all[..5] {
+    // The first screen is the usual size, and the second is tall enough to show every row.
+    usual = screen_of(edit app, keys, 24)
+    var rows = table_counts(screen_of(edit app, "", 410))
+    total = rows.pop() else panic("a table has a total")
+    expect total == (rows.sum(row => row.0), rows.sum(row => row.1))
+    expect opened is none or opened == total
+    if level != :household { expect chart_sums(usual) == [total.1, total.1] }
+    (keys, opened) = ("\r", rows[0])
+  }
+
+  expect opened == (1, 1) and screen_of(edit app, keys, 24).contains("Kin and partners")
+}
+
 table Press          | keys: Str {
   open               | "\r"
   open_to_the_bottom | "\r\r\r\r\r"
@@ -165,12 +214,27 @@ test "no keys break it at any size, and where they lead is as if it were opened 
   set_time_limit(120s)
   var app = App {}, session = ui.Session.new((columns, rows % 64))
   for press in [Press.open] + presses {
+    marked = copy app.bookmarks.items
     session.send_keys(press.keys)
     _ = session.render((edit provider) => with ui.View = edit provider { show(edit app) })
+    if press is not :bookmark | :remove { expect app.bookmarks.items == marked }
   }
 
   wandered = app.tour else panic("the first Enter takes a census")
   place = wandered.here()
   trail = trail_to(wandered.empire, place.beds.from)[..Int(place.level) + 1]
   expect wandered.page == Page.of(Empire.new(wandered.empire.charter), copy trail, wandered.filter)
+}
+
+test "only b and d take a bookmark away, whichever screen is open" {
+  screen = each("", "\x1b[D", "m", "n", "g")
+  var app = App {}
+  _ = screen_of(edit app, "{to_kolua}b{screen}", 24)
+  marked = app.bookmarks.items
+  for press in Press.all {
+    if press is :bookmark | :remove { continue }
+    var after = copy app
+    _ = screen_of(edit after, press.keys, 24)
+    expect marked.size == 1 and after.bookmarks.items == marked
+  }
 }
