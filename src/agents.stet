@@ -55,7 +55,6 @@ pub fn clients_of(empire: Empire, bed: Bed) -> List<Bed> {
 
   Standing { pool, line, rank: own } = Standing.of(empire, :business, bed)
   filter = pool.filter()
-  proof places.towns_never_overlap(empire)
   proof ties.ranks_are_distinct(empire, filter)
   proof ties.pool_is_its_filter(pool)
   previous = find(empire, filter, (if own == 0 { line.size } else { own }) - 1)

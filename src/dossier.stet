@@ -33,13 +33,11 @@ pub fn Dossier.of(empire: Empire, bed: Bed) -> Dossier {
 
   var links = List<Link>()
   for i, relation in Relation.all {
-    invariant every link in links { is_related(empire, link.relation, bed, link.person.bed) }
     invariant every done in Relation.all[..i], other: Bed {
       if is_related(empire, done, bed, other) { has_link(links, done, other) }
     }
 
     invariant every link in links { Int(link.relation) < i }
-    invariant every link in links { link.person == Person.in_bed(empire, link.person.bed) }
     invariant links.all_distinct(link => (link.relation, link.person.bed))
 
     links += links_to(empire, relation, related(empire, relation, bed))

@@ -180,7 +180,6 @@ pub fn trail_to(empire: Empire, bed: Bed) -> Trail {
   while place.level != :person {
     invariant leads_down(empire, trail) and trail[trail.size - 1] == place
     invariant trail.size == Int(place.level) + 1
-    invariant every above in trail { above.holds(bed) }
 
     place = place.part_holding(empire, bed)
     trail.push(place)

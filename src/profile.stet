@@ -97,7 +97,6 @@ fn shares(empire: Empire, place: Place, filter: Filter, question: Question) -> L
   for answer, number in counts_by(empire, place, filter, question) {
     invariant found.sum(share => share.count)
       == range_list(0, answer).sum(done => giving(empire, filter, question, done, from, to))
-    invariant every share in found { share.is_true(empire, place, filter, question) }
 
     if number > 0 {
       found.push(Share { name: answer_text(empire, question, answer), count: number })

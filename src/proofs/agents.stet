@@ -10,8 +10,6 @@ proof fn ranks_follow_beds(empire: Empire, pool: Pool, place: Place) {
           < pool.before(empire, place.beds.to))
     }
   }
-
-  ties.ranks_are_distinct(empire, pool.filter())
 }
 
 proof fn clients_live_with_previous(empire: Empire, agent: Bed, previous: Bed, town: Place) {
@@ -42,8 +40,6 @@ proof fn clients_live_with_previous(empire: Empire, agent: Bed, previous: Bed, t
         < pool.before(empire, other.beds.to) {
       other.holds(previous)
     }
-  } by {
-    ranks_follow_beds(empire, pool, other)
   }
 
   prove if not town.holds(agent) { first_beyond(empire, pool, town) == own }
@@ -62,7 +58,6 @@ pub proof fn the_homebound_have_an_agent(empire: Empire, bed: Bed, town: Place) 
 
   claim any agent: Bed { has_agent(empire, bed, agent) and not town.holds(agent) }
 
-  ties.pool_is_its_filter(pool)
   ranks_follow_beds(empire, pool, town)
   ties.every_rank_is_taken(empire, pool, first_beyond(empire, pool, town), bed_count(empire))
 }

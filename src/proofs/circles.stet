@@ -13,14 +13,11 @@ proof fn Line.is_wide(self, from: Size, to: Size, rank: Size) {
   require @encloses(from, to, rank)
   claim to - from > @too_few_for_a_circle()
 
-  prove from <= rank < to
-
   if @size >= full_rows {
     spec circle = @circle_of(rank)
     spec last_row = circle.first_row + full_rows - @stride(circle.column)
     @has_a_member_in_row(from, to, rank, circle.first_row)
     @has_a_member_in_row(from, to, rank, last_row)
-    prove last_row * @columns() >= circle.first_row * @columns() + 6 * @columns()
   }
 }
 

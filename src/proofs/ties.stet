@@ -50,11 +50,7 @@ pub proof fn is_tied_beyond(empire: Empire, tie: Tie, bed: Bed, beds: Beds) {
         are_tied(empire, tie, bed, other) and not (beds.from <= other < beds.to)
       }
     } by {
-      prove circle_at(empire, pool, other) == line.circle_of(stray)
-      prove circle_at(empire, pool, bed) == line.circle_of(own)
-      prove Pool.of(tie, occupant(empire, other)) == pool
       prove not (beds.from <= other < beds.to)
-      prove other != bed
     }
   }
 }
