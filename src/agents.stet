@@ -57,6 +57,12 @@ pub fn clients_of(empire: Empire, bed: Bed) -> List<Bed> {
   filter = pool.filter()
   proof ties.ranks_are_distinct(empire, filter)
   proof ties.pool_is_its_filter(pool)
+
+  // This saves nearly everyone the search for that person.
+  home = town_of(empire, bed)
+  proof only_the_first_in_town_is_an_agent(empire, bed, home)
+  if rank(empire, filter, home.beds.from) < own { return [] }
+
   previous = find(empire, filter, (if own == 0 { line.size } else { own }) - 1)
   town = town_of(empire, previous)
   proof clients_live_with_previous(empire, bed, previous, town)

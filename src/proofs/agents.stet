@@ -45,6 +45,27 @@ proof fn clients_live_with_previous(empire: Empire, agent: Bed, previous: Bed, t
   prove if not town.holds(agent) { first_beyond(empire, pool, town) == own }
 }
 
+proof fn only_the_first_in_town_is_an_agent(empire: Empire, agent: Bed, home: Place) {
+  spec pool = pool_at(empire, agent)
+  spec own = pool.before(empire, agent)
+
+  require is_person(empire, agent), home.is_town_of(empire), home.holds(agent)
+
+  claim if pool.before(empire, home.beds.from) < own {
+    every client: Bed { not has_agent(empire, client, agent) }
+  }
+
+  if pool.before(empire, home.beds.from) < own {
+    ties.every_rank_is_taken(empire, pool, own - 1, agent)
+    ranks_follow_beds(empire, pool, home)
+    if range_list(0, agent).first_where(
+      bed => pool.filter().admits(occupant(empire, bed)) and pool.before(empire, bed) == own - 1
+    ) is some(previous) {
+      clients_live_with_previous(empire, agent, previous, home)
+    }
+  }
+}
+
 // Someone whose circle is all in their town has an agent elsewhere, unless their whole pool is too.
 pub proof fn the_homebound_have_an_agent(empire: Empire, bed: Bed, town: Place) {
   spec pool = pool_at(empire, bed)
