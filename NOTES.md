@@ -1,6 +1,9 @@
 # Notes
 
 ## Open questions about the spec
+- **May a fix change an empire that someone has already seen?** With 30 trades, about one empire in
+  a million broke rule 5, and mending that bends rule 3. So the fix only adds: the people concerned
+  and their new partners each gain a sentence, and every other tie, name and story stays.
 - **Are small children counted?** The spec gives each person business partners, which an infant
   can't have. So the census begins at twelve, the age of apprenticeship.
 - **How many is "a few"?** Here it's 1 to 10 peoples and 1 to 30 trades. With many more, the rarest
@@ -19,8 +22,8 @@
 
 ## Other rules that a user would notice
 - Any text is a seed. Its case matters, and stray spaces don't.
-- The order and number of peoples and trades shape the empire, but their spelling doesn't. A name
-  can't be listed twice.
+- The order and number of peoples and trades shape the empire, but their spelling doesn't, apart
+  from the names of streets. A name can't be listed twice.
 - Only the peoples and trades that were entered exist. One person in ten is left-handed.
 - A household is of one people. Children live with their parents until twenty, and take the family
   name of the head of the house. Nobody changes their name at marriage.

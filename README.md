@@ -29,28 +29,53 @@ then Enter five times.
 | `n`, `q` | Describe a new empire, or quit |
 
 ## What's proved
-These hold for every seed and filter. They say that an answer is right whenever there is one: that
-the program never crashes is only tested.
+These hold for every seed, list and filter. They say that an answer is right whenever there is one:
+that the program never crashes is only tested. They stop at the page that's open, and what's drawn
+from it is only tested.
 
-- A place's table adds up: its total is the sum of its rows, for everyone and under the filter.
-- Each of those counts is exactly what going from door to door would find.
-- If one person's list of kin and partners has another, that one's list has them back: as a
-  sibling, partner, spouse, cousin or housemate, as a child for a parent, and as a niece or nephew
-  for an aunt or uncle. Nobody lists an empty bed.
-- The open page depends only on the empire, the places above it and the filter, and not on what was
-  opened before.
+- **Counts add up.** The open table's total is the sum of its rows, for everyone and under the
+  filter. The side panel's counts by people and by trade each add up to the number that the filter
+  admits.
+- **Counts are of real people.** Each of those counts is what going from door to door would find,
+  and no key makes the filter count an empty bed. A table lists each inhabited part of its place
+  once, and nothing else, so everyone there is in exactly one row. Opening a row leads to that
+  row's place or person.
+- **The route makes no difference.** However you reach a place in one empire, it has the same
+  places above it, and under the same filter it has the same page.
+- **Everyone is named back.** If one person's page lists another, that one's page lists them back:
+  as a sibling, partner, spouse, cousin or housemate, as a child for a parent, and as a niece or
+  nephew for an aunt or uncle. They're listed with the name, age and trade that their own page has.
+  Nobody lists an empty bed, or lists someone twice as the same relation.
+- **Everyone has a partner in another town,** unless their town holds everyone of their trade and
+  generation. Every grown person has a sibling in another town, who is an aunt or uncle to their
+  children, unless their town holds more than about five twelfths of their people and generation.
+- **A household is of one people.**
+- **Spelling moves nothing.** Respelling the peoples and trades changes no border, and nobody's bed,
+  people, trade, generation, sex or hand.
+- **Bookmarks stay.** Adding or removing one leaves the others in order, and opening an empire or a
+  bookmark changes none. When the screen ends, even by a failure, the program goes on to make the
+  printout and write it.
 
 ## What's only tested
-- That every route to a place finds the same places above it, and that a seed gives the same empire
-  from one version to the next.
-- That everyone has a relative and a partner in another town. That needs no town to hold five
-  twelfths of one generation of a people or a trade. In one survey of 1,500 seeds, the most that a
-  town held of the rarest ones was about a fifth.
-- That the side panel's counts by people and by trade add up to the place's.
+- That a seed gives the same empire from one version to the next. For four empires, src/golden has
+  pages of every level, with whole sketches. Fingerprints pin every town of those, people all over
+  them, and all the phrases and tongues.
+- That the two "unless" cases above don't happen, for every people, trade and town of generated
+  empires, and that every child has a grown parent at home. In one search of some 35 million seeds
+  for a crowded rare trade, the most that a town held of a generation was a little over half.
 - That households and families make sense: names, ages, and the stories that sketches share.
-- Drawing the screen, the keys, and printing the bookmarks.
+- The labels of a table's rows, the order of the rows and of the side panel, and the words of a
+  sketch.
+- That spelling changes no story or name, except of streets, which may be named after a trade.
+- The screen and the keys. One test reads the numbers off the screen, and adds them up.
+- That no other key loses a bookmark, that the printout has every one, and that it arrives after
+  `q`, Ctrl-C, a signal or a closed terminal. Nothing is printed after `kill -9`.
 - Speed. Most keys take under a tenth of a second. With 10 peoples, 30 trades and a filter on hands,
   the largest provinces take about a quarter.
+
+## What's checked as it runs
+That a page has a row to select, that an opened bed has someone in it, and that indexes and sums are
+in range. If such a check failed, that key would be undone, and the bookmarks would be kept.
 
 ## How it works
 Every household has six numbered beds, so each place is a run of beds.
@@ -60,7 +85,8 @@ Every household has six numbered beds, so each place is a run of beds.
 | sieve, cohorts, census | Exact counts of any kind of person in any run of beds, without visiting them |
 | charter, empire, traits, layouts | What the user chose, and the odds of each trait |
 | places, listing, profile | Runs of beds as provinces, towns and streets, and their tables |
-| shuffle, circles, ties, kin | Who is related to whom, worked out from either end |
+| shuffle, circles, ties, agents, kin | Who is related to whom, worked out from either end |
 | tongues, place_names, person, address, dossier, lore, sketch | Names and stories |
 | page, tour, bookmarks, app | What's open, and what the user can do |
 | view, the other views, main | The screen and the keys |
+| proofs/, golden/ | Lemmas, and the pages that must never change |

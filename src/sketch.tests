@@ -29,7 +29,8 @@ test "an agent and their clients name each other, apart from their own circles" 
       + "find it suspicious. Pelwen also deals with Llythan Gathellan in Pyraig."
   )
   expect last_sentence(sketch_text(empire, agent.bed))
-    == "Llythan also deals with {client.person.name()} in Denennick and Paira Braiddick in Denennick."
+    == "Llythan also deals with {client.person.name()} in Denennick "
+      + "and Paira Braiddick in Denennick."
 }
 
 // Someone who printed this sketch must find the same person there with any later version.
