@@ -4,10 +4,27 @@
 import exec
 import settings
 import tasks
+import unix
 import extra/tui
 import ./typing { press }
 
-fn main() {
+// Each of these makes a page, on one of the screens, and can be repeated for ever.
+table Work  | keys: Str {
+  filter    | "a"
+  random    | "r"
+  open      | "\r\x7f"
+  number    | "g7\r"
+  bookmarks | "m\r"
+  form      | "n\r"
+}
+
+// None closes the terminal.
+const stops: List<unix.SignalKind?> = [none, :hup, :term, :int, :quit]
+
+// The most that a terminal holds for a program that isn't reading, on a Mac.
+const backlog_bytes = 1000
+
+fn is_printed_after(work: Work, stop: unix.SignalKind?) -> Bool {
   program = settings.program("PROGRAM") else panic("PROGRAM isn't set")
   options = exec.Start {
     input: :terminal,
@@ -25,11 +42,27 @@ fn main() {
   press(terminal, edit screen, "\rg1.1.1.1.1\rb", "Bookmarked")
   press(terminal, edit screen, "g7\rH", "left-handed residents")
 
-  terminal.add("a".repeat(1000).bytes)
+  terminal.add(work.keys.repeat(backlog_bytes / work.keys.size).bytes)
   _ = tasks.sleep(200ms)
-  _ = Net.close(terminal)
+  match stop {
+    some(signal) => _ = Exec.signal(child, signal, false)
+    none => _ = Net.close(terminal)
+  }
 
   var printed = List<u8>()
   while tasks.limit_waits(10s, () => output.next()) is some(piece) { printed.extend(piece) }
-  if not printed.contains("## Kolua Maikehu (1.1.1.1.1)") { panic("the bookmark was lost") }
+  printed.contains("## Kolua Maikehu (1.1.1.1.1)")
+}
+
+fn main() {
+  var lost = List<Text>()
+  for work in Work.all {
+    for stop in stops {
+      if not is_printed_after(work, stop) {
+        lost.push("{work} and {if stop is some(signal) { "{signal}" } else { "closing" }}")
+      }
+    }
+  }
+
+  if not lost.is_empty() { panic("the bookmark was lost after {lost.join(", ")}") }
 }
