@@ -37,4 +37,5 @@
 - On a person's page, `r` picks from the whole empire.
 - Only people can be bookmarked. Bookmarks last through a change of empire, and print in the order
   they were made, under the seed, peoples and trades that open their empire again.
-- Ctrl-C exits with 130, after printing the bookmarks.
+- Ctrl-C exits with 130, after printing the bookmarks. Like `q`, it waits for the keys before it.
+  A signal or a closed terminal doesn't, and those keys are dropped.

@@ -4,6 +4,7 @@
 import cli
 import io
 import screen_io { ScreenIo }
+import tasks
 import terminal
 import extra/term_ui as ui
 import ./app { App }
@@ -39,7 +40,11 @@ fn run_on_screen(edit app: App) -> ui.Ending {
     terminal.full_screen(time_to_stop, screen => with ScreenIo = screen.io() {
       // Without `uses_alt`, a key that quickly follows Esc would be lost.
       ui.run(edit app, ui.Options { uses_alt: false }, (edit draft, edit provider) => {
-        with ui.View = edit provider { view.show(edit draft) }
+        // After a signal, the keys that are still waiting are dropped. Handling them could use up
+        // the time that's left to print the bookmarks.
+        with ui.View = edit provider {
+          if tasks.yield_now() { view.show(edit draft) } else { ui.quit() }
+        }
       })
     })
   })
