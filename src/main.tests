@@ -1,12 +1,13 @@
 // These tests run the real main on a fake terminal. Time is simulated, so waiting takes no time.
 import sockets { FakeSignals }
 import system { FakeEnv, FakeLog, FakeStdin, FakeStdout }
-import unix { FakeTerminal }
+import unix { FakeStderr, FakeTerminal }
 import ./samples { full_empire }
 
 with Env = FakeEnv.new(),
   Log = FakeLog.new(),
   Signals = FakeSignals.new(),
+  Stderr = FakeStderr.new(),
   Stdin = FakeStdin { input: [], stays_open: true },
   Stdout, Console = FakeStdout.new(),
   Terminal = FakeTerminal.new()
@@ -85,4 +86,24 @@ test "every bookmark that's kept is printed whole, from each empire, and no othe
   }
 
   expect Stdout.out.ends_with(kept.printout()) and kept.printout().count("\n## ") == 3
+}
+
+// This takes what's drawn, which really goes to the terminal, and refuses the printout.
+shared type BrokenStdout { reason: system.FsError }
+
+BrokenStdout is Stdout {
+  fn write(self, _data: [u8]) {}
+  fn flush(self) -> Stdout.flush { :done }
+
+  fn write_unbuffered(self, data: [u8], _more_ms: Int) -> Stdout.write_unbuffered {
+    if data.starts_with("# ") { :failed(@reason) } else { :done }
+  }
+}
+
+test "bookmarks that don't fit on the disk are shown on standard error" {
+  run_as_written()
+  Stdin.after(1s, "\rg1.1.1.1.1\rbq")
+  with Stdout = BrokenStdout { reason: :full } { expect main() == 1 }
+  expect Log.lines.any(line => line.contains("the disk is full"))
+  expect Stderr.bytes.contains("\n## Kolua Maikehu (1.1.1.1.1)\n")
 }
