@@ -68,6 +68,10 @@ fn main() -> u8 {
     last Bookmarks.printout returned text and bytes == text.bytes
   }
 
+  // If standard output refuses them, for any reason, they're shown on standard error.
+  claim after io.write_stdout(_) failed _ { io.print_error called }
+  claim before io.print_error(shown) { last Bookmarks.printout returned text and shown == text }
+
   options = cli.read<Options>("census") catch e { return cli.report(e) }
   var app = App { draft: options.draft() }
   code: u8 = exit_code(run_on_screen(edit app)) catch e {
