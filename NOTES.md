@@ -39,3 +39,4 @@
   they were made, under the seed, peoples and trades that open their empire again.
 - Ctrl-C exits with 130, after printing the bookmarks. Like `q`, it waits for the keys before it.
   A signal or a closed terminal doesn't, and those keys are dropped.
+- If standard output can't take the bookmarks, they go to standard error, and the exit code is 1.

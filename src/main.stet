@@ -79,8 +79,10 @@ fn main() -> u8 {
   }
 
   // The bookmarks are printed however the screen ended.
-  io.write_stdout(app.bookmarks.printout()) catch e {
-    return io.report(1, "census: can't print the bookmarks: {e}")
+  printout = app.bookmarks.printout()
+  io.write_stdout(printout) catch e {
+    io.print_error(printout)
+    return io.report(1, "census: can't print the bookmarks, so they're shown above: {e}")
   }
 
   code
