@@ -17,8 +17,8 @@ fn screen_after(keys: Str, rows: Int = 24) -> Text {
   screen_of(edit app, keys, rows)
 }
 
-fn screen_of(edit app: App, keys: Str, rows: Int) -> Text {
-  var session = ui.Session.new((80, rows))
+fn screen_of(edit app: App, keys: Str, rows: Int, columns: Int = 80) -> Text {
+  var session = ui.Session.new((columns, rows))
   session.send_keys(keys)
   session.render((edit provider) => with ui.View = edit provider { show(edit app) }).text()
 }
@@ -93,6 +93,16 @@ test "Backspace retraces the route, and Left goes up from wherever it led" {
 test "a place is described, and its people are counted by people and by trade" {
   expect screen_after("\r").lines().any(line => line.contains("Vessari") and line.contains(","))
   expect screen_after("\r\r").contains("A land of") and screen_after("\r\r\r").contains("Built ")
+}
+
+test "the side panel tells apart names that begin alike" {
+  var app = App { draft: Draft { peoples: "Children of Sun, Children of Moon" } }
+  screen = screen_of(edit app, "\r", 24)
+  expect screen.contains("Children of Sun") and screen.contains("Children of Moon")
+}
+
+test "a headline that's longer than the screen keeps its last number" {
+  expect screen_after("\rHTPPAAs").contains("5,350,891 residents")
 }
 
 test "b bookmarks a person, from their page or their household, and b again undoes it" {
