@@ -192,6 +192,17 @@ test "the numbers on the screen add up, all the way down to someone who fits the
   expect opened == (1, 1) and screen_of(edit app, keys, 24).contains("Kin and partners")
 }
 
+// Beside a count of millions, the side panel has room for 17 cells of a name at 80 columns, and for
+// two more in every five columns after that.
+test "a place's page cuts off no word that there's room for" (extra: u8, length: u8, keys: u8) {
+  set_time_limit(120s)
+  columns = 80 + Int(extra)
+  stem = "x".repeat(length % (17 + Int(extra) * 2 / 5))
+  var app = App { draft: Draft { peoples: "{stem}A,{stem}B", trades: "{stem}c,{stem}d" } }
+  screen = screen_of(edit app, "\r{["", "H", "PT", "HTPAAs"][keys % 4]}", 24, columns)
+  expect not screen.contains("…")
+}
+
 table Press          | keys: Str {
   open               | "\r"
   open_to_the_bottom | "\r\r\r\r\r"
