@@ -1,7 +1,11 @@
 // The panel beside a place's table.
 import extra/term_ui as ui
+import extra/tui
 import ./profile { condensed, Profile, Share }
 import ./styles { bar, bars }
+
+// This lines the two charts up with each other, unless one has a longer name.
+const min_name_width = 12
 
 pub fn show(name: Str, profile: Profile, width: Size) {
   ui.panel(name, width: :fixed(width), height: :fill, gap: 1, padding: (1, 0), () => {
@@ -18,8 +22,12 @@ pub fn show(name: Str, profile: Profile, width: Size) {
 fn chart(shares: [Share], width: Size) {
   most = shares.map(share => share.count).max() else return
   count_width = most.with_commas().size + 1
-  name_width = 12
-  bar_width = max(width - name_width - count_width - 1, 0)
+
+  // The counts get room first, then the names, and the bars have what's left.
+  room = max(width - count_width - 1, 0)
+  longest = shares.map(share => tui.display_width(share.name)).max() else 0
+  name_width = min(max(longest, min_name_width), room)
+  bar_width = room - name_width
   for share in shares {
     ui.row(() => {
       ui.label(share.name, width: :fixed(name_width))

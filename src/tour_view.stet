@@ -46,7 +46,7 @@ pub fn show(edit tour: Tour, bookmarks: Bookmarks) {
 
 // Returns the row that's now selected. On a narrow screen, the profile is left out.
 fn place_page(tour: Tour, directory: Directory) -> Size {
-  ui.label(" {headline(tour, directory.listing.total)}")
+  ui.column(padding: (1, 0), () => ui.text(headline(tour, directory.listing.total)))
   var selected = tour.selected
   ui.with_size((columns, _) => ui.row(height: :fill, () => {
     selected = directory_view.show(directory, is_filtered(tour), tour.selected)
