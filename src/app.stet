@@ -50,6 +50,16 @@ pub fn App.visit_any_match(edit self, dice: Dice) {
 }
 
 pub fn App.toggle_bookmark(edit self) {
+  // Only the person in view gains or loses a bookmark.
+  claim if @tour is some(tour) and tour.person_in_view() is some(bed) {
+    @bookmarks.has(tour.empire, bed) != (old @bookmarks).has(tour.empire, bed)
+      and every item in old @bookmarks.items {
+        item.is_of(tour.empire, bed) or @bookmarks.items.has(item)
+      }
+  } else {
+    @bookmarks.items == old @bookmarks.items
+  }
+
   tour = @tour else return
   bed = tour.person_in_view() else {
     @notice = "Only a person can be bookmarked. Open a household to find one."
@@ -76,5 +86,12 @@ pub fn App.open_selected_bookmark(edit self) {
 }
 
 pub fn App.remove_selected_bookmark(edit self) {
+  claim @bookmarks.items
+    == if old @selected_bookmark < (old @bookmarks.items).size {
+      (old @bookmarks.items).without(old @selected_bookmark)
+    } else {
+      old @bookmarks.items
+    }
+
   if @selected_bookmark < @bookmarks.items.size { @bookmarks.remove(@selected_bookmark) }
 }

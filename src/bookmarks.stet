@@ -30,6 +30,9 @@ pub fn Bookmarks.find(self, empire: Empire, bed: Bed) -> Size? {
 // Bookmarks a person, or removes the bookmark that they have. Returns true if one was added.
 pub fn Bookmarks.toggle(edit self, empire: Empire, bed: Bed) -> Bool {
   claim result == not (old self).has(empire, bed) and result == @has(empire, bed)
+  claim if result {
+    @items[@items.size - 1].sketch == Sketch.of(empire, Dossier.of(empire, bed))
+  }
 
   // The other bookmarks stay, in the order they were made.
   claim if result {

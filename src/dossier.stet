@@ -12,9 +12,12 @@ pub data Link { relation: Relation, title: Text, person: Person, town: Text, pro
 pub data Dossier { person: Person, address: Address, links: List<Link> }
 
 // It's about the person in this bed, and it has all of their relations and no others. Nobody is
-// listed twice as the same relation.
+// listed twice as the same relation. Everyone who is named has the name, age and trade that their
+// own page gives them.
 pub spec fn Dossier.is_true(self, empire: Empire, bed: Int) -> Bool {
   @person.bed == bed
+    and @person == Person.in_bed(empire, @person.bed)
+    and (every link in @links { link.person == Person.in_bed(empire, link.person.bed) })
     and @person.traits == occupant(empire, bed)
     and (every link in @links { is_related(empire, link.relation, bed, link.person.bed) })
     and (every relation: Relation, other: Bed {
@@ -26,10 +29,6 @@ pub spec fn Dossier.is_true(self, empire: Empire, bed: Int) -> Bool {
 pub fn Dossier.of(empire: Empire, bed: Bed) -> Dossier {
   require bed < bed_count(empire) and Filter.everyone().admits(traits_of(empire, bed))
   claim result.is_true(empire, bed)
-
-  // Everyone who is named has the name, age and trade that their own page gives them.
-  claim result.person == Person.in_bed(empire, bed)
-  claim every link in result.links { link.person == Person.in_bed(empire, link.person.bed) }
 
   var links = List<Link>()
   for i, relation in Relation.all {

@@ -1,6 +1,6 @@
 // One user's way through an empire. Only the page that's open exists: it's made anew at each
 // step, from the empire and the trail alone, so nothing that was seen before can affect it.
-import ./census { Bed, find, rank }
+import ./census { Bed, door_to_door, find, occupant, rank }
 import ./dice { Dice }
 import ./dossier { has_link }
 import ./empire { Empire }
@@ -88,8 +88,18 @@ pub fn Tour.visit_person(edit self, bed: Bed) {
 // Visits one of those whom the filter admits here, or anywhere if a person's page is open. `dice`
 // choose which. Returns false if there's nobody to choose.
 pub fn Tour.visit_any_match(edit self, dice: Dice) -> Bool {
+  spec scope = if (old @here()).level == :person { Place.whole(old @empire) } else { old @here() }
+  claim @empire == old @empire and @filter == old @filter
+  claim result == (door_to_door(@empire, @filter, scope.beds.from, scope.beds.to) > 0)
+  claim if result {
+    @here().level == :person
+      and scope.holds(@here().beds.from)
+      and @filter.admits(occupant(@empire, @here().beds.from))
+  }
+
   beds = (if @here().level == :person { @trail[0] } else { @here() }).beds
   (first, end) = (rank(@empire, @filter, beds.from), rank(@empire, @filter, beds.to))
+  proof census.ranks_span_a_run(@empire, @filter, beds.from, beds.to)
   if first == end { return false }
   @visit_person(find(@empire, @filter, first + dice.below(end - first)))
   true
@@ -141,6 +151,8 @@ fn Tour.select_bed(edit self, bed: Bed) {
 // Steps through a question's answers, with "any" between the last and the first.
 pub fn Tour.cycle_filter(edit self, question: Question, step: Int) {
   proved require question != :presence
+  claim @trail == old @trail and @empire == old @empire
+  claim @filter == (old @filter).with_answer(question, @filter.answer(question))
 
   any_answer = @empire.last_answer(question) + 1
   next = ((@filter.answer(question) else any_answer) + step).floor_mod(any_answer + 1)
@@ -153,6 +165,7 @@ pub fn Tour.clear_filter(edit self) { @set_filter(Filter.everyone()) }
 // The selection stays on its place, unless nobody there matches any more.
 fn Tour.set_filter(edit self, filter: Filter) {
   proved require filter.is_of_people()
+  claim @trail == old @trail and @filter == filter and @empire == old @empire
 
   bed = @selected_bed()
   @turn_to(@trail, filter)

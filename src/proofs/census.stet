@@ -50,6 +50,21 @@ pub proof fn misses_nobody(empire: Empire, filter: Filter, from: Int, to: Int) {
   }
 }
 
+// Those whom the filter admits in a run of beds have the ranks between those of its two ends.
+pub proof fn ranks_span_a_run(empire: Empire, filter: Filter, from: Int, to: Int) {
+  spec (first, end) = (door_to_door(empire, filter, 0, from), door_to_door(empire, filter, 0, to))
+
+  require 0 <= from <= to
+
+  claim door_to_door(empire, filter, from, to) == end - first
+  claim every bed: Bed {
+    if filter.admits(occupant(empire, bed))
+        and first <= door_to_door(empire, filter, 0, bed) < end {
+      from <= bed < to
+    }
+  }
+}
+
 pub proof fn narrowing_counts_one_answer(
   empire: Empire,
   filter: Filter,
