@@ -34,6 +34,13 @@ test "every word of every sketch is printed, under its own empire, as the empire
   expect bookmarks.printout().words().list() == expected.join(" ").words().list()
 }
 
+test "a long list of bookmarks is printed to its end" {
+  var bookmarks = Bookmarks.new()
+  for household in 0..50 { _ = bookmarks.toggle(full_empire(), household * 6) }
+  expect bookmarks.items.size == 50
+  expect headings(bookmarks)[1..] == bookmarks.items.map(item => "## {item.sketch.title}")
+}
+
 fn expect_to_open_again(draft: Draft) {
   charter = draft.parse() catch _ { return }
   lines = charter_block(Empire.new(charter)).lines()

@@ -1,7 +1,7 @@
 // A Session runs the view with no terminal.
 import ./charter { Draft }
 import ./empire { Empire }
-import ./page { Page }
+import ./page { Directory, Page }
 import ./places { Level, trail_to }
 import ./samples { AnyCharter, numbered }
 
@@ -64,6 +64,17 @@ test "single keys filter to something rare, and x clears the filter" {
   expect screen_after("\rHTx") == screen_after("\r")
 }
 
+test "each filter key sets its own question" {
+  (key, found) = each(
+    ("p", "residents of the Vessari among"),
+    ("t", "farmers among"),
+    ("a", "apprentices among"),
+    ("s", "female residents among"),
+    ("h", "right-handed residents among"),
+  )
+  expect screen_after("\r{key}").contains(found)
+}
+
 test "it makes no difference where on the way down a filter was set" {
   expect screen_after("\ra\r\r") == screen_after("\r\r\ra")
 }
@@ -124,6 +135,14 @@ test "a bookmark can be visited or removed" {
   expect screen_after("{both}{down}ddd\r").contains("0 bookmarks")
 }
 
+test "the list of bookmarks shows the selected one's sketch, and d removes that one" {
+  three = "\rg1.1.1.1.1\rbg1.1.1.1.2\rbg1.1.1.1.3\rbm{down}"
+  expect screen_after(three).contains("★ Momeo Pelanga")
+  rest = screen_after("{three}d")
+  expect rest.contains("Kolua Maikehu (") and rest.contains("★ Kaikili Maikehu")
+  expect not rest.contains("Momeo Pelanga (")
+}
+
 test "g goes to a census number, which has the same page as by any other route" {
   expect screen_after("\rg1.1.1.1.1\r") == screen_after(to_kolua)
   expect screen_after("\rg2\r") == screen_after("\r{down}\r")
@@ -136,6 +155,17 @@ test "r meets someone here whom the filter admits" {
   expect screen.contains("left-handed") and screen.contains("bell founder of the")
   expect screen.contains("(1.1.")
   expect screen_after("\r\r\r\rHTr").contains("Nobody here matches")
+}
+
+test "r can meet each of those who fit" {
+  var app = App {}, met = Set<Int>()
+  expect screen_of(edit app, "\rHTPAS", 24).contains(" 6 left-handed male elderly bell founders")
+  for roll in 0..30 {
+    app.visit_any_match(Dice.new("{roll}"))
+    met.add(app.tour?.person_in_view() else panic("it opens a person's page"))
+  }
+
+  expect met.size == 6
 }
 
 test "n returns to the form, and Esc comes back from it" {
@@ -190,6 +220,40 @@ test "the numbers on the screen add up, all the way down to someone who fits the
   }
 
   expect opened == (1, 1) and screen_of(edit app, keys, 24).contains("Kin and partners")
+}
+
+// For each of `beginnings`, some line of the panel begins with those words.
+fn has_lines(screen: Str, panel: Int, beginnings: [Text]) -> Bool {
+  lines = screen.lines()
+    .filter_map(line => line.split_text("│").get(1 + 2 * panel))
+    .map(cell => "{cell.words().list().join(" ")} ")
+  beginnings.all(beginning => lines.any(line => line.starts_with("{beginning} ")))
+}
+
+test "each row on the screen has its own number, name and counts" {
+  var app = App {}
+  screen = screen_of(edit app, "\rg{each("7", "7.2", "7.2.3", "7.2.3.4")}\rH", 410, 160)
+  some(:directory(Directory { listing, labels, profile })) =
+    app.tour?.page.body else panic("a place is open")
+  rows = List.filled_by(labels.size, i => {
+    row = listing.rows[i]
+    "{row.place.number} {labels[i]} {row.people.with_commas()} {row.matches.with_commas()}"
+  })
+
+  shares = if profile is some(panel) { panel.peoples + panel.trades } else { [] }
+  expect has_lines(screen, 0, rows)
+  expect has_lines(screen, 1, shares.map(share => "{share.name} {share.count.with_commas()}"))
+}
+
+test "each relation on the screen has their own name, age, trade and town" {
+  rows: List<Text> = [
+    "husband Momeo Pelanga, 51 weaver at home",
+    "daughter Kaikili Maikehu, 18 apprentice weaver at home",
+    "brother Memeo Maikehu, 50 carter Nomaikiri, Wonwold",
+    "partner Firas Cilune, 52 weaver Delmere, Mufan",
+    "nephew Tainano Rakoro, 14 apprentice carter Tharinien, Thetithien",
+  ]
+  expect has_lines(screen_after(to_kolua, rows: 40), 0, rows)
 }
 
 // Beside a count of millions, the side panel has room for 17 cells of a name at 80 columns, and for
