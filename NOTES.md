@@ -1,6 +1,18 @@
 # Notes
 
 ## Open questions about the spec
+- **Should bookmarks also be saved in a file?** They print on standard output when the program
+  ends, and nothing is saved. So rule 7 fails after `kill -9`, after a signal while the terminal has
+  stopped taking output, and when the window is closed with the output not sent elsewhere. A file
+  written at each `b` would cover all three, but today the program touches no files.
+- **Should seeds that look alike give one empire?** "old moon" with a no-break space, or "café"
+  with its accent as a separate character, isn't the empire that the usual spelling gives. Treating
+  them alike would change those empires for anyone who has seen them, against rule 3.
+- **Should a trade's grammar be mended?** It's guessed from the spelling, which gives "humen",
+  "Thiefs", "patriarches" and "an usurer". Better plurals would rename some streets, against rule 3.
+- **May two towns share a name?** They can, in different provinces: 79 of the sample's 989 towns do,
+  and over a quarter can with one people. A sketch gives only the town of a sibling or partner,
+  though the screen gives the province too. Adding it would reword every sketch.
 - **May a fix change an empire that someone has already seen?** With 30 trades, about one empire in
   a million broke rule 5, and mending that bends rule 3. So the fix only adds: the people concerned
   and their new partners each gain a sentence, and every other tie, name and story stays.
@@ -8,7 +20,6 @@
   can't have. So the census begins at twelve, the age of apprenticeship.
 - **How many is "a few"?** Here it's 1 to 10 peoples and 1 to 30 trades. With many more, the rarest
   trade would be too small to give everyone a partner in another town.
-- **Where do bookmarks print?** On standard output, when the program ends. Nothing is saved.
 
 ## Rules that must always hold
 1. Every count equals the sum of the counts beneath it, under any filter.
@@ -21,7 +32,7 @@
 7. Every bookmark that I keep is printed, however I leave.
 
 ## Other rules that a user would notice
-- Any text is a seed. Its case matters, and stray spaces don't.
+- Any text is a seed. Its case matters. Spaces at its ends don't, nor do repeated plain spaces.
 - The order and number of peoples and trades shape the empire, but their spelling doesn't, apart
   from the names of streets. A name can't be listed twice.
 - Only the peoples and trades that were entered exist. One person in ten is left-handed.
@@ -34,6 +45,8 @@
 - A cousin on both sides of the family is listed once.
 - Under a filter, rows with no matches are dimmed and go last. The filter stays set while you move,
   and doesn't hide anyone's kin.
+- The screen is laid out for 80 by 24 or more. On a much smaller one, a sketch is cut short and
+  doesn't scroll, though it prints whole.
 - On a person's page, `r` picks from the whole empire.
 - Only people can be bookmarked. Bookmarks last through a change of empire, and print in the order
   they were made, under the seed, peoples and trades that open their empire again.

@@ -40,6 +40,8 @@ from it is only tested.
   and no key makes the filter count an empty bed. A table lists each inhabited part of its place
   once, and nothing else, so everyone there is in exactly one row. Opening a row leads to that
   row's place or person.
+- **`r` finds a match.** It opens someone who fits the filter, in the open place, whenever there is
+  anyone. Stepping a filter changes only that question, and doesn't move you.
 - **The route makes no difference.** However you reach a place in one empire, it has the same
   places above it, and under the same filter it has the same page.
 - **Everyone is named back.** If one person's page lists another, that one's page lists them back:
@@ -53,8 +55,9 @@ from it is only tested.
 - **Spelling moves nothing.** Respelling the peoples and trades changes no border, and nobody's bed,
   people, trade, generation, sex or hand.
 - **Bookmarks stay.** Adding or removing one leaves the others in order, and opening an empire or a
-  bookmark changes none. When the screen ends, even by a failure, the program goes on to make the
-  printout and write it.
+  bookmark changes none. Only the person in view, or the selected bookmark, is added or removed, and
+  a new bookmark has that person's sketch. When the screen ends, even by a failure, the program goes
+  on to make the printout and write it, and turns to standard error if that fails.
 
 ## What's only tested
 - That a seed gives the same empire from one version to the next. For four empires, src/golden has
@@ -63,15 +66,19 @@ from it is only tested.
 - That the two "unless" cases above don't happen, for every people, trade and town of generated
   empires, and that every child has a grown parent at home. In one search of some 35 million seeds
   for a crowded rare trade, the most that a town held of a generation was a little over half.
+  In a search of two million seeds for a crowded rare people, it was a quarter.
 - That households and families make sense: names, ages, and the stories that sketches share.
 - The labels of a table's rows, the order of the rows and of the side panel, and the words of a
-  sketch.
+  sketch. So are the word for each relation, such as "aunt", and the town that's given for them.
 - That spelling changes no story or name, except of streets, which may be named after a trade.
-- The screen and the keys. One test reads the numbers off the screen, and adds them up.
+- The screen, and which key does what. Tests read the names and numbers off the screen, and add the
+  numbers up. That `r` can meet each match, and that `g` goes to the number typed, are tested too.
 - That no other key loses a bookmark, that the printout has every one, and that it arrives after
-  `q`, Ctrl-C, a signal or a closed terminal. Nothing is printed after `kill -9`.
+  `q`, Ctrl-C, a signal or a closed terminal, even while keys are waiting. After a closed terminal
+  it can only arrive if it was sent elsewhere, as with `> cast.md`. Nothing is printed after
+  `kill -9`, or after a signal while the terminal has stopped taking output.
 - Speed. Most keys take under a tenth of a second. With 10 peoples, 30 trades and a filter on hands,
-  the largest provinces take about a quarter.
+  the largest provinces take about a quarter. So a key that's held down there can outrun the screen.
 
 ## What's checked as it runs
 That a page has a row to select, that an opened bed has someone in it, and that indexes and sums are
