@@ -1,0 +1,65 @@
+// Ends the built program, PROGRAM, in the two ways that leave it nowhere to print: by `kill -9`,
+// and by closing the terminal that its output goes to. Its bookmark has to be in a file by then.
+import exec
+import io
+import settings
+import extra/tui
+import ./typing { press }
+
+const expected = """
+  # Empire of Woramfen
+
+  - Seed: nowhere
+  - Peoples: Vessari, Orrow, Khazut, Marsh Folk, Ilune
+  - Trades: farmer, weaver, fisher, carter, miner, brewer, smith, midwife, scribe, beekeeper, mapmaker, bell founder
+
+  ## Taiwili Pokanga (1.1.48.36.1)
+
+  A left-handed bell founder of the Khazut, aged 50, who lives at No. 36 Farmers
+  Close, Rawehako, Pemamiri, with her husband Vuweo and a child.
+
+  Taiwili has the walk of someone crossing a deck, and keeps a list of people
+  who were rude. She wants to beat the priest at chess. Secretly, she is the
+  masked winner of last year's wrestling.
+
+  She has a sister Hawea in Wekapa and a sister Nokea in Naiwapa. They each hold
+  a piece of one broken sword. Taiwili is in business with Sinwen Sianiarith in
+  Thiralien and Crillin Finley in Lirathoth. Together they bought a mule, and
+  cannot agree whose it is.
+  """
+
+type Ending = kill | close_the_terminal
+
+fn bookmark_and_end(ending: Ending) {
+  program = settings.program("PROGRAM") else panic("PROGRAM isn't set")
+  options = exec.Start {
+    input: :terminal,
+    output: :terminal,
+    rows: 24,
+    columns: 80,
+    input_permit: exec.any_input(),
+  }
+
+  :started(child) = exec.start(program, options) else panic("it didn't start")
+  terminal = Exec.stream(child, :input) else panic("it has no terminal")
+  var screen = tui.Pane.new(80, 24, 0)
+  press(terminal, edit screen, "", "A CENSUS OF NOWHERE")
+  press(terminal, edit screen, "\rg1.1.48.36.1\rb", "Bookmarked")
+  match ending {
+    :kill => _ = Exec.signal(child, :kill, false)
+    :close_the_terminal => _ = Net.close(terminal)
+  }
+
+  _ = exec.wait_for_end(child)
+}
+
+fn main() {
+  for ending in Ending.all {
+    bookmark_and_end(ending)
+    names = io.list_names(".")
+    if names != ["bookmarks.md"] { panic("after {ending}, the folder has {names}") }
+    kept = io.read_text("bookmarks.md")
+    if kept != "{expected}\n" { panic("after {ending}, the file has {kept}") }
+    io.remove("bookmarks.md")
+  }
+}
