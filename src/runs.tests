@@ -1,0 +1,185 @@
+// These tests run whole copies of the program, on a simulated machine with one disk.
+import file_details
+import io
+import extra/tui
+import server/scenarios {
+  HostProcess, main_host, read_file, remove_file, start_command, write_file,
+}
+import ./address { Address }
+import ./bookmarks { Bookmarks }
+import ./main
+import ./samples { full_empire }
+
+const cant_keep = "Can't keep the bookmarks in a file. They'll be printed when you quit."
+
+fn screen(run: HostProcess) -> Text {
+  var pane = tui.Pane.new(80, 24, 0)
+  _ = pane.push(run.terminal_output().bytes)
+  pane.frame(0).text()
+}
+
+// Types the keys, and waits for the screen to show the text.
+fn press(run: HostProcess, keys: Str, text: Str) {
+  run.type_text(keys)
+  _ = scenarios.becomes_true(1s, () => screen(run).contains(text))
+  expect screen(run).contains(text)
+}
+
+fn open_the_sample() -> HostProcess {
+  run = start_command("", has_piped_output: true, has_terminal: true)
+  press(run, "\r", "11 provinces")
+  run
+}
+
+// Goes to a census number, presses b, and waits for the notice.
+fn press_b_on(run: HostProcess, number: Str, notice: Str) {
+  press(run, "g{number}\r", "b bookmark")
+  press(run, "b", notice)
+}
+
+// What these people of the sample empire print as.
+fn printout_of(numbers: [Text]) -> Text {
+  empire = full_empire()
+  var bookmarks = Bookmarks.new()
+  for number in numbers {
+    address = Address.from_number(empire, number) else panic("that number is a person's")
+    _ = bookmarks.toggle(empire, address.trail[5].beds.from)
+  }
+
+  bookmarks.printout()
+}
+
+// The simulated machine comes with a folder named data.
+fn names_in_folder() -> List<Text> {
+  main_host().run_function(() => io.list_names(".")).filter(name => name != "data")
+}
+
+// Every file in the folder, even a hidden one, with its text.
+fn files_in_folder() -> Map<Text, Text> {
+  Map.of(names_in_folder(), name => (name, read_file(name) else panic("it's a file")))
+}
+
+fn allow_writing(is_allowed: Bool) {
+  main_host().run_function(() => file_details.chmod(".", if is_allowed { 0o755 } else { 0o555 }))
+}
+
+const cast: List<Text> = ["1.1.1.1.1", "1.1.48.36.1", "2.42.32.36.3"]
+
+const file_names: List<Text> = [
+  "bookmarks.md", "bookmarks-2.md", "bookmarks-3.md", "bookmarks-4.md", "bookmarks-5.md",
+]
+
+// What two runs and their user may do in one folder. Each number picks a run, a person or a name.
+type Step =
+  | press_b(u8, u8)
+  | press_d(u8)
+  | put_notes(u8)
+  | delete_file(u8)
+  | forbid_writing
+  | allow_writing
+
+type Steps = List<Step> where it.size <= 10
+
+// What the folder should hold, worked out from the ticket's words. `file_of` has the name of the
+// file that each run made, for as long as that file is there.
+data Model {
+  files: Map<Text, Text> = Map(),
+  marked: List<List<Text>> = [[], []],
+  file_of: Map<Int, Text> = Map(),
+  is_writable: Bool = true,
+}
+
+// Returns the name of the file that now has the run's bookmarks, unless it can't be written.
+fn Model.toggle(edit self, run: Int, number: Str) -> Text? {
+  edit marked = @marked[run]
+  if marked.find(number) is some(at) { _ = marked.remove(at) } else { marked.push(number) }
+  if not @is_writable { return none }
+
+  first_free = file_names.first_where(name => not @files.has(name))
+  name = copy @file_of.get_or_insert_by(run, () => first_free else panic("five names are enough"))
+  @files[name] = printout_of(@marked[run])
+  name
+}
+
+fn Model.delete(edit self, name: Str) {
+  _ = @files.swap_remove(name)
+  @file_of.retain((_, own) => own != name)
+}
+
+fn take_step(step: Step, runs: [HostProcess], edit model: Model) {
+  match step {
+    :press_b(which, whom) => {
+      (run, number) = (Int(which % 2), cast[whom % 3])
+      was_marked = model.marked[run].has(number)
+      notice = match model.toggle(run, number) {
+        some(name) => if was_marked {
+          "Bookmark removed."
+        } else {
+          "Bookmarked, and kept in {name}."
+        }
+        none => cant_keep
+      }
+
+      press_b_on(runs[run], number, notice)
+    }
+    :press_d(which) => {
+      run = Int(which % 2)
+      press(runs[run], "m\x1b[H", "d remove")
+      is_kept = if model.marked[run].first() is some(first) {
+        model.toggle(run, copy first) is not none
+      } else {
+        true
+      }
+
+      press(runs[run], "d", model.marked[run].size.with_noun("bookmark"))
+      expect screen(runs[run]).contains(cant_keep) == not is_kept
+      press(runs[run], "m", "b bookmark")
+    }
+    :put_notes(which) => if model.is_writable {
+      name = file_names[which % 3]
+      if model.files.has(name) { remove_file(name) }
+      write_file(name, "my notes")
+      model.delete(name)
+      model.files[name] = "my notes"
+    }
+    :delete_file(which) => if model.is_writable and model.files.has(file_names[which % 3]) {
+      remove_file(file_names[which % 3])
+      model.delete(file_names[which % 3])
+    }
+    :forbid_writing | :allow_writing => {
+      model.is_writable = step is :allow_writing
+      allow_writing(model.is_writable)
+    }
+  }
+}
+
+type Stop = quit | ctrl_c | hang_up | kill
+
+test "each run's own file has what the screen shows, and no other file is touched" (
+  steps: Steps,
+  stop: Stop,
+) with scenarios {
+  set_time_limit(120s)
+  scenarios.run(main.main, autostart: false, () => {
+    runs = [open_the_sample(), open_the_sample()]
+    var model = Model {}
+    for step in steps {
+      take_step(step, runs, edit model)
+      expect files_in_folder() == model.files
+    }
+
+    for i, run in runs {
+      match stop {
+        :quit => run.type_text("q")
+        :ctrl_c => run.type_text("\x03")
+        :hang_up => run.signal(:hup)
+        :kill => run.signal(:kill)
+      }
+
+      expect run.wait_for_exit(1s) is not none
+      expect run.stdout() == if stop == :kill { "" } else { printout_of(model.marked[i]) }
+    }
+
+    expect files_in_folder() == model.files
+  })
+}
