@@ -1,10 +1,6 @@
 # Notes
 
 ## Open questions about the spec
-- **Should bookmarks also be saved in a file?** They print on standard output when the program
-  ends, and nothing is saved. So rule 7 fails after `kill -9`, after a signal while the terminal has
-  stopped taking output, and when the window is closed with the output not sent elsewhere. A file
-  written at each `b` would cover all three, but today the program touches no files.
 - **Should seeds that look alike give one empire?** "old moon" with a no-break space, or "café"
   with its accent as a separate character, isn't the empire that the usual spelling gives. Treating
   them alike would change those empires for anyone who has seen them, against rule 3.
@@ -29,7 +25,9 @@
 4. If one person names another as a relative or a partner, the other names them back.
 5. Everyone has a relative and a business partner in another town.
 6. Nothing is made until I open it, so an empire of millions never keeps me waiting.
-7. Every bookmark that I keep is printed, however I leave.
+7. Every bookmark that I keep is printed, however I leave, so long as the program can still print.
+8. Every bookmark that the screen has said is kept is in the file, however the program ends.
+9. The program never changes or removes a file that this run didn't make.
 
 ## Other rules that a user would notice
 - Any text is a seed. Its case matters. Spaces at its ends don't, nor do repeated plain spaces.
@@ -50,6 +48,15 @@
 - On a person's page, `r` picks from the whole empire.
 - Only people can be bookmarked. Bookmarks last through a change of empire, and print in the order
   they were made, under the seed, peoples and trades that open their empire again.
+- Once the screen shows a bookmark as added or removed, the file holds exactly what quitting would
+  print, which may be nothing. It's never half written, and two runs never share one. A run with no
+  bookmark makes none.
+- The notice after adding is "Bookmarked, and kept in bookmarks.md.", with the real name. If the file
+  can't be written, the change stands, the screen says "Can't keep the bookmarks in a file. They'll
+  be printed when you quit.", and the next change tries again.
+- If I move, delete, replace or edit the file during the run, it's no longer the run's. The next
+  change starts a new one with all the bookmarks, under the first free name.
+- A kill during a save can leave a hidden `.bookmarks-NUMBER.tmp`. By rule 9, no later run removes it.
 - Ctrl-C exits with 130, after printing the bookmarks. Like `q`, it waits for the keys before it.
   A signal or a closed terminal doesn't, and those keys are dropped.
 - If standard output can't take the bookmarks, they go to standard error, and the exit code is 1.

@@ -12,6 +12,10 @@ partners to other towns, and bookmark anyone to get a character sketch for your 
 The options only fill in the opening form. List peoples and trades from the commonest to the
 rarest. Bookmarks are printed when you leave, so the last line above saves them in cast.md.
 
+They're also kept in bookmarks.md in the current folder as you make them, so closing the window
+loses none. If that name is taken, a run uses the first free one of bookmarks-2.md, bookmarks-3.md
+and so on. The program never reads these files.
+
 To meet a left-handed bell founder, press Enter to accept the sample empire, then `H` and `T`, and
 then Enter five times.
 
@@ -77,6 +81,8 @@ from it is only tested.
   `q`, Ctrl-C, a signal or a closed terminal, even while keys are waiting. After a closed terminal
   it can only arrive if it was sent elsewhere, as with `> cast.md`. Nothing is printed after
   `kill -9`, or after a signal while the terminal has stopped taking output.
+- That the file has what quitting would print, even after `kill -9` or a closed terminal, and that no
+  other file is touched, with two runs in one folder.
 - Speed. Most keys take under a tenth of a second. With 10 peoples, 30 trades and a filter on hands,
   the largest provinces take about a quarter. So a key that's held down there can outrun the screen.
 
@@ -95,5 +101,6 @@ Every household has six numbered beds, so each place is a run of beds.
 | shuffle, circles, ties, agents, kin | Who is related to whom, worked out from either end |
 | tongues, place_names, person, address, dossier, lore, sketch | Names and stories |
 | page, tour, bookmarks, app | What's open, and what the user can do |
+| bookmark_file | The only code that touches files |
 | view, the other views, main | The screen and the keys |
 | proofs/, golden/ | Lemmas, and the pages that must never change |

@@ -1,5 +1,6 @@
 // The state of the interface, and what the user can do to it. This knows nothing about the screen.
 import ./address { Address }
+import ./bookmark_file { BookmarkFile }
 import ./bookmarks { Bookmarks }
 import ./charter { Draft }
 import ./dice { Dice }
@@ -15,6 +16,7 @@ pub data App {
   draft: Draft = Draft {},
   tour: Tour? = none,
   bookmarks: Bookmarks = Bookmarks.new(),
+  file: BookmarkFile = BookmarkFile.new(),
   selected_bookmark: Size = 0,
   typed_number: Text? = none,
   notice: Text = "",
@@ -66,10 +68,18 @@ pub fn App.toggle_bookmark(edit self) {
     return
   }
 
-  @notice = if @bookmarks.toggle(tour.empire, bed) {
-    "Bookmarked. The sketch will be printed when you quit."
-  } else {
-    "Bookmark removed."
+  is_added = @bookmarks.toggle(tour.empire, bed)
+  if @keep_bookmarks() is some(name) {
+    @notice = if is_added { "Bookmarked, and kept in {name}." } else { "Bookmark removed." }
+  }
+}
+
+// Saves the bookmarks and returns the file's name, or else says that they can't be saved.
+fn App.keep_bookmarks(edit self) -> Text? {
+  // A signal doesn't cut the save short, so that the file has what's then printed.
+  as_cleanup(() => @file.save(@bookmarks.printout())) catch _ {
+    @notice = "Can't keep the bookmarks in a file. They'll be printed when you quit."
+    return none
   }
 }
 
@@ -93,5 +103,7 @@ pub fn App.remove_selected_bookmark(edit self) {
       old @bookmarks.items
     }
 
-  if @selected_bookmark < @bookmarks.items.size { @bookmarks.remove(@selected_bookmark) }
+  if @selected_bookmark >= @bookmarks.items.size { return }
+  @bookmarks.remove(@selected_bookmark)
+  _ = @keep_bookmarks()
 }

@@ -63,7 +63,64 @@ fn allow_writing(is_allowed: Bool) {
   main_host().run_function(() => file_details.chmod(".", if is_allowed { 0o755 } else { 0o555 }))
 }
 
-const cast: List<Text> = ["1.1.1.1.1", "1.1.48.36.1", "2.42.32.36.3"]
+const taiwili = "1.1.48.36.1"
+const fiandir = "2.42.32.36.3"
+
+// Returns what the run printed.
+fn quit(run: HostProcess) -> Text {
+  run.type_text("q")
+  expect run.wait_for_exit(1s) == 0
+  run.stdout()
+}
+
+test "the file takes the first free name, and follows a removal" with scenarios {
+  scenarios.run(main.main, autostart: false, files: [("bookmarks.md", "my notes")], () => {
+    main_host().run_function(() => io.make_folders("bookmarks-2.md"))
+    run = open_the_sample()
+    press_b_on(run, taiwili, "Bookmarked, and kept in bookmarks-3.md.")
+    press_b_on(run, fiandir, "Bookmarked, and kept in bookmarks-3.md.")
+    press(run, "md", "1 bookmark")
+    printed = quit(run)
+    expect printed == printout_of([fiandir]) and read_file("bookmarks-3.md") == printed
+    expect read_file("bookmarks.md") == "my notes"
+  })
+}
+
+test "a run with no bookmark makes no file, and one that removes its last empties it"
+    with scenarios {
+  scenarios.run(main.main, autostart: false, () => {
+    looking = open_the_sample()
+    press(looking, "\rb", "Only a person can be bookmarked")
+    press(looking, "md", "0 bookmarks")
+    expect quit(looking) == "" and names_in_folder().is_empty()
+
+    undoing = open_the_sample()
+    press_b_on(undoing, taiwili, "Bookmarked")
+    press(undoing, "b", "Bookmark removed.")
+    expect quit(undoing) == "" and files_in_folder() == Map.of_pairs([("bookmarks.md", "")])
+  })
+}
+
+test "of two runs, the first to bookmark someone gets the first name" with scenarios {
+  scenarios.run(main.main, autostart: false, () => {
+    (first, second) = (open_the_sample(), open_the_sample())
+    press_b_on(second, taiwili, "Bookmarked, and kept in bookmarks.md.")
+    press_b_on(first, fiandir, "Bookmarked, and kept in bookmarks-2.md.")
+    expect read_file("bookmarks.md") == printout_of([taiwili])
+    expect read_file("bookmarks-2.md") == printout_of([fiandir])
+  })
+}
+
+test "in a folder that can't be written to, the bookmark stands and is printed" with scenarios {
+  scenarios.run(main.main, autostart: false, () => {
+    allow_writing(false)
+    run = open_the_sample()
+    press_b_on(run, taiwili, cant_keep)
+    expect screen(run).contains("★ Taiwili Pokanga") and quit(run) == printout_of([taiwili])
+  })
+}
+
+const cast: List<Text> = ["1.1.1.1.1", taiwili, fiandir]
 
 const file_names: List<Text> = [
   "bookmarks.md", "bookmarks-2.md", "bookmarks-3.md", "bookmarks-4.md", "bookmarks-5.md",

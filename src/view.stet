@@ -18,7 +18,12 @@ pub fn show(edit app: App) {
     :tour => tour_screen(edit app)
     :bookmarks => {
       bookmarks_view.show(edit app)
-      key_line([("Enter", "visit"), ("d", "remove"), ("Esc", "back"), ("q", "quit and print")])
+      notice_or_keys(app.notice, [
+        ("Enter", "visit"),
+        ("d", "remove"),
+        ("Esc", "back"),
+        ("q", "quit and print"),
+      ])
       if ui.is_pressed(:char('q')) { ui.quit() }
     }
   }
@@ -27,21 +32,17 @@ pub fn show(edit app: App) {
 fn tour_screen(edit app: App) {
   edit tour = app.tour else panic("the tour's screen is shown only after a census is taken")
   tour_view.show(edit tour, app.bookmarks)
-  if app.notice.is_empty() {
-    key_line([
-      ("→", "open"),
-      ("←", "up"),
-      ("⌫", "back"),
-      ("r", "random"),
-      ("g", "go to"),
-      ("b", "bookmark"),
-      ("m", "marks"),
-      ("n", "new"),
-      ("q", "quit"),
-    ])
-  } else {
-    ui.label(" {app.notice}", style: heading)
-  }
+  notice_or_keys(app.notice, [
+    ("→", "open"),
+    ("←", "up"),
+    ("⌫", "back"),
+    ("r", "random"),
+    ("g", "go to"),
+    ("b", "bookmark"),
+    ("m", "marks"),
+    ("n", "new"),
+    ("q", "quit"),
+  ])
 
   if ui.is_pressed(:char('b')) { app.toggle_bookmark() }
   if ui.is_pressed(:char('m')) { app.screen = :bookmarks }
@@ -62,6 +63,10 @@ fn number_dialog(edit app: App) {
 
     if ui.is_pressed(:escape) { app.typed_number = none }
   })
+}
+
+fn notice_or_keys(notice: Str, keys: [(Str, Str)]) {
+  if notice.is_empty() { key_line(keys) } else { ui.label(" {notice}", style: heading) }
 }
 
 fn key_line(keys: [(Str, Str)]) {

@@ -1,9 +1,12 @@
 // A Session runs the view with no terminal.
+import system { FakeDisk }
 import ./charter { Draft }
 import ./empire { Empire }
 import ./page { Directory, Page }
 import ./places { Level, trail_to }
 import ./samples { AnyCharter, numbered }
+
+with Fs, Disk, FileInfo, FileControl = FakeDisk.new()
 
 const up = "\x1b[A"
 const down = "\x1b[B"
