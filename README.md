@@ -62,6 +62,10 @@ from it is only tested.
   bookmark changes none. Only the person in view, or the selected bookmark, is added or removed, and
   a new bookmark has that person's sketch. When the screen ends, even by a failure, the program goes
   on to make the printout and write it, and turns to standard error if that fails.
+- **Each change is saved, or the screen says that it isn't.** A key that adds or removes a bookmark
+  goes on to save the printout, and if that fails, the notice is "Can't keep the bookmarks in a file".
+  A save replaces a file only if it has just found it to be the run's own, and removes only its own
+  draft. Telling whose a file is, and what reaches the disk, are only tested.
 
 ## What's only tested
 - That a seed gives the same empire from one version to the next. For four empires, src/golden has
@@ -82,7 +86,9 @@ from it is only tested.
   it can only arrive if it was sent elsewhere, as with `> cast.md`. Nothing is printed after
   `kill -9`, or after a signal while the terminal has stopped taking output.
 - That the file has what quitting would print, even after `kill -9` or a closed terminal, and that no
-  other file is touched, with two runs in one folder.
+  other file is touched, with two runs in one folder. Saves are also tried against signals, kills,
+  power cuts and failing disks. One gap is known: a save looks at its file and then replaces it, so
+  another program's file would be lost if it took that name in the instant between.
 - Speed. Most keys take under a tenth of a second. With 10 peoples, 30 trades and a filter on hands,
   the largest provinces take about a quarter. So a key that's held down there can outrun the screen.
 

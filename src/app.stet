@@ -7,6 +7,8 @@ import ./dice { Dice }
 import ./empire { Empire }
 import ./tour { Tour }
 
+const cant_keep = "Can't keep the bookmarks in a file. They'll be printed when you quit."
+
 pub type Screen = form | tour | bookmarks
 
 // `notice` is a message that's shown until the next key. `typed_number` is none unless the user is
@@ -62,6 +64,9 @@ pub fn App.toggle_bookmark(edit self) {
     @bookmarks.items == old @bookmarks.items
   }
 
+  // The screen says that a bookmark is kept only if the save succeeded.
+  claim if BookmarkFile.save failed _ { @notice == cant_keep }
+
   tour = @tour else return
   bed = tour.person_in_view() else {
     @notice = "Only a person can be bookmarked. Open a household to find one."
@@ -78,7 +83,7 @@ pub fn App.toggle_bookmark(edit self) {
 fn App.keep_bookmarks(edit self) -> Text? {
   // A signal doesn't cut the save short, so that the file has what's then printed.
   as_cleanup(() => @file.save(@bookmarks.printout())) catch _ {
-    @notice = "Can't keep the bookmarks in a file. They'll be printed when you quit."
+    @notice = cant_keep
     return none
   }
 }
@@ -102,6 +107,8 @@ pub fn App.remove_selected_bookmark(edit self) {
     } else {
       old @bookmarks.items
     }
+
+  claim if BookmarkFile.save failed _ { @notice == cant_keep }
 
   if @selected_bookmark >= @bookmarks.items.size { return }
   @bookmarks.remove(@selected_bookmark)

@@ -14,6 +14,26 @@ pub fn BookmarkFile.new() -> BookmarkFile { BookmarkFile {} }
 // `io.save` won't do. It would replace whatever took the name while it was writing, and it removes
 // the drafts of other runs that were killed.
 pub fn BookmarkFile.save(edit self, text: Str) -> Text {
+  // It replaces only a file that it has just found to be its own, and removes only its own draft.
+  claim before io.rename(_, to, _) {
+    last BookmarkFile.own_number returned some(own) and to == path(own)
+  }
+
+  claim before io.remove(removed, _) { io.create_new(removed, _) returned _ }
+  claim never uses files except [
+    io.create_new,
+    io.File.add,
+    io.File.close,
+    io.File.stat,
+    io.File.sync,
+    io.open_to_write,
+    io.remove,
+    io.rename,
+    io.rename_new,
+    io.stat_no_follow,
+    io.sync_parent,
+  ]
+
   draft: Path = "./.bookmarks-{Random.below(1 << 48)}.tmp"
   var permissions_from: Path? = none
   if @own_number() is some(own) {

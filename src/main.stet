@@ -59,11 +59,9 @@ table exit_code(ending: ui.Ending) -> u8 {
   :interrupted => 130  // as a shell reports Ctrl-C
 }
 
-fn main() -> u8 {
-  // However the screen ends, the program then tries to write out the bookmarks.
-  claim after run_on_screen(_) returned _ { Bookmarks.printout called }
-  claim after run_on_screen(_) failed _ { Bookmarks.printout called }
-  claim after Bookmarks.printout(_) returned _ { io.write_stdout called }
+// Returns the exit code, which is `code` unless standard output refuses them.
+fn print_bookmarks(bookmarks: Bookmarks, code: u8) -> u8 {
+  claim Bookmarks.printout called and io.write_stdout called
   claim before io.write_stdout(bytes) {
     last Bookmarks.printout returned text and bytes == text.bytes
   }
@@ -72,18 +70,27 @@ fn main() -> u8 {
   claim after io.write_stdout(_) failed _ { io.print_error called }
   claim before io.print_error(shown) { last Bookmarks.printout returned text and shown == text }
 
-  options = cli.read<Options>("census") catch e { return cli.report(e) }
-  var app = App { draft: options.draft() }
-  code: u8 = exit_code(run_on_screen(edit app)) catch e {
-    io.report(1, "census: can't use the terminal: {e}")
-  }
-
-  // The bookmarks are printed however the screen ended.
-  printout = app.bookmarks.printout()
+  printout = bookmarks.printout()
   io.write_stdout(printout) catch e {
     io.print_error(printout)
     return io.report(1, "census: can't print the bookmarks, so they're shown above: {e}")
   }
 
   code
+}
+
+fn main() -> u8 {
+  // However the screen ends, the program then tries to write out the bookmarks, and nothing else.
+  claim after run_on_screen(_) returned _ { print_bookmarks called }
+  claim after run_on_screen(_) failed _ { print_bookmarks called }
+  claim never uses io.write_stdout except [print_bookmarks]
+  claim never uses io.print_error except [print_bookmarks]
+
+  options = cli.read<Options>("census") catch e { return cli.report(e) }
+  var app = App { draft: options.draft() }
+  code: u8 = exit_code(run_on_screen(edit app)) catch e {
+    io.report(1, "census: can't use the terminal: {e}")
+  }
+
+  print_bookmarks(app.bookmarks, code)
 }

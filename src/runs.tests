@@ -1,6 +1,7 @@
 // These tests run whole copies of the program, on a simulated machine with one disk.
 import file_details
 import io
+import sim
 import extra/tui
 import server/scenarios {
   HostProcess, main_host, read_file, remove_file, start_command, write_file,
@@ -238,5 +239,125 @@ test "each run's own file has what the screen shows, and no other file is touche
     }
 
     expect files_in_folder() == model.files
+  })
+}
+
+test "a file that the user has edited, or linked to, is left alone" with scenarios {
+  scenarios.run(main.main, autostart: false, () => {
+    run = open_the_sample()
+    press_b_on(run, taiwili, "kept in bookmarks.md.")
+    is_linked = each(false, true)
+    main_host().run_function(() => if is_linked {
+      io.rename("bookmarks.md", "cast.md")
+      file_details.make_symlink("cast.md", "bookmarks.md")
+    } else {
+      io.append_lines("bookmarks.md", "my notes\n")
+    })
+
+    before = main_host().run_function(() => io.read("bookmarks.md"))
+    press_b_on(run, fiandir, "kept in bookmarks-2.md.")
+    expect main_host().run_function(() => io.read("bookmarks.md")) == before
+    expect read_file("bookmarks-2.md") == printout_of([taiwili, fiandir])
+  })
+}
+
+test "a file that's made read-only stays as it is, until it can be written again" with scenarios {
+  scenarios.run(main.main, autostart: false, () => {
+    run = open_the_sample()
+    press_b_on(run, taiwili, "kept in bookmarks.md.")
+    main_host().run_function(() => file_details.chmod("bookmarks.md", 0o400))
+    press_b_on(run, fiandir, cant_keep)
+    expect files_in_folder() == Map.of_pairs([("bookmarks.md", printout_of([taiwili]))])
+
+    main_host().run_function(() => file_details.chmod("bookmarks.md", 0o600))
+    press_b_on(run, "1.1.1.1.1", "kept in bookmarks.md.")
+    expect read_file("bookmarks.md") == printout_of([taiwili, fiandir, "1.1.1.1.1"])
+    expect main_host().run_function(() => file_details.metadata("bookmarks.md", false))?.mode
+      == 0o600
+  })
+}
+
+test "two runs that make their files at the same moment get one each" with scenarios {
+  set_time_limit(120s)
+  scenarios.run(main.main, autostart: false, () => {
+    runs = [open_the_sample(), open_the_sample()]
+    numbers = [taiwili, fiandir]
+    for i, run in runs { press(run, "g{numbers[i]}\r", "Kin and partners") }
+    simulate(only: [], () => {
+      for run in runs { run.type_text("b") }
+      scenarios.wait(1m)
+    })
+
+    expect names_in_folder().size == 2
+    for i, run in runs {
+      name = file_names.first_where(name => screen(run).contains("kept in {name}.")) else ""
+      expect read_file(name) == printout_of([numbers[i]])
+    }
+  })
+}
+
+test "a signal during a save leaves the file with what's printed" with scenarios {
+  set_time_limit(120s)
+  scenarios.run(main.main, autostart: false, () => {
+    run = open_the_sample()
+    press_b_on(run, taiwili, "Bookmarked")
+    press(run, "g{fiandir}\r", "b bookmark")
+    operation = each(1..=20)
+    (_, signaled) = sim.pause_at_file_operation(
+      operation,
+      1m,
+      () => {
+        run.type_text("b")
+        scenarios.wait(1s)
+      },
+      _ => run.signal(:hup),
+    )
+
+    if operation == 20 { expect signaled is none }  // So no operation was left out.
+    if signaled is none { run.signal(:hup) }
+    expect run.wait_for_exit(1s) is not none
+    expect run.stdout() == printout_of([taiwili, fiandir])
+    expect files_in_folder() == Map.of_pairs([("bookmarks.md", run.stdout())])
+  })
+}
+
+test "whatever fails during a save, the file is whole and has all that was said to be kept"
+    with scenarios {
+  set_time_limit(120s)
+  (one, both) = (printout_of([taiwili]), printout_of([taiwili, fiandir]))
+  scenarios.run(main.main, autostart: false, () => {
+    run = open_the_sample()
+    is_first = each(true, false)
+    if not is_first { press_b_on(run, taiwili, "Bookmarked") }
+    press(run, "g{if is_first { taiwili } else { fiandir }}\r", "b bookmark")
+    simulate(() => {
+      run.type_text("b")
+      scenarios.wait(1m)
+    })
+
+    // A save that ends, well or badly, leaves no draft. One that's killed or panics may.
+    if screen(run).contains("Bookmarked") or screen(run).contains(cant_keep) {
+      expect names_in_folder().all(name => name == "bookmarks.md")
+    }
+
+    scenarios.power_loss()
+    (before, after): (Text?, Text?) = if is_first { (none, one) } else { (one, both) }
+    kept = read_file("bookmarks.md")
+    expect kept == after or (kept == before and not screen(run).contains("Bookmarked"))
+  })
+}
+
+test "a file that takes the name while a save is syncing isn't replaced" with scenarios {
+  scenarios.run(main.main, autostart: false, () => {
+    run = open_the_sample()
+    press_b_on(run, taiwili, "kept in bookmarks.md.")
+    press(run, "g{fiandir}\r", "b bookmark")
+    scenarios.set_disk_fault(:slow(1s))
+    run.type_text("b")
+    expect scenarios.becomes_true(1m, () => names_in_folder().size == 2)
+    remove_file("bookmarks.md")
+    write_file("bookmarks.md", "my notes")
+    expect scenarios.becomes_true(1m, () => screen(run).contains("kept in bookmarks-2.md."))
+    expect read_file("bookmarks.md") == "my notes"
   })
 }

@@ -1,6 +1,8 @@
 // What the screen shows, and what each key does.
 import extra/term_ui as ui
 import ./app { App }
+import ./bookmark_file { BookmarkFile }
+import ./bookmarks { Bookmarks }
 import ./bookmarks_view
 import ./dice { Dice }
 import ./styles { heading, key_hint, muted }
@@ -8,6 +10,13 @@ import ./tour_view
 
 // This runs several times for each key, so it changes the state only inside handlers.
 pub fn show(edit app: App) {
+  // Whichever key changes the bookmarks, their printout is saved before the screen is drawn.
+  claim after Bookmarks.toggle(_, _, _) returned _ { BookmarkFile.save called }
+  claim after Bookmarks.remove(_, _) returned _ { BookmarkFile.save called }
+  claim before BookmarkFile.save(_, text) {
+    last Bookmarks.printout returned printed and text == printed
+  }
+
   ui.intercept_keys(_ => {
     app.notice.clear()
     false
