@@ -1,3 +1,4 @@
+import ./address { Address }
 import ./charter { Draft }
 import ./samples { full_empire }
 
@@ -61,4 +62,29 @@ test "what's printed above the sketches opens their empire again" (typed: Text) 
 test "odd spaces and marks survive being printed and typed again" {
   odd = each(" ", "\t", "\n", "\u{a0}", "\u{3000} ", ", ", "- Seed: ", "e\u{301}", "☾")
   expect_to_open_again(Draft { seed: "{odd}a{odd}b{odd}", trades: "{odd}a{odd}b{odd}" })
+}
+
+fn printout_of(empire: Empire, number: Str) -> Text {
+  address = Address.from_number(empire, number) else panic("that number is a person's")
+  var bookmarks = Bookmarks.new()
+  _ = bookmarks.toggle(empire, address.trail[5].beds.from)
+  bookmarks.printout()
+}
+
+// The sample has two towns named Wenwold, 3.30 and 5.33.
+test "a printed sketch says which town it means" {
+  expect printout_of(full_empire(), "2.42.32.36.3").ends_with(
+    ".\n\n- Ciarion Ciavith (5.33.10.43.2), uncle, in Wenwold, Mufan\n"
+      + "- Thinys Raendune (7.80.5.14.3), partner, in Vialoth, Thetithien\n"
+  )
+}
+
+test "someone whom a person also deals with is listed last" {
+  trades = List.filled_by(30, i => "t{i + 1}").join(",")
+  empire = Empire.new(Draft { seed: "3664903", peoples: "Folk", trades }.parse())
+  expect printout_of(empire, "2.3.4.61.2").ends_with(
+    ".\n\n- Goryn Pailaiddard (8.9.31.25.1), brother, in Lladmor, Patydwy\n"
+      + "- Paira Braiddick (2.3.123.42.2), partner, in Denennick, Maidmor\n"
+      + "- Llythan Gathellan (2.4.4.68.1), partner, in Pyraig, Maidmor\n"
+  )
 }
