@@ -1,6 +1,7 @@
 import ./address { Address }
 import ./charter { Draft }
-import ./samples { full_empire }
+import ./person { Person }
+import ./samples { AnyCharter, full_empire, someone }
 
 fn headings(bookmarks: Bookmarks) -> List<Text> {
   bookmarks.printout().lines().filter(line => line.starts_with("#")).map(line => "{line}")
@@ -87,4 +88,48 @@ test "someone whom a person also deals with is listed last" {
       + "- Paira Braiddick (2.3.123.42.2), partner, in Denennick, Maidmor\n"
       + "- Llythan Gathellan (2.4.4.68.1), partner, in Pyraig, Maidmor\n"
   )
+}
+
+// Opens the census number in a line such as "## Ann Oak (1.2.3.4.5)", as `g` would.
+fn address_in(empire: Empire, line: Str) -> Address {
+  number = line.split_in(ascii_set("()")).get(1) else panic("it has a number")
+  Address.from_number(empire, number) else panic("the census has that number")
+}
+
+// Reads a printout as its user would. Each line under the sketch has to open the person it names,
+// where it says they live, and the lines have to go through the third paragraph's names in order.
+fn expect_to_find_everyone(empire: Empire, bed: Bed) {
+  var bookmarks = Bookmarks.new()
+  _ = bookmarks.toggle(empire, bed)
+  blocks = bookmarks.printout().split_text("\n\n").map(block => "{block}")
+  expect blocks.size == 7
+  expect address_in(empire, blocks[2]).trail[5].beds.from == bed
+
+  links = Dossier.of(empire, bed).links
+  var unread = blocks[5].replace("\n", " "), passed_over = ""
+  for line in blocks[6].lines() {
+    address = address_in(empire, line)
+    person = Person.in_bed(empire, address.trail[5].beds.from)
+    relation = line.split_text(", ").get(1) else panic("it has a relation")
+    (town, province) = (address.name(empire, :town), address.name(empire, :province))
+    expect line == "- {person.name()} ({address.number()}), {relation}, in {town}, {province}"
+    expect links.any(link => link.person == person and link.title == relation)
+
+    name = if relation == "partner" { person.name() } else { "{relation} {person.given_name}" }
+    (before, after) = unread.cut_text("{name} in {town}")
+    passed_over.add(before)
+    unread = after else panic("the paragraph goes on to name them")
+  }
+
+  // Nobody else is named as being "in" a town.
+  expect not links.any(link => (passed_over + unread).contains(" in {link.town}"))
+}
+
+test "everyone whom a printed sketch names in a town can be found from it" (
+  charter: AnyCharter,
+  draw: u32,
+) {
+  set_time_limit(120s)
+  empire = charter.empire()
+  expect_to_find_everyone(empire, someone(empire, draw))
 }
