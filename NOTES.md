@@ -6,9 +6,6 @@
   them alike would change those empires for anyone who has seen them, against rule 3.
 - **Should a trade's grammar be mended?** It's guessed from the spelling, which gives "humen",
   "Thiefs", "patriarches" and "an usurer". Better plurals would rename some streets, against rule 3.
-- **May two towns share a name?** They can, in different provinces: 79 of the sample's 989 towns do,
-  and over a quarter can with one people. A sketch gives only the town of a sibling or partner,
-  though the screen gives the province too. Adding it would reword every sketch.
 - **May a fix change an empire that someone has already seen?** With 30 trades, about one empire in
   a million broke rule 5, and mending that bends rule 3. So the fix only adds: the people concerned
   and their new partners each gain a sentence, and every other tie, name and story stays.
@@ -28,6 +25,7 @@
 7. Every bookmark that I keep is printed, however I leave, so long as the program can still print.
 8. Every bookmark that the screen has said is kept is in the file, however the program ends.
 9. The program never changes or removes a file that this run didn't make.
+10. Every census number in a printout opens the person who is named beside it.
 
 ## Other rules that a user would notice
 - Any text is a seed. Its case matters. Spaces at its ends don't, nor do repeated plain spaces.
@@ -48,6 +46,9 @@
 - On a person's page, `r` picks from the whole empire.
 - Only people can be bookmarked. Bookmarks last through a change of empire, and print in the order
   they were made, under the seed, peoples and trades that open their empire again.
+- Towns may share a name. So a printed sketch is followed by an empty line, and then an unwrapped line
+  for each person whom its third paragraph names, in that order. Someone who is named as a relative
+  and as a partner gets a line for each. The screen doesn't show these lines.
 - Once the screen shows a bookmark as added or removed, the file holds exactly what quitting would
   print, which may be nothing. It's never half written, and two runs never share one. A run with no
   bookmark makes none.

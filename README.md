@@ -16,6 +16,11 @@ They're also kept in bookmarks.md in the current folder as you make them, so clo
 loses none. If that name is taken, a run uses the first free one of bookmarks-2.md, bookmarks-3.md
 and so on. The program never reads these files.
 
+Towns can share a name, so a printed sketch ends with the census number and province of each
+relative and partner in its last paragraph:
+
+    - Ciarion Ciavith (5.33.10.43.2), uncle, in Wenwold, Mufan
+
 To meet a left-handed bell founder, press Enter to accept the sample empire, then `H` and `T`, and
 then Enter five times.
 
@@ -78,6 +83,8 @@ from it is only tested.
 - That households and families make sense: names, ages, and the stories that sketches share.
 - The labels of a table's rows, the order of the rows and of the side panel, and the words of a
   sketch. So are the word for each relation, such as "aunt", and the town that's given for them.
+- That the lines under a printed sketch follow its last paragraph, and that each census number in a
+  printout opens the person beside it.
 - That spelling changes no story or name, except of streets, which may be named after a trade.
 - The screen, and which key does what. Tests read the names and numbers off the screen, and add the
   numbers up. That `r` can meet each match, and that `g` goes to the number typed, are tested too.

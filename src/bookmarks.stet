@@ -2,7 +2,7 @@
 import unicode/wrapping
 import ./census { Bed }
 import ./charter { Charter }
-import ./dossier { Dossier }
+import ./dossier { Dossier, Link }
 import ./empire { Empire }
 import ./place_names { empire_name }
 import ./sketch { Sketch }
@@ -67,6 +67,7 @@ pub fn Bookmarks.printout(self) -> Text {
     last_charter = item.empire.charter
     blocks.push("## {item.sketch.title}")
     blocks += item.sketch.paragraphs.map(paragraph => wrapped(paragraph))
+    blocks.push(item.sketch.named.map(link => whereabouts(link)).join("\n"))
   }
 
   blocks.map(block => "{block}\n").join("\n")
@@ -81,6 +82,11 @@ fn charter_block(empire: Empire) -> Text {
     - Peoples: {charter.peoples.join(", ")}
     - Trades: {charter.trades.join(", ")}
     """
+}
+
+// Towns can share a name, so a sketch's own words aren't enough to find someone.
+fn whereabouts(link: Link) -> Text {
+  "- {link.person.name()} ({link.number}), {link.title}, in {link.town}, {link.province}"
 }
 
 fn wrapped(paragraph: Str) -> Text {

@@ -31,6 +31,7 @@ test "every word of every sketch is printed, under its own empire, as the empire
     _ = bookmarks.toggle(empire, bed)
     sketch = Sketch.of(empire, Dossier.of(empire, bed))
     expected += [charter_block(empire), "##", sketch.title] + sketch.paragraphs
+    expected += sketch.named.map(link => whereabouts(link))
   }
 
   expect bookmarks.printout().words().list() == expected.join(" ").words().list()
@@ -87,6 +88,14 @@ test "someone whom a person also deals with is listed last" {
     ".\n\n- Goryn Pailaiddard (8.9.31.25.1), brother, in Lladmor, Patydwy\n"
       + "- Paira Braiddick (2.3.123.42.2), partner, in Denennick, Maidmor\n"
       + "- Llythan Gathellan (2.4.4.68.1), partner, in Pyraig, Maidmor\n"
+  )
+}
+
+test "someone who is both a relative and a partner gets a line as each" {
+  expect printout_of(full_empire(), "1.1.136.86.2").ends_with(
+    ".\n\n- Saza Qahavi (10.2.48.2.1), sister, in Koskograd, Rerin\n"
+      + "- Menwen Niavivael (6.29.38.50.1), partner, in Raenavoth, Didham\n"
+      + "- Saza Qahavi (10.2.48.2.1), partner, in Koskograd, Rerin\n"
   )
 }
 

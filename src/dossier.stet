@@ -6,8 +6,15 @@ import ./kin { is_related, related, Relation }
 import ./person { Person }
 import ./traits { Filter }
 
-// `title` is what they're called, such as "aunt".
-pub data Link { relation: Relation, title: Text, person: Person, town: Text, province: Text }
+// `title` is what they're called, such as "aunt", and `number` is their census number.
+pub data Link {
+  relation: Relation,
+  title: Text,
+  person: Person,
+  number: Text,
+  town: Text,
+  province: Text,
+}
 
 pub data Dossier { person: Person, address: Address, links: List<Link> }
 
@@ -70,6 +77,7 @@ fn Link.to(empire: Empire, relation: Relation, bed: Bed) -> Link {
     relation,
     title: title(relation, person),
     person,
+    number: address.number(),
     town: address.name(empire, :town),
     province: address.name(empire, :province),
   }

@@ -6,17 +6,18 @@ import ./lore
 import ./person { Person }
 import ./ties { membership }
 
-pub data Sketch { title: Text, paragraphs: List<Text> }
+// `named` has those whom the last paragraph names, in its order.
+pub data Sketch { title: Text, paragraphs: List<Text>, named: List<Link> }
+
+data Passage { text: Text, named: List<Link> }
 
 pub fn Sketch.of(empire: Empire, dossier: Dossier) -> Sketch {
   person = dossier.person
+  (kin, partners) = (family(dossier), business(empire, dossier))
   Sketch {
     title: "{person.name()} ({dossier.address.number()})",
-    paragraphs: [
-      introduction(empire, dossier),
-      character(person),
-      "{family(dossier)} {business(empire, dossier)}",
-    ],
+    paragraphs: [introduction(empire, dossier), character(person), "{kin.text} {partners.text}"],
+    named: kin.named + partners.named,
   }
 }
 
@@ -54,38 +55,47 @@ fn character(person: Person) -> Text {
 }
 
 // A child's siblings are at home, so a child's sketch leads to an aunt or an uncle instead.
-fn family(dossier: Dossier) -> Text {
+fn family(dossier: Dossier) -> Passage {
   person = dossier.person
   if person.role == :child {
     elder = dossier.links_of(:parents_sibling)[0]
-    return in_pronouns(person, "In trouble, [they] would run to [their] ") + "{located(elder)}."
+    text = in_pronouns(person, "In trouble, [they] would run to [their] ") + "{located(elder)}."
+    return Passage { text, named: [elder] }
   }
 
-  siblings = dossier.links_of(:sibling).map(link => with_article(located(link)))
+  named = dossier.links_of(:sibling)
+  siblings = named.map(link => with_article(located(link)))
   matter = person.brood.about("matter").pick(lore.family_matters)
-  in_pronouns(person, "[They] has ") + "{listed(siblings)}. {matter}"
+  Passage { text: in_pronouns(person, "[They] has ") + "{listed(siblings)}. {matter}", named }
 }
 
-fn business(empire: Empire, dossier: Dossier) -> Text {
+fn business(empire: Empire, dossier: Dossier) -> Passage {
   person = dossier.person
   circle = membership(empire, :business, person.bed).dice
 
   // An agent or a client has no part in the circle's venture.
-  var partners = List<Text>(), others = List<Text>()
+  var partners = List<Link>(), others = List<Link>()
   for link in dossier.links_of(:partner) {
-    name = "{link.person.name()} in {link.town}"
     is_in_circle = membership(empire, :business, link.person.bed).dice == circle
-    if is_in_circle { partners.push(name) } else { others.push(name) }
+    if is_in_circle { partners.push(link) } else { others.push(link) }
   }
 
   venture = circle.pick(if person.role == :child { lore.schemes } else { lore.ventures })
   dealings = if others.is_empty() {
     ""
   } else {
-    " {person.given_name} also deals with {listed(others)}."
+    " {person.given_name} also deals with {full_names(others)}."
   }
 
-  "{person.given_name} is in business with {listed(partners)}. Together they {venture}.{dealings}"
+  Passage {
+    text: "{person.given_name} is in business with {full_names(partners)}. "
+      + "Together they {venture}.{dealings}",
+    named: partners + others,
+  }
+}
+
+fn full_names(links: [Link]) -> Text {
+  listed(links.map(link => "{link.person.name()} in {link.town}"))
 }
 
 fn located(link: Link) -> Text { "{link.title} {link.person.given_name} in {link.town}" }

@@ -125,6 +125,11 @@ test "b bookmarks a person, from their page or their household, and b again undo
   expect screen_after("{to_kolua}bbm").contains("0 bookmarks")
 }
 
+test "the screen leaves out the lines that follow a printed sketch" {
+  screen = screen_after("\rg2.42.32.36.3\r{each("", "bm")}", rows: 60)
+  expect screen.contains("Ciarion") and not screen.contains("5.33.10.43.2")
+}
+
 test "a place can't be bookmarked, and the notice goes at the next key" {
   expect screen_after("\rb").contains("Only a person can be bookmarked")
   expect screen_after("\rb{left}") == screen_after("\r")

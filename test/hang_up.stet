@@ -6,7 +6,7 @@ import tasks
 import extra/tui
 import ./typing { press }
 
-// This is the text that the first version printed.
+// Up to the closing list, this is the text that the first version printed.
 const expected = """
   # Empire of Dalwold
 
@@ -27,6 +27,12 @@ const expected = """
   paying off their father's last wager. Pillie is in business with Twodla Timby
   in Manidfen, Dovard Crinwick in Hidford and Crollam Pirwick in Salien.
   Together they bought a mule, and cannot agree whose it is.
+
+  - Harret Wenwell (3.27.20.5.1), sister, in Polavfen, Crimmere
+  - Middie Wenwell (13.41.6.9.1), sister, in Relien, Belford
+  - Twodla Timby (4.2.121.91.1), partner, in Manidfen, Bidammere
+  - Dovard Crinwick (11.17.18.30.2), partner, in Hidford, Dorivmere
+  - Crollam Pirwick (15.29.23.40.2), partner, in Salien, Didfen
   """
 
 fn bookmark_and_hang_up(child: exec.Child) {

@@ -26,6 +26,11 @@ const expected = """
   a piece of one broken sword. Taiwili is in business with Sinwen Sianiarith in
   Thiralien and Crillin Finley in Lirathoth. Together they bought a mule, and
   cannot agree whose it is.
+
+  - Hawea Pokanga (2.50.15.11.1), sister, in Wekapa, Wonwold
+  - Nokea Pokanga (6.15.23.38.1), sister, in Naiwapa, Didham
+  - Sinwen Sianiarith (7.7.99.34.1), partner, in Thiralien, Thetithien
+  - Crillin Finley (9.10.13.11.1), partner, in Lirathoth, Fufiya
   """
 
 type Ending = kill | close_the_terminal
