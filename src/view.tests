@@ -78,6 +78,26 @@ test "each filter key sets its own question" {
   expect screen_after("\r{key}").contains(found)
 }
 
+const capitals = Draft {
+  peoples: "the Fen, The Orrow, Theran",
+  trades: "Thief, Shaman, Master Thief, Man of letters",
+}
+
+test "names with capitals or a the of their own are spelled as they should be" {
+  (keys, found) = each(
+    ("t", "2,853,806 Thieves among"),
+    ("tt", "1,605,270 Shamans among"),
+    ("ttt", "713,456 Master Thieves among"),
+    ("tttt", "178,363 Men of letters among"),
+    ("g1.1.5\r", "› Thieves Walk\n 135 residents in"),
+    ("p", "2,229,532 residents of the Fen among"),
+    ("pp", "1,783,632 residents of The Orrow among"),
+    ("ppp", "1,337,731 residents of the Theran among"),
+  )
+  var app = App { draft: capitals }
+  expect screen_of(edit app, "\r{keys}", 24).contains(found)
+}
+
 test "it makes no difference where on the way down a filter was set" {
   expect screen_after("\ra\r\r") == screen_after("\r\r\ra")
 }
