@@ -8,9 +8,10 @@ import ./lore
 import ./places { trail_to }
 import ./profile { Share }
 import ./samples {
-  AnyCharter, full_empire, left_handed_bell_founders, numbered, numbered_empire, some_filter,
-  someone,
+  AnyCharter, full_empire, in_any_case, left_handed_bell_founders, numbered, numbered_empire,
+  some_filter, someone,
 }
+import ./wording { counted }
 
 table Pinned | fingerprint: Str {
   sample     | "18351051586979901898"
@@ -159,4 +160,31 @@ test "respelling the peoples and trades changes no place, count, person or story
     expect without_spelling(Page.of(respelled(empire), copy trail[..size], filter))
       == without_spelling(Page.of(empire, copy trail[..size], filter))
   }
+}
+
+test "a people has one the before its name, on every page and in every count" (
+  capitals: u32,
+  kind: u8,
+  draw: u32,
+) {
+  set_time_limit(120s)
+  (typed, article) = [
+    ("the fen", ""),
+    ("the", ""),
+    ("the\u{a0}fen", ""),
+    ("theran", "the "),
+    ("folk of the fen", "the "),
+  ][kind % 5]
+  people = in_any_case(typed, capitals)
+  empire = Empire.new(Draft { peoples: people, trades: "smith" }.parse())
+  filter = Filter.everyone().with_answer(:people, 0)
+  expect counted(empire, filter, 2) == "2 residents of {article}{people}"
+
+  trail = trail_to(empire, someone(empire, draw))
+  texts = [draw % 5 + 1, 6].map(size => {
+    transcript(empire, Page.of(empire, copy trail[..size], filter)).join("\n")
+  })
+
+  expect texts[1].contains("smith of {article}{people}, aged")
+  expect not texts.any(text => text.lower_ascii().contains("the the "))
 }

@@ -14,6 +14,15 @@ pub fn numbered(kind: Str, count: Int) -> Text {
   List.filled_by(count, i => "{kind} {i + 1}").join(",")
 }
 
+// Each bit of `capitals` says whether a letter is a capital.
+pub fn in_any_case(text: Str, capitals: u32) -> Text {
+  letters = List.filled_by(text.size, i => {
+    if (capitals >> (i % 32)) & 1 == 1 { text[i].upper_ascii() } else { text[i].lower_ascii() }
+  })
+
+  letters.utf8_lossy()
+}
+
 pub type PeopleCount = Int where 1 <= it <= max_peoples
 pub type TradeCount = Int where 1 <= it <= max_trades
 
