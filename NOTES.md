@@ -4,8 +4,6 @@
 - **Should seeds that look alike give one empire?** "old moon" with a no-break space, or "café"
   with its accent as a separate character, isn't the empire that the usual spelling gives. Treating
   them alike would change those empires for anyone who has seen them, against rule 3.
-- **Should a trade's grammar be mended?** It's guessed from the spelling, which gives "humen",
-  "Thiefs", "patriarches" and "an usurer". Better plurals would rename some streets, against rule 3.
 - **May a fix change an empire that someone has already seen?** With 30 trades, about one empire in
   a million broke rule 5, and mending that bends rule 3. So the fix only adds: the people concerned
   and their new partners each gain a sentence, and every other tie, name and story stays.
@@ -31,6 +29,10 @@
 - Any text is a seed. Its case matters. Spaces at its ends don't, nor do repeated plain spaces.
 - The order and number of peoples and trades shape the empire, but their spelling doesn't, apart
   from the names of streets. A name can't be listed twice.
+- Capitals make no difference to which plural a trade gets. A people whose first word is "the", in
+  any case, gets no other "the" before it.
+- No two streets of a town share a name, unless a trade with a capital in it has a plural that's
+  some other street's word, as with the trades "Thief, Thieves". Renaming one would break rule 3.
 - Only the peoples and trades that were entered exist. One person in ten is left-handed.
 - A household is of one people. Children live with their parents until twenty, and take the family
   name of the head of the house. Nobody changes their name at marriage.

@@ -21,6 +21,9 @@ relative and partner in its last paragraph:
 
     - Ciarion Ciavith (5.33.10.43.2), uncle, in Wenwold, Mufan
 
+Plurals and "a" or "an" are guessed from a trade's spelling, and can be wrong, as in "humen",
+"patriarches" and "an usurer".
+
 To meet a left-handed bell founder, press Enter to accept the sample empire, then `H` and `T`, and
 then Enter five times.
 
@@ -86,6 +89,7 @@ from it is only tested.
 - That the lines under a printed sketch follow its last paragraph, and that each census number in a
   printout opens the person beside it.
 - That spelling changes no story or name, except of streets, which may be named after a trade.
+- That capitals don't change which plural is chosen, and that a people never gets a second "the".
 - The screen, and which key does what. Tests read the names and numbers off the screen, and add the
   numbers up. That `r` can meet each match, and that `g` goes to the number typed, are tested too.
 - That no other key loses a bookmark, that the printout has every one, and that it arrives after

@@ -20,19 +20,45 @@ const irregular_endings: List<(Text, Text)> = [
   ("s", "s"),  // It was probably entered as a plural.
 ]
 
-pub fn plural(noun: Str) -> Text {
-  if noun.cut_text(" of ") is (head, some(rest)) { return "{plural(head)} of {rest}" }
-  for (one, many) in irregular_endings {
-    if noun.strip_suffix(one) is some(stem) { return "{stem}{many}" }
+pub fn plural(noun: Str) -> Text { plural_by(noun, noun.lower_ascii()) }
+
+// This takes "Thief" for a regular noun, so it's never shown. See `place_names.Proposal`.
+pub fn case_sensitive_plural(noun: Str) -> Text { plural_by(noun, noun) }
+
+// The rule is chosen by `spelling`, which differs from `noun` at most in its capitals.
+fn plural_by(noun: Str, spelling: Str) -> Text {
+  if spelling.cut_text(" of ") is (head, some(_)) {
+    return plural_by(noun[..head.size], head) + noun[head.size..]
   }
 
-  if noun.strip_suffix("y") is some(stem)
+  for (one, many) in irregular_endings {
+    if spelling.ends_with(one) { return with_ending(noun, one, many) }
+  }
+
+  if spelling.strip_suffix("y") is some(stem)
       and stem.bytes.last() is some(last)
       and not is_vowel(last) {
-    return "{stem}ies"
+    return with_ending(noun, "y", "ies")
   }
 
   "{noun}s"
+}
+
+// Changes the noun's ending from `one` to `many`. The letters that both begin with stay as they
+// were typed, and new letters are capitals only if they replace capitals.
+fn with_ending(noun: Str, one: Str, many: Str) -> Text {
+  var shared = 0
+  while shared < one.size and one[shared] == many[shared] { shared += 1 }
+  stem = noun[..noun.size - one.size + shared]
+  replaces_capitals = noun[stem.size..] != one[shared..]
+  if replaces_capitals { stem + many[shared..].upper_ascii() } else { stem + many[shared..] }
+}
+
+// Puts "the" before a name, unless that's its first word.
+pub fn with_the(name: Str) -> Text {
+  has_its_own = name.lower_ascii().strip_prefix("the") is some(rest)
+    and (rest.is_empty() or (rest.decode_char(0) is some((next, _)) and next.is_space()))
+  if has_its_own { name } else { "the {name}" }
 }
 
 pub fn with_article(phrase: Str) -> Text {
@@ -56,6 +82,11 @@ test plural {
   "jockey"         => "jockeys"
   "keeper of keys" => "keepers of keys"
   "weavers"        => "weavers"
+  "Master Thief"   => "Master Thieves"
+  "Man Of Letters" => "Men Of Letters"
+  "Witch"          => "Witches"
+  "THIEF"          => "THIEVES"
+  "NPC"            => "NPCs"
 }
 
 expect title_case("élan  vital") == "Élan Vital"

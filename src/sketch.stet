@@ -1,7 +1,7 @@
 // A short character sketch, for a game.
 import ./dossier { Dossier, Link }
 import ./empire { Empire }
-import ./english { capitalized, listed, with_article }
+import ./english { capitalized, listed, with_article, with_the }
 import ./lore
 import ./person { Person }
 import ./ties { membership }
@@ -25,7 +25,7 @@ fn introduction(empire: Empire, dossier: Dossier) -> Text {
   person = dossier.person
   kind = capitalized(with_article(person.kind(empire)))
   lives = if person.role == :lodger { "lodges" } else { "lives" }
-  "{kind} of the {person.people(empire)}, aged {person.years}, who {lives} at "
+  "{kind} of {with_the(person.people(empire))}, aged {person.years}, who {lives} at "
     + "{dossier.address.in_full(empire)}{company(dossier)}."
 }
 

@@ -1,6 +1,6 @@
 // Answers and filters in words.
 import ./empire { Empire }
-import ./english { plural }
+import ./english { plural, with_the }
 import ./traits { Age, Answer, Filter, Hand, Presence, Question, Sex }
 
 pub fn answer_text(empire: Empire, question: Question, answer: Answer) -> Text {
@@ -26,6 +26,11 @@ pub fn counted(empire: Empire, filter: Filter, count: Int) -> Text {
   )
   has_noun = filter.answer(:trade) is not none or filter.answer(:age) == Int(Age.apprentice)
   kind = (if has_noun { words } else { words + ["resident"] }).join(" ")
-  of_people = if wanted_text(empire, filter, :people) is some(name) { " of the {name}" } else { "" }
+  of_people = if wanted_text(empire, filter, :people) is some(name) {
+    " of {with_the(name)}"
+  } else {
+    ""
+  }
+
   "{count.with_noun(kind, plural(kind))}{of_people}"
 }
