@@ -1,38 +1,36 @@
 # Notes
 
 ## Open questions about the spec
-- **Should seeds that look alike give one empire?** "old moon" with a no-break space, or "café"
-  with its accent as a separate character, isn't the empire that the usual spelling gives. Treating
-  them alike would change those empires for anyone who has seen them, against rule 3.
-- **May a fix change an empire that someone has already seen?** With 30 trades, about one empire in
-  a million broke rule 5, and mending that bends rule 3. So the fix only adds: the people concerned
-  and their new partners each gain a sentence, and every other tie, name and story stays.
-- **Are small children counted?** The spec gives each person business partners, which an infant
-  can't have. So the census begins at twelve, the age of apprenticeship.
-- **How many is "a few"?** Here it's 1 to 10 peoples and 1 to 30 trades. With many more, the rarest
-  trade would be too small to give everyone a partner in another town.
+- **Should a run go on writing to a bookmark file that I've edited?** It would wipe out the edits, so
+  the run leaves it alone and starts a new file.
+- **May two streets of one town share a name?** With trades such as "Thief, Thieves", the mended
+  "Thiefs Walk" can be in a town that has a Thieves Walk. Both keep that name, since drawing another
+  would change more than a spelling, against rule 3.
 
 ## Rules that must always hold
 1. Every count equals the sum of the counts beneath it, under any filter.
 2. A count is of real people: if it says three left-handed bell founders, I can go down and meet
    exactly three.
-3. A place or a person is the same whatever route or order led there, today or tomorrow.
+3. A place or a person is the same whatever route or order led there, today or tomorrow. A fix may
+   change an empire already seen only where a ticket says so, or by adding to it in order to keep a
+   rule that must always hold.
 4. If one person names another as a relative or a partner, the other names them back.
 5. Everyone has a relative and a business partner in another town.
 6. Nothing is made until I open it, so an empire of millions never keeps me waiting.
-7. Every bookmark that I keep is printed, however I leave, so long as the program can still print.
+7. Every bookmark that I keep is printed, however I leave. Where nothing can be printed, as after
+   `kill -9`, rule 8 keeps it.
 8. Every bookmark that the screen has said is kept is in the file, however the program ends.
 9. The program never changes or removes a file that this run didn't make.
 10. Every census number in a printout opens the person who is named beside it.
 
 ## Other rules that a user would notice
 - Any text is a seed. Its case matters. Spaces at its ends don't, nor do repeated plain spaces.
+  Seeds that only look alike, as with a no-break space or a separate accent, are different seeds.
+- There are 1 to 10 peoples and 1 to 30 trades. The census starts at the age of twelve.
 - The order and number of peoples and trades shape the empire, but their spelling doesn't, apart
   from the names of streets. A name can't be listed twice.
 - Capitals make no difference to which plural a trade gets. A people whose first word is "the", in
   any case, gets no other "the" before it.
-- No two streets of a town share a name, unless a trade with a capital in it has a plural that's
-  some other street's word, as with the trades "Thief, Thieves". Renaming one would break rule 3.
 - Only the peoples and trades that were entered exist. One person in ten is left-handed.
 - A household is of one people. Children live with their parents until twenty, and take the family
   name of the head of the house. Nobody changes their name at marriage.
