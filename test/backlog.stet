@@ -16,6 +16,7 @@ table Work  | keys: Str {
   number    | "g7\r"
   bookmarks | "m\r"
   form      | "n\r"
+  saves     | "g1.1.1.1.2\rb"
 }
 
 // None closes the terminal.
