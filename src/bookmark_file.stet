@@ -14,9 +14,14 @@ pub fn BookmarkFile.new() -> BookmarkFile { BookmarkFile {} }
 // `io.save` won't do. It would replace whatever took the name while it was writing, and it removes
 // the drafts of other runs that were killed.
 pub fn BookmarkFile.save(edit self, text: Str) -> Text {
-  // It replaces only a file that it has just found to be its own, and removes only its own draft.
+  // It replaces or opens only a file that it has just found to be its own, and removes only its own
+  // draft.
   claim before io.rename(_, to, _) {
     last BookmarkFile.own_number returned some(own) and to == path(own)
+  }
+
+  claim before io.open_to_write(opened, _, _) {
+    last BookmarkFile.own_number returned some(own) and opened == path(own)
   }
 
   claim before io.remove(removed, _) { io.create_new(removed, _) returned _ }
