@@ -57,7 +57,8 @@
   be printed when you quit.", and the next change tries again.
 - If I move, delete, replace or edit the file during the run, it's no longer the run's. The next
   change starts a new one with all the bookmarks, under the first free name.
-- A kill during a save can leave a hidden `.bookmarks-NUMBER.tmp`. By rule 9, no later run removes it.
+- A kill or a failing disk during a save can leave a hidden `.bookmarks-NUMBER.tmp`. By rule 9, no
+  later run removes it.
 - Ctrl-C exits with 130, after printing the bookmarks. Like `q`, it waits for the keys before it.
   A signal or a closed terminal doesn't, and those keys are dropped.
 - If standard output can't take the bookmarks, they go to standard error, and the exit code is 1.

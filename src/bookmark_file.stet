@@ -39,6 +39,11 @@ pub fn BookmarkFile.save(edit self, text: Str) -> Text {
     io.sync_parent,
   ]
 
+  // It tries to remove any draft that it doesn't put in place.
+  claim after io.create_new(_, _) returned _ {
+    BookmarkFile.put_in_place returned _ or io.remove called
+  }
+
   draft: Path = "./.bookmarks-{Random.below(1 << 48)}.tmp"
   var permissions_from: Path? = none
   if @own_number() is some(own) {
@@ -55,7 +60,7 @@ pub fn BookmarkFile.save(edit self, text: Str) -> Text {
     file.close()
     Saved { number: @put_in_place(draft), stat }
   } catch e {
-    io.remove(draft, durable: false)
+    io.remove(draft)
     fail e
   }
 

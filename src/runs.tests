@@ -335,15 +335,21 @@ test "whatever fails during a save, the file is whole and has all that was said 
       scenarios.wait(1m)
     })
 
-    // A save that ends, well or badly, leaves no draft. One that's killed or panics may.
-    if screen(run).contains("Bookmarked") or screen(run).contains(cant_keep) {
-      expect names_in_folder().all(name => name == "bookmarks.md")
-    }
-
     scenarios.power_loss()
     (before, after): (Text?, Text?) = if is_first { (none, one) } else { (one, both) }
     kept = read_file("bookmarks.md")
     expect kept == after or (kept == before and not screen(run).contains("Bookmarked"))
+  })
+}
+
+test "a save that finds the disk full leaves no draft, even after a power cut" with scenarios {
+  scenarios.run(main.main, autostart: false, () => {
+    run = open_the_sample()
+    press_b_on(run, taiwili, "Bookmarked")
+    main_host().edit_disk(disk => { disk.free_bytes = 100 })
+    press_b_on(run, fiandir, cant_keep)
+    main_host().edit_disk(disk => disk.restart(each(0..5)))
+    expect files_in_folder() == Map.of_pairs([("bookmarks.md", printout_of([taiwili]))])
   })
 }
 
