@@ -1,11 +1,11 @@
 # Notes
 
 ## Open questions about the spec
-- **Should a run go on writing to a bookmark file that I've edited?** It would wipe out the edits, so
-  the run leaves it alone and starts a new file.
-- **May two streets of one town share a name?** With trades such as "Thief, Thieves", the mended
-  "Thiefs Walk" can be in a town that has a Thieves Walk. Both keep that name, since drawing another
-  would change more than a spelling, against rule 3.
+- **Does an opened file's unfinished save count as part of that file, under rule 9?** It's taken to.
+  A kill while saving an opened FILE can leave a hidden `.FILE.….saving~`, and the next save of FILE
+  removes it, even in a later run. The only way to leave it is to let the program write anywhere.
+- **Whose is a note under a heading of my own, such as "## Plans"?** Other text is skipped, so it goes
+  to the last person above it.
 
 ## Rules that must always hold
 1. Every count equals the sum of the counts beneath it, under any filter.
@@ -20,8 +20,13 @@
 7. Every bookmark that I keep is printed, however I leave. Where nothing can be printed, as after
    `kill -9`, rule 8 keeps it.
 8. Every bookmark that the screen has said is kept is in the file, however the program ends.
-9. The program never changes or removes a file that this run didn't make.
-10. Every census number in a printout opens the person who is named beside it.
+9. The program never changes or removes a file that this run didn't make. The one exception is a
+   file given to `--open` that is exactly what quitting at once would print, and can be written.
+10. Every census number in a printout, outside its notes, opens the person who is named beside it.
+11. Any printout with a person in it opens, and quitting at once prints the same text, whatever its
+    seeds, lists and notes.
+12. A save loses nothing from a file but what I've just changed or removed on the screen.
+13. Every note that the screen has said is kept is in the file, however the program ends.
 
 ## Other rules that a user would notice
 - Any text is a seed. Its case matters. Spaces at its ends don't, nor do repeated plain spaces.
@@ -31,6 +36,7 @@
   from the names of streets. A name can't be listed twice.
 - Capitals make no difference to which plural a trade gets. A people whose first word is "the", in
   any case, gets no other "the" before it.
+- Two streets of a town may share a name, as two Thieves Walks can with the trades "Thief, Thieves".
 - Only the peoples and trades that were entered exist. One person in ten is left-handed.
 - A household is of one people. Children live with their parents until twenty, and take the family
   name of the head of the house. Nobody changes their name at marriage.
@@ -42,16 +48,38 @@
 - Under a filter, rows with no matches are dimmed and go last. The filter stays set while you move,
   and doesn't hide anyone's kin.
 - The screen is laid out for 80 by 24 or more. On a much smaller one, a sketch is cut short and
-  doesn't scroll, though it prints whole.
+  doesn't scroll, though it prints whole. To make room for a note and the selected row, a sketch
+  first loses the gaps between its paragraphs, and is then cut short.
 - On a person's page, `r` picks from the whole empire.
 - Only people can be bookmarked. Bookmarks last through a change of empire, and print in the order
   they were made, under the seed, peoples and trades that open their empire again.
 - Towns may share a name. So a printed sketch is followed by an empty line, and then an unwrapped line
   for each person whom its third paragraph names, in that order. Someone who is named as a relative
   and as a partner gets a line for each. The screen doesn't show these lines.
-- Once the screen shows a bookmark as added or removed, the file holds exactly what quitting would
+- A note is one line of printable text, with stray spaces dropped as in a seed. It then has at most
+  200 characters, and a letter with its accents counts as one. A refused note stays in the box.
+- `e` works on a person's page and in the list of bookmarks. On a place, even a household, it says
+  "Only a person can have a note."
+- Keeping a note bookmarks the person, and says "Noted, and kept in bookmarks.md.", with the real
+  name. An empty one removes only the note, and says "Note removed." If there was none, it does
+  nothing.
+- A note prints after its sketch's last line and an empty line, as "Note: " and the text, unwrapped.
+- `b` or `d` on a bookmark with a note only warns. If the very next key is the same, it removes both.
+- `--open` takes lines that begin "- Seed:", "- Peoples:", "- Trades:" or "Note:", and "## " headings
+  that end in a five-part number in brackets. It skips the rest, and a sketch's own lines, whatever
+  they look like. Someone listed twice keeps their first place and their last "Note:" line.
+- An empire's three lines may come in any order, and a repeated one begins the next empire. A note
+  belongs to the last person above it, unless one of those lines comes between.
+- `--open` refuses a file that can't be read as UTF-8, or has no person. With the first bad line's
+  number, it refuses an empire that the form would, a person without a whole empire above, a number
+  that opens nobody, a wrong name, and a note that has no person or that the box would refuse. It
+  then shows no screen, writes nothing and exits with 1. With another option, it exits with 2.
+- Opening changes no file. If rule 9 lets the run carry on in the file, the first run to make a change
+  has it. Otherwise, or if its folder can't be written, the first change starts a new file with the
+  whole cast. A link given to `--open` is followed, and stays a link.
+- Once the screen shows a change to the bookmarks or notes, the file holds exactly what quitting would
   print, which may be nothing. It's never half written, and two runs never share one. A run with no
-  bookmark makes none.
+  change makes none.
 - The notice after adding is "Bookmarked, and kept in bookmarks.md.", with the real name. If the file
   can't be written, the change stands, the screen says "Can't keep the bookmarks in a file. They'll
   be printed when you quit.", and the next change tries again.
