@@ -4,12 +4,13 @@ import ./census { Bed }
 import ./charter { Charter }
 import ./dossier { Dossier, Link }
 import ./empire { Empire }
+import ./note { Note }
 import ./place_names { empire_name }
 import ./sketch { Sketch }
 
 const print_width = 78.0
 
-pub data Bookmark { empire: Empire, bed: Bed, sketch: Sketch }
+pub data Bookmark { empire: Empire, bed: Bed, sketch: Sketch, note: Note? = none }
 
 pub type Bookmarks { pub readonly items: List<Bookmark> = [] }
   // Nobody is bookmarked twice.
@@ -48,8 +49,41 @@ pub fn Bookmarks.toggle(edit self, empire: Empire, bed: Bed) -> Bool {
     return false
   }
 
-  @items.push(Bookmark { empire, bed, sketch: Sketch.of(empire, Dossier.of(empire, bed)) })
+  _ = @add(empire, bed)
   true
+}
+
+// Bookmarks a person, unless they have a bookmark already. Returns its position.
+pub fn Bookmarks.add(edit self, empire: Empire, bed: Bed) -> Size {
+  claim result < @items.size and @items[result].is_of(empire, bed)
+  claim if (old self).has(empire, bed) {
+    @items == old @items
+  } else {
+    @items[..@items.size - 1] == old @items
+      and result == @items.size - 1
+      and @items[result].sketch == Sketch.of(empire, Dossier.of(empire, bed))
+      and @items[result].note is none
+  }
+
+  if @find(empire, bed) is some(position) { return position }
+  @items.push(Bookmark { empire, bed, sketch: Sketch.of(empire, Dossier.of(empire, bed)) })
+  @items.size - 1
+}
+
+pub fn Bookmarks.note_of(self, empire: Empire, bed: Bed) -> Note? {
+  @items[try @find(empire, bed)].note
+}
+
+pub fn Bookmarks.set_note(edit self, position: Size, take note: Note?) {
+  require position < @items.size
+
+  // Nothing changes but that one note.
+  claim @items.size == (old @items).size
+  claim every i, item in old @items {
+    @items[i] == if i == position { Bookmark { ..item, note: old note } } else { item }
+  }
+
+  @items[position].note = note
 }
 
 pub fn Bookmarks.remove(edit self, position: Size) {
@@ -68,6 +102,7 @@ pub fn Bookmarks.printout(self) -> Text {
     blocks.push("## {item.sketch.title}")
     blocks += item.sketch.paragraphs.map(paragraph => wrapped(paragraph))
     blocks.push(item.sketch.named.map(link => whereabouts(link)).join("\n"))
+    if item.note is some(note) { blocks.push("Note: {note.text}") }
   }
 
   blocks.map(block => "{block}\n").join("\n")

@@ -142,3 +142,17 @@ test "everyone whom a printed sketch names in a town can be found from it" (
   empire = charter.empire()
   expect_to_find_everyone(empire, someone(empire, draw))
 }
+
+test "a note follows its own sketch, unwrapped, and the rest prints as it does without" {
+  var bookmarks = Bookmarks.new()
+  for bed in [0, 1] { _ = bookmarks.add(full_empire(), bed) }
+  (plain, text) = (bookmarks.printout(), "word ".repeat(39) + "ends.")
+
+  bookmarks.set_note(0, Note.parse(text))
+  bookmarks.set_note(1, Note.parse("Has the map."))
+  expect bookmarks.printout()
+    == plain.replace("\n## Momeo", "\nNote: {text}\n\n## Momeo") + "\nNote: Has the map.\n"
+
+  for position in [0, 1] { bookmarks.set_note(position, none) }
+  expect bookmarks.printout() == plain
+}

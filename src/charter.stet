@@ -56,7 +56,7 @@ fn parse_names(typed: Str) -> List<Text> {
 }
 
 // Drops stray spaces, which can't be seen and so mustn't make a different empire.
-fn tidy(typed: Str) -> Text {
+pub fn tidy(typed: Str) -> Text {
   tidied = unicode.trim(typed).words().list().join(" ")
   if tidied.chars.any(char => char.is_unsafe_to_print()) { fail Problem.unprintable }
   tidied
