@@ -2,14 +2,19 @@
 import ./address { Address }
 import ./bookmark_file { BookmarkFile }
 import ./bookmarks { Bookmarks }
+import ./census { Bed }
 import ./charter { Draft }
 import ./dice { Dice }
 import ./empire { Empire }
+import ./note { Note }
 import ./tour { Tour }
 
 const cant_keep = "Can't keep the bookmarks in a file. They'll be printed when you quit."
 
 pub type Screen = form | tour | bookmarks
+
+// Whose note is being edited, and what has been typed so far.
+pub data NoteBox { empire: Empire, bed: Bed, typed: Text }
 
 // `notice` is a message that's shown until the next key. `typed_number` is none unless the user is
 // being asked for a census number.
@@ -21,6 +26,7 @@ pub data App {
   file: BookmarkFile = BookmarkFile.new(),
   selected_bookmark: Size = 0,
   typed_number: Text? = none,
+  note_box: NoteBox? = none,
   notice: Text = "",
 }
 
@@ -76,6 +82,54 @@ pub fn App.toggle_bookmark(edit self) {
   is_added = @bookmarks.toggle(tour.empire, bed)
   if @keep_bookmarks() is some(name) {
     @notice = if is_added { "Bookmarked, and kept in {name}." } else { "Bookmark removed." }
+  }
+}
+
+pub fn App.edit_note_in_view(edit self) {
+  tour = @tour else return
+  if tour.here().level != :person {
+    @notice = "Only a person can have a note."
+    return
+  }
+
+  @note_box = note_box(@bookmarks, tour.empire, tour.here().beds.from)
+}
+
+pub fn App.edit_selected_note(edit self) {
+  bookmark = @bookmarks.items.get(@selected_bookmark) else return
+  @note_box = note_box(@bookmarks, bookmark.empire, bookmark.bed)
+}
+
+fn note_box(bookmarks: Bookmarks, empire: Empire, bed: Bed) -> NoteBox {
+  NoteBox { empire, bed, typed: bookmarks.note_of(empire, bed)?.text else "" }
+}
+
+// Keeps what's in the box and closes it, or says what's wrong with that.
+pub fn App.keep_note(edit self) {
+  // Nobody loses their bookmark or their place, and nobody else's note changes.
+  claim (old @bookmarks.items).size <= @bookmarks.items.size
+  claim every i, item in old @bookmarks.items {
+    if old @note_box is some(box) and item.is_of(box.empire, box.bed) {
+      @bookmarks.items[i].is_of(box.empire, box.bed)
+    } else {
+      @bookmarks.items[i] == item
+    }
+  }
+
+  claim if BookmarkFile.save failed _ { @notice == cant_keep }
+
+  NoteBox { empire, bed, typed } = copy @note_box else return
+  note = Note.parse(typed) catch problem {
+    @notice = problem.message
+    return
+  }
+
+  @note_box = none
+  if note is none and @bookmarks.note_of(empire, bed) is none { return }
+  position = @bookmarks.add(empire, bed)
+  @bookmarks.set_note(position, note)
+  if @keep_bookmarks() is some(name) {
+    @notice = if note is none { "Note removed." } else { "Noted, and kept in {name}." }
   }
 }
 

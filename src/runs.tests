@@ -367,3 +367,42 @@ test "a file that takes the name while a save is syncing isn't replaced" with sc
     expect read_file("bookmarks.md") == "my notes"
   })
 }
+
+// Ends the run in a way that leaves it no time to do anything more.
+fn kill(run: HostProcess) {
+  run.signal(:kill)
+  expect run.wait_for_exit(1s) is not none
+}
+
+test "a note bookmarks its person, and is in the file after kill -9" with scenarios {
+  scenarios.run(main.main, autostart: false, () => {
+    run = open_the_sample()
+    press(run, "g{taiwili}\re  Owes the party   40 crowns. \r", "Noted, and kept in bookmarks.md.")
+    expect screen(run).contains("★ Taiwili Pokanga")
+    kill(run)
+    expect read_file("bookmarks.md")
+      == printout_of([taiwili]) + "\nNote: Owes the party 40 crowns.\n"
+  })
+}
+
+test "a note that's canceled, empty or too long changes nothing" with scenarios {
+  scenarios.run(main.main, autostart: false, () => {
+    run = open_the_sample()
+    press(run, "g{taiwili}\requit", "Enter keep")
+    press(run, "\x1be\re{"é".repeat(201)}\r", "A note has at most 200 characters.")
+    expect screen(run).count("é") == 201 and not screen(run).contains("★")
+    expect names_in_folder().is_empty()
+
+    press(run, "\x7f\r", "Noted, and kept in bookmarks.md.")
+    expect read_file("bookmarks.md") == printout_of([taiwili]) + "\nNote: {"é".repeat(200)}\n"
+  })
+}
+
+test "a note that can't be saved stands, and the screen doesn't say that it's kept" with scenarios {
+  scenarios.run(main.main, autostart: false, () => {
+    allow_writing(false)
+    run = open_the_sample()
+    press(run, "g{taiwili}\reFled.\r", cant_keep)
+    expect quit(run) == printout_of([taiwili]) + "\nNote: Fled.\n"
+  })
+}

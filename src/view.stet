@@ -13,6 +13,8 @@ pub fn show(edit app: App) {
   // Whichever key changes the bookmarks, their printout is saved before the screen is drawn.
   claim after Bookmarks.toggle(_, _, _) returned _ { BookmarkFile.save called }
   claim after Bookmarks.remove(_, _) returned _ { BookmarkFile.save called }
+  claim after Bookmarks.add(_, _, _) returned _ { BookmarkFile.save called }
+  claim after Bookmarks.set_note(_, _, _) returned _ { BookmarkFile.save called }
   claim before BookmarkFile.save(_, text) {
     last Bookmarks.printout returned printed and text == printed
   }
@@ -36,6 +38,8 @@ pub fn show(edit app: App) {
       if ui.is_pressed(:char('q')) { ui.quit() }
     }
   }
+
+  if app.note_box is not none { note_dialog(edit app) }
 }
 
 fn tour_screen(edit app: App) {
@@ -54,6 +58,7 @@ fn tour_screen(edit app: App) {
   ])
 
   if ui.is_pressed(:char('b')) { app.toggle_bookmark() }
+  if ui.is_pressed(:char('e')) { app.edit_note_in_view() }
   if ui.is_pressed(:char('m')) { app.screen = :bookmarks }
   if ui.is_pressed(:char('n')) { app.screen = :form }
   if ui.is_pressed(:char('r')) { app.visit_any_match(Dice.new("{Random.below(1 << 48)}")) }
@@ -71,6 +76,17 @@ fn number_dialog(edit app: App) {
     }
 
     if ui.is_pressed(:escape) { app.typed_number = none }
+  })
+}
+
+fn note_dialog(edit app: App) {
+  ui.dialog("note", "Note", width: :fixed(72), () => {
+    if edit app.note_box is some(box) and ui.text_input("note", edit box.typed, max_rows: 7) {
+      app.keep_note()
+    }
+
+    key_line([("Enter", "keep"), ("Esc", "cancel")])
+    if ui.is_pressed(:escape) { app.note_box = none }
   })
 }
 

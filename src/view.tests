@@ -315,6 +315,7 @@ table Press          | keys: Str {
   bookmarks          | "m"
   remove             | "d"
   new                | "n"
+  edit_note          | "e"
 }
 
 type Presses = List<Press> where it.size <= 25
@@ -327,10 +328,14 @@ test "no keys break it at any size, and where they lead is as if it were opened 
   set_time_limit(120s)
   var app = App {}, session = ui.Session.new((columns, rows % 64))
   for press in [Press.open] + presses {
-    marked = copy app.bookmarks.items
+    (marked, was_noting) = (copy app.bookmarks.items, app.note_box is not none)
     session.send_keys(press.keys)
     _ = session.render((edit provider) => with ui.View = edit provider { show(edit app) })
-    if press is not :bookmark | :remove { expect app.bookmarks.items == marked }
+    if was_noting and press is :open | :open_to_the_bottom {
+      expect marked.all(item => app.bookmarks.find(item.empire, item.bed) is not none)
+    } else if was_noting or press is not :bookmark | :remove {
+      expect app.bookmarks.items == marked
+    }
   }
 
   wandered = app.tour else panic("the first Enter takes a census")
@@ -350,4 +355,39 @@ test "only b and d take a bookmark away, whichever screen is open" {
     _ = screen_of(edit after, press.keys, 24)
     expect marked.size == 1 and after.bookmarks.items == marked
   }
+}
+
+fn notes(app: App) -> List<Text> { app.bookmarks.items.map(item => item.note?.text else "") }
+
+test "e opens the person's own note, from their page or the list, and Esc changes nothing" {
+  var app = App {}
+  _ = screen_of(edit app, "{to_kolua}eFirst\r\reSecond\rg1.1.1.1.1\r", 24)
+  expect notes(app) == ["First", "Second"]
+
+  (keys, typed, edited) = each(
+    ("e", "First", "First!,Second"),
+    ("me", "First", "First!,Second"),
+    ("m{down}e"[..], "Second", "First,Second!"),
+  )
+  expect screen_of(edit app, "{keys}!", 24).contains("{typed}!")
+  var canceled = copy app
+  _ = screen_of(edit canceled, "\x1b", 24)
+  expect canceled.note_box is none and canceled.screen == app.screen
+  expect notes(canceled) == ["First", "Second"]
+
+  _ = screen_of(edit app, "\r", 24)
+  expect app.note_box is none and notes(app).join(",") == edited
+}
+
+test "an empty note removes only the note, and bookmarks nobody" {
+  var app = App {}
+  _ = screen_of(edit app, "{to_kolua}e  \r", 24)
+  expect app.bookmarks.items.is_empty() and app.note_box is none
+  expect screen_of(edit app, "eGone\re{clear}\r", 24).contains("Note removed.")
+  expect notes(app) == [""]
+}
+
+test "a place can't have a note, and nor can an empty list" {
+  expect screen_after("{"\r".repeat(each(1..=5))}e").contains("Only a person can have a note.")
+  expect screen_after("\rme") == screen_after("\rm")
 }
