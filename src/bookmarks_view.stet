@@ -7,15 +7,20 @@ import ./styles { muted }
 pub fn show(edit app: App) {
   items = app.bookmarks.items
   var selected = app.selected_bookmark
-  ui.panel(items.size.with_noun("bookmark"), height: :fill, padding: (1, 0), () => {
-    if items.is_empty() {
-      ui.text("Press b on a person to bookmark them.", style: muted)
-    }
+  ui.with_size((columns, rows) => {
+    ui.panel(items.size.with_noun("bookmark"), height: :fill, padding: (1, 0), () => {
+      if items.is_empty() {
+        ui.text("Press b on a person to bookmark them.", style: muted)
+      }
 
-    selected = ui.list("bookmarks", items.size, selected, i => ui.label(items[i].sketch.title))
+      selected = ui.list("bookmarks", items.size, selected, i => ui.label(items[i].sketch.title))
+    })
+
+    if items.get(selected) is some(item) {
+      sketch_panel(item.sketch, is_bookmarked: true, note: item.note, columns: columns, rows: rows)
+    }
   })
 
-  if items.get(selected) is some(item) { sketch_panel(item.sketch, is_bookmarked: true) }
   app.selected_bookmark = selected
 
   if ui.is_pressed(:enter) { app.open_selected_bookmark() }

@@ -1,35 +1,62 @@
 // One person's page: their sketch, and everyone whom they name.
 import extra/term_ui as ui
+import extra/tui { Run }
 import ./dossier { Link }
 import ./empire { Empire }
+import ./note { Note }
 import ./page { Portrait }
 import ./person { Person }
 import ./sketch { Sketch }
-import ./styles { muted }
+import ./styles { heading, muted }
 
 // Returns the row that's now selected.
-pub fn show(empire: Empire, portrait: Portrait, is_bookmarked: Bool, selected: Size) -> Size {
-  sketch_panel(portrait.sketch, is_bookmarked)
+pub fn show(
+  empire: Empire,
+  portrait: Portrait,
+  is_bookmarked: Bool,
+  note: Note?,
+  selected: Size,
+) -> Size {
   links = portrait.dossier.links
   var now_selected = selected
-  ui.panel("Kin and partners", padding: (1, 0), () => {
-    now_selected = ui.list("links", links.size, selected, i => {
-      link_row(empire, portrait.dossier.person, links[i])
+  ui.with_size((columns, rows) => {
+    sketch_panel(portrait.sketch, is_bookmarked, note, columns, rows)
+    ui.panel("Kin and partners", padding: (1, 0), () => {
+      now_selected = ui.list("links", links.size, selected, i => {
+        link_row(empire, portrait.dossier.person, links[i])
+      })
     })
   })
 
   now_selected
 }
 
-pub fn sketch_panel(sketch: Sketch, is_bookmarked: Bool) {
-  ui.panel(
-    if is_bookmarked { "★ {sketch.title}" } else { sketch.title },
-    gap: 1,
-    padding: (1, 0),
-    () => {
-      for paragraph in sketch.paragraphs { ui.text(paragraph) }
-    },
-  )
+// It shares `rows` with a list in another panel.
+pub fn sketch_panel(sketch: Sketch, is_bookmarked: Bool, note: Note?, columns: Size, rows: Size) {
+  title = if is_bookmarked { "★ {sketch.title}" } else { sketch.title }
+  ui.panel(title, padding: (1, 0), () => match note {
+    // Each panel has a border, this one has padding, and the list needs a row.
+    some(shown) => sketch_and_note(sketch, shown, max(columns - 4, 1), rows - 5)
+    none => paragraphs(sketch, gap: 1, height: :auto)
+  })
+}
+
+// If they don't both fit, the gaps go first, and then the end of the sketch.
+fn sketch_and_note(sketch: Sketch, note: Note, columns: Size, rows: Int) {
+  runs = [Run { text: "Note: ", style: heading }, Run { text: note.text }]
+  room: Size = max(rows - tui.wrap(runs, columns).size, 0)
+  spaced_rows = sketch.paragraphs.sum(text => tui.wrap([Run { text }], columns).size + 1)
+  gap: Size = if spaced_rows <= room { 1 } else { 0 }
+  ui.column(gap: gap, () => {
+    paragraphs(sketch, gap, height: :at_most(room))
+    ui.styled_text(runs)
+  })
+}
+
+fn paragraphs(sketch: Sketch, gap: Size, height: ui.Length) {
+  ui.column(height: height, gap: gap, () => {
+    for paragraph in sketch.paragraphs { ui.text(paragraph) }
+  })
 }
 
 fn link_row(empire: Empire, person: Person, link: Link) {

@@ -14,6 +14,13 @@ pub fn numbered(kind: Str, count: Int) -> Text {
   List.filled_by(count, i => "{kind} {i + 1}").join(",")
 }
 
+// This is as long as a note can be, and takes four rows of a screen that's 80 wide.
+pub const long_note = "Remembers that the party has borrowed her grandmother's extraordinarily "
+  + "temperamental bell, then broke it, and afterwards misrepresented everything to "
+  + "the magistrate at Rawehako. Unforgiving to death."
+
+expect long_note.size == 200
+
 // Each bit of `capitals` says whether a letter is a capital.
 pub fn in_any_case(text: Str, capitals: u32) -> Text {
   letters = List.filled_by(text.size, i => {

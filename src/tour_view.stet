@@ -30,8 +30,10 @@ pub fn show(edit tour: Tour, bookmarks: Bookmarks) {
     selected = match tour.page.body {
       :directory(directory) => place_page(tour, directory)
       :portrait(portrait) => {
-        is_bookmarked = bookmarks.find(tour.empire, portrait.dossier.person.bed) is not none
-        portrait_view.show(tour.empire, portrait, is_bookmarked, tour.selected)
+        bed = portrait.dossier.person.bed
+        is_bookmarked = bookmarks.find(tour.empire, bed) is not none
+        note = bookmarks.note_of(tour.empire, bed)
+        portrait_view.show(tour.empire, portrait, is_bookmarked, note, tour.selected)
       }
     }
   })

@@ -1,5 +1,6 @@
 // What the screen shows, and what each key does.
 import extra/term_ui as ui
+import extra/tui
 import ./app { App }
 import ./bookmark_file { BookmarkFile }
 import ./bookmarks { Bookmarks }
@@ -31,6 +32,7 @@ pub fn show(edit app: App) {
       bookmarks_view.show(edit app)
       notice_or_keys(app.notice, [
         ("Enter", "visit"),
+        ("e", "note"),
         ("d", "remove"),
         ("Esc", "back"),
         ("q", "quit and print"),
@@ -45,17 +47,20 @@ pub fn show(edit app: App) {
 fn tour_screen(edit app: App) {
   edit tour = app.tour else panic("the tour's screen is shown only after a census is taken")
   tour_view.show(edit tour, app.bookmarks)
-  notice_or_keys(app.notice, [
+  keys = [
     ("→", "open"),
     ("←", "up"),
     ("⌫", "back"),
     ("r", "random"),
     ("g", "go to"),
     ("b", "bookmark"),
+    ("e", "note"),
     ("m", "marks"),
     ("n", "new"),
     ("q", "quit"),
-  ])
+  ]
+  is_person = tour.here().level == :person
+  notice_or_keys(app.notice, keys.filter(((key, _)) => is_person or key != "e"))
 
   if ui.is_pressed(:char('b')) { app.toggle_bookmark() }
   if ui.is_pressed(:char('e')) { app.edit_note_in_view() }
@@ -94,8 +99,16 @@ fn notice_or_keys(notice: Str, keys: [(Str, Str)]) {
   if notice.is_empty() { key_line(keys) } else { ui.label(" {notice}", style: heading) }
 }
 
+// The hints close up if they don't fit on one row, as a person's don't at 80 columns.
 fn key_line(keys: [(Str, Str)]) {
-  ui.styled_text(keys.flat_map(((key, help)) => key_hint(key, help, muted)))
+  ui.with_size(height: :fit, (columns, _) => {
+    var runs = keys.flat_map(((key, help)) => key_hint(key, help, muted))
+    if runs.sum(run => tui.display_width(run.text)) > columns {
+      for edit run in runs { run.text = " {run.text.trim()}" }
+    }
+
+    ui.styled_text(runs)
+  })
 }
 
 fn charter_form(edit app: App) {

@@ -4,7 +4,7 @@ import ./charter { Draft }
 import ./empire { Empire }
 import ./page { Directory, Page }
 import ./places { Level, trail_to }
-import ./samples { AnyCharter, numbered }
+import ./samples { AnyCharter, long_note, numbered, someone }
 
 with Fs, Disk, FileInfo, FileControl = FakeDisk.new()
 
@@ -390,4 +390,51 @@ test "an empty note removes only the note, and bookmarks nobody" {
 test "a place can't have a note, and nor can an empty list" {
   expect screen_after("{"\r".repeat(each(1..=5))}e").contains("Only a person can have a note.")
   expect screen_after("\rme") == screen_after("\rm")
+}
+
+test "both screens hint at e on their last row, beside the other keys" {
+  expect screen_after(to_kolua).lines()[23].trim()
+    == "→ open ← up ⌫ back r random g go to b bookmark e note m marks n new q quit"
+  expect screen_after("{to_kolua}bm").lines()[23].contains("e note")
+  expect not screen_after("\r").contains("e note")
+}
+
+// Returns what's inside the panels, as if it were all on one line.
+fn panel_text(screen: Str) -> Text {
+  screen.lines().filter_map(line => line.split_text("│").get(1)).join(" ").words().list().join(" ")
+}
+
+// Gives someone the longest note, and expects both screens to show it, with their last row selected
+// and in view. Returns whether each also has the whole sketch above the note.
+fn show_a_long_note(take draft: Draft, draw: u32) -> List<Bool> {
+  var app = App { draft }
+  _ = screen_of(edit app, "\rg1.1.1.1.1\rbg2.1.1.1.1\rb", 24)
+  edit tour = app.tour else panic("a census was taken")
+  tour.visit_person(someone(tour.empire, draw))
+  :portrait(portrait) = copy tour.page.body else panic("a person's page is open")
+
+  page = screen_of(edit app, "e{long_note}\r\x1b[F", 24)
+  last_link = portrait.dossier.links[portrait.dossier.links.size - 1]
+  expect has_lines(page, 0, ["{last_link.title} {last_link.person.name()},"])
+
+  app.selected_bookmark =
+    app.bookmarks.items.find_where(item => item.note is not none) else panic("the note was kept")
+  list = screen_of(edit app, "m", 24)
+  expect has_lines(list, 0, [portrait.sketch.title])
+
+  sketch = portrait.sketch.paragraphs.join(" ")
+  [panel_text(page), panel_text(list)].map(text => {
+    expect text.contains(sketch.first_bytes(40)) and text.contains("Note: {long_note}")
+    text.contains("{sketch} Note: ")
+  })
+}
+
+test "at 80 by 24, a whole sketch, a long note and the selected row all show" (draw: u32) {
+  set_time_limit(120s)
+  expect show_a_long_note(Draft {}, draw) == [true, true]
+}
+
+test "a sketch that's too long gives way to the note and the selected row" {
+  draft = Draft { trades: "keeper of ".repeat(each(60, 200)) + "keys" }
+  expect show_a_long_note(draft, 7) == [false, false]
 }
