@@ -10,6 +10,7 @@ import ./note { Note }
 import ./tour { Tour }
 
 const cant_keep = "Can't keep the bookmarks in a file. They'll be printed when you quit."
+const has_a_note = "This bookmark has a note. Press that key again to remove both."
 
 pub type Screen = form | tour | bookmarks
 
@@ -17,7 +18,8 @@ pub type Screen = form | tour | bookmarks
 pub data NoteBox { empire: Empire, bed: Bed, typed: Text }
 
 // `notice` is a message that's shown until the next key. `typed_number` is none unless the user is
-// being asked for a census number.
+// being asked for a census number. `warning` has the position of a bookmark that this key was
+// refused for, and `last_warning` that of the key before.
 pub data App {
   screen: Screen = :form,
   draft: Draft = Draft {},
@@ -28,6 +30,22 @@ pub data App {
   typed_number: Text? = none,
   note_box: NoteBox? = none,
   notice: Text = "",
+  warning: Size? = none,
+  last_warning: Size? = none,
+}
+
+// Call this before each key is handled.
+pub fn App.begin_key(edit self) {
+  claim @last_warning == old @warning and @warning is none
+
+  @notice.clear()
+  @last_warning = @warning.take()
+}
+
+// Removing this bookmark would lose a note, and the last key didn't warn of that. It goes by the
+// position, since a click can select another bookmark between two keys.
+fn App.needs_warning(self, position: Size) -> Bool {
+  @bookmarks.items.get(position)?.note is not none and @last_warning != position
 }
 
 // Opens the empire that the form describes, or says what's wrong with the form.
@@ -59,16 +77,29 @@ pub fn App.visit_any_match(edit self, dice: Dice) {
   if not tour.visit_any_match(dice) { @notice = "Nobody here matches the filter." }
 }
 
+// No note has been lost, unless the user had just been warned of it.
+spec fn App.keeps_notes_of(self, before: App) -> Bool {
+  every i, item in before.bookmarks.items {
+    item.note is none or before.last_warning == i or @bookmarks.items.has(item)
+  }
+}
+
 pub fn App.toggle_bookmark(edit self) {
   // Only the person in view gains or loses a bookmark.
   claim if @tour is some(tour) and tour.person_in_view() is some(bed) {
-    @bookmarks.has(tour.empire, bed) != (old @bookmarks).has(tour.empire, bed)
-      and every item in old @bookmarks.items {
-        item.is_of(tour.empire, bed) or @bookmarks.items.has(item)
-      }
+    if (old @bookmarks).find(tour.empire, bed) is some(at) and (old self).needs_warning(at) {
+      @bookmarks.items == old @bookmarks.items and @notice == has_a_note and @warning == at
+    } else {
+      @bookmarks.has(tour.empire, bed) != (old @bookmarks).has(tour.empire, bed)
+        and every item in old @bookmarks.items {
+          item.is_of(tour.empire, bed) or @bookmarks.items.has(item)
+        }
+    }
   } else {
     @bookmarks.items == old @bookmarks.items
   }
+
+  claim @keeps_notes_of(old self)
 
   // The screen says that a bookmark is kept only if the save succeeded.
   claim if BookmarkFile.save failed _ { @notice == cant_keep }
@@ -76,6 +107,11 @@ pub fn App.toggle_bookmark(edit self) {
   tour = @tour else return
   bed = tour.person_in_view() else {
     @notice = "Only a person can be bookmarked. Open a household to find one."
+    return
+  }
+
+  if @bookmarks.find(tour.empire, bed) is some(position) and @needs_warning(position) {
+    (@notice, @warning) = (has_a_note, position)
     return
   }
 
@@ -155,16 +191,23 @@ pub fn App.open_selected_bookmark(edit self) {
 }
 
 pub fn App.remove_selected_bookmark(edit self) {
+  spec at = old @selected_bookmark
   claim @bookmarks.items
-    == if old @selected_bookmark < (old @bookmarks.items).size {
-      (old @bookmarks.items).without(old @selected_bookmark)
+    == if at < (old @bookmarks.items).size and not (old self).needs_warning(at) {
+      (old @bookmarks.items).without(at)
     } else {
       old @bookmarks.items
     }
 
+  claim @keeps_notes_of(old self)
   claim if BookmarkFile.save failed _ { @notice == cant_keep }
 
   if @selected_bookmark >= @bookmarks.items.size { return }
+  if @needs_warning(@selected_bookmark) {
+    (@notice, @warning) = (has_a_note, @selected_bookmark)
+    return
+  }
+
   @bookmarks.remove(@selected_bookmark)
   _ = @keep_bookmarks()
 }

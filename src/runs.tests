@@ -385,7 +385,8 @@ test "a note bookmarks its person, and is in the file after kill -9" with scenar
   })
 }
 
-test "a note that's canceled, empty or too long changes nothing" with scenarios {
+test "a note that's canceled, empty or too long changes nothing, and nor does one b"
+    with scenarios {
   scenarios.run(main.main, autostart: false, () => {
     run = open_the_sample()
     press(run, "g{taiwili}\requit", "Enter keep")
@@ -394,7 +395,12 @@ test "a note that's canceled, empty or too long changes nothing" with scenarios 
     expect names_in_folder().is_empty()
 
     press(run, "\x7f\r", "Noted, and kept in bookmarks.md.")
+    for keys in ["b", "\x1b[Bb"] { press(run, keys, "This bookmark has a note.") }
     expect read_file("bookmarks.md") == printout_of([taiwili]) + "\nNote: {"é".repeat(200)}\n"
+
+    press(run, "b", "Bookmark removed.")
+    expect read_file("bookmarks.md") == ""
+    press(run, "g1.1.48\re", "Only a person can have a note.")
   })
 }
 

@@ -21,7 +21,7 @@ pub fn show(edit app: App) {
   }
 
   ui.intercept_keys(_ => {
-    app.notice.clear()
+    app.begin_key()
     false
   })
 

@@ -438,3 +438,38 @@ test "a sketch that's too long gives way to the note and the selected row" {
   draft = Draft { trades: "keeper of ".repeat(each(60, 200)) + "keys" }
   expect show_a_long_note(draft, 7) == [false, false]
 }
+
+const warning = "This bookmark has a note. Press that key again to remove both."
+
+// Each gives the keys that lead from a person's page to a screen, and the key that removes there.
+table Removal  | keys: Str | key: Str {
+  on_page      | ""        | "b"
+  in_household | "\x1b[D"  | "b"
+  in_list      | "m"       | "d"
+}
+
+test "a bookmark with a note goes only at the second press, and each is warned of afresh" {
+  removal = each(Removal.all)
+  var app = App {}
+  _ = screen_of(edit app, "{to_kolua}eFirst\r\reSecond\rg1.1.1.1.1\r{removal.keys}", 24)
+  expect screen_of(edit app, removal.key, 24).contains(warning)
+  expect notes(app) == ["First", "Second"]
+  expect not screen_of(edit app, removal.key, 24).contains(warning) and notes(app) == ["Second"]
+  _ = screen_of(edit app, removal.key, 24)
+  expect notes(app).has("Second")
+}
+
+test "any other key calls off the removal of a note" {
+  removal = each(Removal.all)
+  other = each(up, "z", "\t", "\x02", "\x04", "mm", if removal.key == "b" { "d" } else { "b" })
+  var app = App {}
+  _ = screen_of(edit app, "{to_kolua}eFirst\r{removal.keys}{removal.key}{other}", 24)
+  expect screen_of(edit app, removal.key, 24).contains(warning) and notes(app) == ["First"]
+}
+
+test "a warning doesn't cover another bookmark that's then clicked" {
+  var app = App {}
+  click_second_row = "\x1b[<0;5;3M\x1b[<0;5;3m"
+  screen = screen_of(edit app, "{to_kolua}eFirst\r\reSecond\rmd{click_second_row}d", 24)
+  expect app.selected_bookmark == 1 and screen.contains(warning) and notes(app).size == 2
+}
