@@ -100,7 +100,7 @@ pub fn Bookmarks.printout(self) -> Text {
     if last_charter != item.empire.charter { blocks.push(charter_block(item.empire)) }
     last_charter = item.empire.charter
     blocks.push("## {item.sketch.title}")
-    blocks += item.sketch.paragraphs.map(paragraph => wrapped(paragraph))
+    blocks += item.sketch.paragraphs.map(paragraph => wrapped(paragraph).join("\n"))
     blocks.push(item.sketch.named.map(link => whereabouts(link)).join("\n"))
     if item.note is some(note) { blocks.push("Note: {note.text}") }
   }
@@ -124,6 +124,7 @@ fn whereabouts(link: Link) -> Text {
   "- {link.person.name()} ({link.number}), {link.title}, in {link.town}, {link.province}"
 }
 
-fn wrapped(paragraph: Str) -> Text {
-  wrapping.at_spaces(paragraph, print_width, word => F64(word.char_count())).join("\n")
+// Returns the lines that a paragraph prints as.
+pub fn wrapped(paragraph: Str) -> List<Text> {
+  wrapping.at_spaces(paragraph, print_width, word => F64(word.char_count()))
 }

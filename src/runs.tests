@@ -6,10 +6,8 @@ import extra/tui
 import server/scenarios {
   HostProcess, main_host, read_file, remove_file, start_command, write_file,
 }
-import ./address { Address }
-import ./bookmarks { Bookmarks }
 import ./main
-import ./samples { full_empire }
+import ./samples { printout_of }
 
 const cant_keep = "Can't keep the bookmarks in a file. They'll be printed when you quit."
 
@@ -36,18 +34,6 @@ fn open_the_sample() -> HostProcess {
 fn press_b_on(run: HostProcess, number: Str, notice: Str) {
   press(run, "g{number}\r", "b bookmark")
   press(run, "b", notice)
-}
-
-// What these people of the sample empire print as.
-fn printout_of(numbers: [Text]) -> Text {
-  empire = full_empire()
-  var bookmarks = Bookmarks.new()
-  for number in numbers {
-    address = Address.from_number(empire, number) else panic("that number is a person's")
-    _ = bookmarks.toggle(empire, address.trail[5].beds.from)
-  }
-
-  bookmarks.printout()
 }
 
 // The simulated machine comes with a folder named data.

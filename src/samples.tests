@@ -1,4 +1,6 @@
 // Empires and filters that several modules' tests share.
+import ./address { Address }
+import ./bookmarks { Bookmarks }
 import ./census { Bed, bed_count, find, rank }
 import ./charter { Draft, max_peoples, max_trades }
 import ./empire { Empire }
@@ -7,6 +9,18 @@ import ./traits { Filter, Hand, Question }
 
 pub fn full_empire(seed: Str = "nowhere") -> Empire {
   Empire.new(Draft { seed }.parse() catch _ { panic("the sample charter is valid") })
+}
+
+// What these people of the sample empire print as.
+pub fn printout_of(numbers: [Text]) -> Text {
+  empire = full_empire()
+  var bookmarks = Bookmarks.new()
+  for number in numbers {
+    address = Address.from_number(empire, number) else panic("that number is a person's")
+    _ = bookmarks.toggle(empire, address.trail[5].beds.from)
+  }
+
+  bookmarks.printout()
 }
 
 // Returns a list as it's typed in the form, such as "folk 1,folk 2".

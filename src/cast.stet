@@ -1,0 +1,106 @@
+// Reads a printout back into bookmarks. The user may have edited it.
+import ./address { Address }
+import ./bookmarks { Bookmarks, wrapped }
+import ./charter { Draft }
+import ./empire { Empire }
+import ./note { Note }
+import ./person { Person }
+
+pub type Refusal = no_person | bad_line(number: Int, reason: Text)
+
+pub fn Refusal.message(self) -> Text {
+  match self {
+    :no_person => "There is no person in it."
+    :bad_line(number, reason) => "line {number}: {reason}"
+  }
+}
+
+data BadLine { reason: Text }
+
+table Field | label: Str {
+  seed      | "- Seed:"
+  peoples   | "- Peoples:"
+  trades    | "- Trades:"
+}
+
+// `draft` has the latest empire, as far as the lines in `fields` give it. `person` is the position
+// of the latest person under it, and `sketch_lines` are what their paragraphs print as.
+data Reader {
+  bookmarks: Bookmarks = Bookmarks.new(),
+  draft: Draft = Draft {},
+  fields: List<Field> = [],
+  person: Size? = none,
+  sketch_lines: List<Text> = [],
+}
+
+pub fn parse(text: Str) -> Bookmarks {
+  claim if succeeds { result.items.size > 0 }
+
+  lines = text.lines()
+  var reader = Reader {}
+  for i, line in lines {
+    // A people or a trade can be any text, so a sketch can wrap to a line that looks like a note, a
+    // heading or a seed. In a printout, the real ones come after an empty line.
+    if i > 0 and not lines[i - 1].is_empty() and reader.sketch_lines.has(line) { continue }
+    reader.read_line(line) catch bad { fail Refusal.bad_line(i + 1, bad.reason) }
+  }
+
+  if reader.bookmarks.items.is_empty() { fail Refusal.no_person }
+  reader.bookmarks
+}
+
+fn Reader.read_line(edit self, line: Str) {
+  for field in Field.all {
+    if line.strip_prefix(field.label) is some(typed) { @read_field(field, typed) }
+  }
+
+  if parse_heading(line) is some((name, number)) { @read_person(name, number) }
+  if line.strip_prefix("Note:") is some(typed) { @read_note(typed) }
+}
+
+fn Reader.read_field(edit self, field: Field, typed: Str) {
+  if @fields.has(field) { @fields.clear() }
+  @fields.push(field)
+  (@person, @sketch_lines) = (none, [])
+  match field {
+    :seed => @draft.seed = typed
+    :peoples => @draft.peoples = typed
+    :trades => @draft.trades = typed
+  }
+
+  // The draft's other fields have passed already, so any problem is on this line.
+  _ = @draft.parse() catch problem { fail BadLine { reason: problem.message() } }
+}
+
+// Returns the name and the number in a line such as "## Ann Oak (1.2.3.4.5)".
+fn parse_heading(line: Str) -> (Str, Str)? {
+  title = try line.strip_prefix("## ")
+  (name, some(number)) = (try title.trim().strip_suffix(")")).cut_last('(') else return none
+  parts = number.split('.').list()
+  is_number = parts.all(part => not part.is_empty() and part.bytes.all(byte => byte.is_digit()))
+  if is_number and parts.size == 5 { (name, number) } else { none }
+}
+
+fn Reader.read_person(edit self, name: Str, number: Str) {
+  if @fields.size < Field.all.size {
+    fail BadLine { reason: "A person needs an empire's Seed, Peoples and Trades lines above." }
+  }
+
+  empire = Empire.new(@draft.parse() catch _ { panic("each field was checked as it was read") })
+  address = Address.from_number(empire, number)
+    else fail BadLine { reason: "The census has no number {number}." }
+  person = Person.in_bed(empire, address.trail[5].beds.from)
+  if name.words().list().join(" ") != person.name() {
+    fail BadLine { reason: "{number} is {person.name()}, and the heading has another name." }
+  }
+
+  position = @bookmarks.add(empire, person.bed)
+  paragraphs = @bookmarks.items[position].sketch.paragraphs
+  (@person, @sketch_lines) = (position, paragraphs.flat_map(paragraph => wrapped(paragraph)))
+}
+
+fn Reader.read_note(edit self, typed: Str) {
+  position = @person else fail BadLine { reason: "A note needs a person above it." }
+  note = Note.parse(typed) catch problem { fail BadLine { reason: problem.message } }
+  @bookmarks.set_note(position, note)
+}

@@ -1,0 +1,116 @@
+import ./samples { AnyCharter, printout_of, someone }
+
+const taiwili = "1.1.48.36.1"
+const fiandir = "2.42.32.36.3"
+
+fn the_cast() -> Text { printout_of([taiwili, fiandir]) }
+
+// Adds someone, unless the form or the box would refuse what's typed.
+fn add(edit bookmarks: Bookmarks, draft: Draft, draw: u32, typed: Str) {
+  empire = Empire.new(draft.parse() catch _ { return })
+  position = bookmarks.add(empire, someone(empire, draw))
+  bookmarks.set_note(position, Note.parse(typed) catch _ { none })
+}
+
+fn expect_to_open_again(bookmarks: Bookmarks) {
+  printout = bookmarks.printout()
+  expect parse(printout).items == bookmarks.items and parse(printout).printout() == printout
+}
+
+test "any printout opens, whatever its seeds, lists and notes" (
+  typed: Text,
+  note: Text,
+  draw: u32,
+) {
+  set_time_limit(120s)
+  var bookmarks = Bookmarks.new()
+  add(edit bookmarks, Draft {}, draw, note)
+  add(edit bookmarks, Draft { seed: "{typed}a{note}" }, draw, typed)
+  add(edit bookmarks, Draft { peoples: "{typed}a", trades: "a{note},b{typed}" }, draw, "")
+  add(edit bookmarks, Draft {}, draw / 2, "{note} {typed}")
+  expect_to_open_again(bookmarks)
+}
+
+test "a printout opens in an empire of any size" (charter: AnyCharter, draw: u32) {
+  set_time_limit(120s)
+  var bookmarks = Bookmarks.new()
+  _ = bookmarks.add(charter.empire(), someone(charter.empire(), draw))
+  expect_to_open_again(bookmarks)
+}
+
+test "a sketch or a note can't pass for another kind of line" {
+  fake = each(
+    "Note: forged",
+    "Note:",
+    "- Seed: moon",
+    "- Peoples: Elves",
+    "- Trades:",
+    "## Hawea Pokanga (2.50.15.11.1)",
+    "## Nobody (99.9.9.9.9)",
+  )
+
+  // A word that fills a line leaves the fake on a line of its own.
+  name = "{"x".repeat(78)} {each("", "\u{3000} {"y".repeat(78)} ")}{fake} {"z".repeat(78)}"
+  var bookmarks = Bookmarks.new()
+  add(edit bookmarks, Draft { seed: fake, trades: name }, 1, "")
+  add(edit bookmarks, Draft { seed: fake, trades: name }, 2, fake)
+  add(edit bookmarks, Draft { seed: "moon", peoples: name }, 3, "")
+  add(edit bookmarks, Draft { seed: "moon", peoples: "Elves" }, 4, fake)
+  expect bookmarks.printout().count("\n{fake}\nzzz") >= 3
+  expect_to_open_again(bookmarks)
+}
+
+test "other text is skipped, and sketches are made afresh" {
+  cast = the_cast()
+  edited = each(
+    "{cast}\n## Plans (2)\nThe bell cracks at midwinter.\n",
+    "{cast}### Hawea Pokanga (2.50.15.11.1)\n## A street (1.1.48)\n## Six (1.1.1.1.1.1)\n",
+    "{cast}## Odd (a.b.c.d.e)\n## Gaps (1..1.1.1)\n## Later (1.1.1.1.1) on\n",
+    "\u{feff}My game\n{cast.replace("chess", "darts").trim()}",
+    cast.replace("\n", "\r\n"),
+    cast.replace("\n\n", "\n"),
+    cast.replace("\n", "  \n"),
+    cast.replace("- Seed: nowhere\n", "").replace("founder\n\n", "founder\n- Seed: nowhere\n"),
+    cast + cast,
+  )
+  expect parse(edited).printout() == cast
+}
+
+test "someone listed twice keeps their first place and last note" {
+  again = "## Taiwili Pokanga ({taiwili})\n"
+  bookmarks = parse("{the_cast()}Note: Hers.\n{again}Note: Old.\n{again}Note:  New. \r\n{again}")
+  expect bookmarks.items.map(item => (item.sketch.title, item.note?.text else ""))
+    == [("Taiwili Pokanga ({taiwili})", "New."), ("Fiandir Ciavith ({fiandir})", "Hers.")]
+}
+
+test "a file with no person is refused" {
+  expect parse(each("", "my notes\n", the_cast().replace("## ", "")[..])) fails :no_person
+}
+
+test "a refusal gives the first bad line" {
+  (from, to, message): (Str, Text, Str) = each(
+    ("nowhere", "elsewhere", "line 7: 1.1.48.36.1 is Tomea Railaki"),
+    ("(1.1.48.36.1)", "(1.1.48.36.4)", "line 7: The census has no number 1.1.48.36.4."),
+    ("(1.1.48.36.1)", "(1.1.48.36.99999999999999999999)", "line 7: The census has no number"),
+    ("## Taiwili", "## Tai", "line 7: 1.1.48.36.1 is Taiwili Pokanga"),
+    (" nowhere", "", "line 3: Enter a seed."),
+    ("Orrow,", "vessari,", "line 4: \"vessari\" is listed twice."),
+    ("farmer,", "\x07,", "line 5: Leave out control characters."),
+    ("- Peoples:", "Peoples:", "line 7: A person needs an empire's"),
+    ("\n## Taiwili", "- Seed: nowhere\n## Taiwili", "line 7: A person needs an empire's"),
+    ("\n## Taiwili", "Note: Whose?\n## Taiwili", "line 6: A note needs a person"),
+    ("36.1)\n", "36.1)\n- Seed: moon\nNote: Whose?", "line 9: A note needs a person"),
+    ("36.1)\n", "36.1)\nNote: \x1b[2J", "line 8: Leave out control characters."),
+    ("36.1)\n", "36.1)\nNote: " + "é".repeat(201), "line 8: A note has at most 200 characters."),
+  )
+  expect parse(the_cast().replace(from, to) + "## Last (1.1.1.1.1)\n") fails refusal
+    and refusal.message().starts_with(message)
+}
+
+test "no damage to a printout makes the reader panic" (at: u16, length: u8, inserted: Text) {
+  set_time_limit(120s)
+  cast = "{the_cast()}\nNote: Has the map.\n"
+  before = cast.first_bytes(at % cast.size)
+  after = cast.last_bytes(max(cast.size - before.size - length, 0))
+  expect_to_open_again(parse(before + inserted + after) catch _ { return })
+}
