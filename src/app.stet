@@ -2,6 +2,7 @@
 import ./address { Address }
 import ./bookmark_file { BookmarkFile }
 import ./bookmarks { Bookmarks }
+import ./cast
 import ./census { Bed }
 import ./charter { Draft }
 import ./dice { Dice }
@@ -32,6 +33,13 @@ pub data App {
   notice: Text = "",
   warning: Size? = none,
   last_warning: Size? = none,
+}
+
+// Starts in the list of the bookmarks that a printout has, with the first one's empire behind it.
+pub fn App.open(path: Path) -> App {
+  bookmarks = cast.parse(bookmark_file.read(path))
+  empire = copy bookmarks.items[0].empire
+  App { screen: :bookmarks, draft: Draft.of(empire.charter), tour: Tour.new(empire), bookmarks }
 }
 
 // Call this before each key is handled.

@@ -8,6 +8,8 @@ pub type BookmarkFile { last_saved: Saved? = none }
 
 pub fn BookmarkFile.new() -> BookmarkFile { BookmarkFile {} }
 
+pub fn read(path: Path) -> Text { io.read_text(path) }
+
 // Makes `text` the whole of the file, and returns the file's name. If the file isn't as this run
 // left it, or there's none yet, a new one takes the first free name.
 //

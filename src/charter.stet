@@ -18,6 +18,14 @@ pub data Draft {
     + "beekeeper, mapmaker, bell founder",
 }
 
+pub fn Draft.of(charter: Charter) -> Draft {
+  Draft {
+    seed: charter.seed,
+    peoples: charter.peoples.join(", "),
+    trades: charter.trades.join(", "),
+  }
+}
+
 pub type Problem =
   | no_seed
   | peoples_out_of_range

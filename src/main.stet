@@ -4,22 +4,27 @@
 import cli
 import io
 import screen_io { ScreenIo }
+import system { unquoted_line }
 import tasks
 import terminal
 import extra/term_ui as ui
 import ./app { App }
 import ./bookmarks { Bookmarks }
+import ./cast
 import ./charter { Draft }
 import ./view
 
 // Opens an invented empire of millions, down to any one household. The options fill in its form.
 data Options {
-  seed: Text?,     // any word or number
-  peoples: Text?,  // names with commas between them, commonest first
-  trades: Text?,   // the same, each in the singular
+  seed: Text?,      // any word or number
+  peoples: Text?,   // names with commas between them, commonest first
+  trades: Text?,    // the same, each in the singular
+  open: cli.File?,  // carry on with the cast in a printout
 }
+  where open is none or (seed is none and peoples is none and trades is none),
+    "--open can't be used with --seed, --peoples or --trades"
 
-Options is cli.Cli
+Options is cli.Cli { open as "--open FILE" }
 
 fn Options.draft(self) -> Draft {
   sample = Draft {}
@@ -88,6 +93,16 @@ fn main() -> u8 {
 
   options = cli.read<Options>("census") catch e { return cli.report(e) }
   var app = App { draft: options.draft() }
+  if options.open is some(file) {
+    app = App.open(file.path()) catch e {
+      return match e {
+        io.Error(error) => io.report(1, "census: can't open {error}")
+        cast.Refusal(refusal) =>
+          io.report(1, "census: can't open {file}: {unquoted_line(refusal.message())}")
+      }
+    }
+  }
+
   code: u8 = exit_code(run_on_screen(edit app)) catch e {
     io.report(1, "census: can't use the terminal: {e}")
   }

@@ -398,3 +398,101 @@ test "a note that can't be saved stands, and the screen doesn't say that it's ke
     expect quit(run) == printout_of([taiwili]) + "\nNote: Fled.\n"
   })
 }
+
+fn the_cast() -> Text { printout_of([taiwili, fiandir]) }
+
+fn open_file(name: Str, title: Str = "2 bookmarks") -> HostProcess {
+  run = start_command("--open {name}", has_piped_output: true, has_terminal: true)
+  press(run, "", title)
+  run
+}
+
+test "an opened cast starts in its list, with its empire and form behind, and changes no file"
+    with scenarios {
+  scenarios.run(main.main, autostart: false, files: [("cast.md", the_cast())], () => {
+    before = main_host().run_function(() => io.stat("cast.md"))
+    run = open_file("cast.md")
+    expect screen(run).contains("★ Taiwili Pokanga")
+    press(run, "\x1b", "5,350,891 residents in 1,945,781 households")
+    expect quit(run) == the_cast()
+    expect files_in_folder() == Map.of_pairs([("cast.md", the_cast())])
+    expect main_host().run_function(() => io.stat("cast.md")) == before
+  })
+}
+
+const to_the_moon = "n\x15moon\t\x15Elves, Giants\t\x15farmer, witch, spy\r"
+
+test "the form behind the list is the first person's" with scenarios {
+  scenarios.run(main.main, autostart: false, () => {
+    first = open_the_sample()
+    press(first, "{to_the_moon}g1.1.1.1.1\rbn\x15sun\rg1.1.1.1.1\rbm", "2 bookmarks")
+    run = open_file("bookmarks.md")
+    press(run, "\x1bn", "farmer, witch, spy")
+    expect screen(run).contains("moon") and screen(run).contains("Elves, Giants")
+    press(run, "\r", "Empire of Dalwold")
+  })
+}
+
+test "a cast from two empires opens, though its notes look like a heading and a seed"
+    with scenarios {
+  scenarios.run(main.main, autostart: false, () => {
+    first = open_the_sample()
+    press_b_on(first, taiwili, "Bookmarked")
+    press(first, "{to_the_moon}g1.1.1.1.1\rbe## Hawea Pokanga (2.50.15.11.1)\r", "Noted")
+    press(first, "m\rg{fiandir}\re- Seed: moon\r", "Note: - Seed: moon")
+    printed = quit(first)
+
+    run = open_file("bookmarks.md", "3 bookmarks")
+    expect screen(run).lines()[1..4].map(line => line.words().list()[1..3].join(" "))
+      == ["Taiwili Pokanga", "Davet Henodwell", "Fiandir Ciavith"]
+    press(run, "\x1b[B\r", "Kin and partners")
+    expect screen(run).contains("★ Davet Henodwell")
+    press(run, "\x1b[D".repeat(5), "Empire of Dalwold")
+    expect quit(run) == printed and read_file("bookmarks.md") == printed
+  })
+}
+
+test "a file that isn't exactly a printout is left alone" with scenarios {
+  edited = each(
+    "{the_cast()}\n## Plans (2)\nThe bell cracks at midwinter.\n",
+    the_cast().replace("\n", "\r\n"),
+    the_cast().repeat(2),
+    "\u{feff}{the_cast()}",
+  )
+  scenarios.run(main.main, autostart: false, files: [("cast.md", edited)], () => {
+    run = open_file("cast.md")
+    press(run, "m", "b bookmark")
+    press_b_on(run, "2.50.15.11.1", "Bookmarked, and kept in bookmarks.md.")
+    expect read_file("bookmarks.md") == printout_of([taiwili, fiandir, "2.50.15.11.1"])
+    expect read_file("cast.md") == edited
+  })
+}
+
+fn expect_refusal(arguments: Str, code: Int, words: [Str]) {
+  names = names_in_folder()
+  run = start_command(arguments, has_piped_output: true, has_terminal: true)
+  expect run.wait_for_exit(1s) == code and run.stdout() == "" and names_in_folder() == names
+  said = run.stderr() + run.terminal_output()
+  expect words.all(word => said.contains(word)) and not said.contains("\x1b")
+}
+
+test "a refusal names the file and the line, shows no screen and writes nothing" with scenarios {
+  scenarios.run(main.main, autostart: false, () => {
+    for (from, to) in [("nowhere", "elsewhere"), ("36.1)", "36.4)"), ("## Taiwili", "## Tai")] {
+      write_file("cast.md", the_cast().replace(from, to))
+      expect_refusal("--open cast.md", 1, ["cast.md", "line 7:"])
+      expect read_file("cast.md") == the_cast().replace(from, to)
+    }
+
+    write_file("empty.md", "")
+    write_file("latin.md", concat([the_cast(), "Note: caf", [0xe9]]))
+    for name in ["empty.md", "missing.md", "data", "latin.md"] {
+      expect_refusal("--open {name}", 1, [name])
+    }
+
+    write_file("cast.md", the_cast())
+    for option in ["--seed", "--peoples", "--trades"] {
+      expect_refusal("--open cast.md {option} moon", 2, ["--open"])
+    }
+  })
+}
