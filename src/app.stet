@@ -37,9 +37,17 @@ pub data App {
 
 // Starts in the list of the bookmarks that a printout has, with the first one's empire behind it.
 pub fn App.open(path: Path) -> App {
-  bookmarks = cast.parse(bookmark_file.read(path))
+  opened = bookmark_file.read(path)
+  bookmarks = cast.parse(opened.text)
+  file = BookmarkFile.adopting(opened, bookmarks.printout())
   empire = copy bookmarks.items[0].empire
-  App { screen: :bookmarks, draft: Draft.of(empire.charter), tour: Tour.new(empire), bookmarks }
+  App {
+    screen: :bookmarks,
+    draft: Draft.of(empire.charter),
+    tour: Tour.new(empire),
+    bookmarks,
+    file,
+  }
 }
 
 // Call this before each key is handled.

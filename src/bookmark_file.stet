@@ -1,29 +1,126 @@
-// The file in the current folder that keeps this run's bookmarks, however the run ends.
+// The file that keeps this run's bookmarks, however the run ends.
+import file_changes { Snapshot }
 import io
 
-// `stat` tells this file from any other that's given its name, and shows if someone has edited it.
-data Saved { number: Int, stat: io.Stat }
+// A file that this run made in the current folder, or the one that the user opened.
+type Home = numbered(Int) | opened(Path)
+
+// `stat` tells this file from any other that's given its name. An edit shows in that or in `text`.
+data Saved { home: Home, stat: io.Stat, text: Frozen<Text> }
 
 pub type BookmarkFile { last_saved: Saved? = none }
 
 pub fn BookmarkFile.new() -> BookmarkFile { BookmarkFile {} }
 
-pub fn read(path: Path) -> Text { io.read_text(path) }
+// A file that the user named, as it was read.
+pub type Opened { pub readonly text: Text, path: Path, stat: io.Stat? }
+
+pub fn read(file: Path) -> Opened {
+  claim never uses files except [files.read]
+
+  // This comes first, so that an edit during the read shows as a change.
+  stat = io.stat(file)
+  Opened { text: io.read_text(file), path: file, stat }
+}
+
+// Makes the opened file this run's own, if it can be written and has nothing but `printout`.
+pub fn BookmarkFile.adopting(opened: Opened, printout: Str) -> BookmarkFile {
+  claim if result.last_saved is not none { opened.text == printout }
+  claim never uses files except [io.open_to_write]
+  claim before io.open_to_write(_, create, _) { not create }
+
+  stat = opened.stat else return BookmarkFile.new()
+  if opened.text != printout or stat.kind != :file { return BookmarkFile.new() }
+  _ = io.open_to_write(opened.path, create: false, durable: false) catch _ {
+    return BookmarkFile.new()
+  }
+
+  BookmarkFile {
+    last_saved: Saved { home: :opened(opened.path), stat, text: Frozen.of(opened.text) },
+  }
+}
 
 // Makes `text` the whole of the file, and returns the file's name. If the file isn't as this run
 // left it, or there's none yet, a new one takes the first free name.
-//
-// `io.save` won't do. It would replace whatever took the name while it was writing, and it removes
-// the drafts of other runs that were killed.
 pub fn BookmarkFile.save(edit self, text: Str) -> Text {
-  // It replaces or opens only a file that it has just found to be its own, and removes only its own
-  // draft.
-  claim before io.rename(_, to, _) {
-    last BookmarkFile.own_number returned some(own) and to == path(own)
+  claim never uses files except [
+    BookmarkFile.lock_or_disown,
+    BookmarkFile.save_numbered,
+    BookmarkFile.save_opened,
+  ]
+
+  _lock = @lock_or_disown()
+  @save_opened(text) else @save_numbered(text)
+}
+
+// How long to wait for another run's save, before leaving the file to that run.
+const lock_wait = 1s
+
+// Two runs can both own a file, if one opened it, until either replaces it. So each holds a lock on
+// it from this look until its save is done. Gives the file up if it isn't as this run left it.
+fn BookmarkFile.lock_or_disown(edit self) -> io.File? {
+  claim @last_saved is none or identical(@last_saved, old @last_saved)
+  claim before io.open_to_write(opened, create, _) {
+    not create and last Saved.is_in_place(saved) returned true and opened == saved.home.path()
   }
 
-  claim before io.open_to_write(opened, _, _) {
-    last BookmarkFile.own_number returned some(own) and opened == path(own)
+  claim never uses files except [files.read, io.File.lock, io.open_to_write]
+
+  saved = try copy @last_saved
+  if saved.is_in_place() {
+    // This fails if the file has been made read-only, which wouldn't stop a rename.
+    file = io.open_to_write(saved.home.path(), create: false, durable: false)
+    if lock(file) and file.read_all() == saved.text.value.bytes and saved.is_in_place() {
+      return file
+    }
+  }
+
+  @last_saved = none
+  none
+}
+
+// Returns false if someone else has the lock. On a disk that has no locks, saves go on without.
+fn lock(file: io.File) -> Bool {
+  file.lock(lock_wait) catch e {
+    if e.reason is not :busy | :unsupported { fail e }
+    return e.reason is :unsupported
+  }
+
+  true
+}
+
+// Returns none unless the run's file is one that it opened, and can still be replaced.
+//
+// The limits in package.stet allow no draft beside that file but the library's own.
+fn BookmarkFile.save_opened(edit self, text: Str) -> Text? {
+  // It replaces the file only on condition that it has exactly what this run last saw there.
+  claim before Snapshot.replace_if_unchanged(expected, to, _, _) {
+    old @last_saved is some(own)
+      and to == own.home.path()
+      and expected.bytes is some(bytes)
+      and bytes == own.text.value.bytes
+  }
+
+  claim never uses files except [Snapshot.replace_if_unchanged, io.stat]
+
+  saved = try copy @last_saved
+  :opened(file) = saved.home else return none
+  Snapshot { bytes: copy saved.text.value.bytes }.replace_if_unchanged(file, text) catch e {
+    // Trying again wouldn't help with these, as when the file's folder can't be written.
+    if e.reason is :changed | :denied | :read_only | :invalid { return none }
+    fail e
+  }
+
+  @last_saved = io.stat(file).map(stat => Saved { home: saved.home, stat, text: Frozen.of(text) })
+  file.display()
+}
+
+// `io.save` won't do. It would replace whatever took the name while it was writing, and it removes
+// the drafts of other runs that were killed.
+fn BookmarkFile.save_numbered(edit self, text: Str) -> Text {
+  // It replaces only a file that it has just found to be its own, and removes only its own draft.
+  claim before io.rename(_, to, _) {
+    last BookmarkFile.own_number returned some(own) and to == path(own)
   }
 
   claim before io.remove(removed, _) { io.create_new(removed, _) returned _ }
@@ -33,7 +130,6 @@ pub fn BookmarkFile.save(edit self, text: Str) -> Text {
     io.File.close,
     io.File.stat,
     io.File.sync,
-    io.open_to_write,
     io.remove,
     io.rename,
     io.rename_new,
@@ -47,28 +143,21 @@ pub fn BookmarkFile.save(edit self, text: Str) -> Text {
   }
 
   draft: Path = "./.bookmarks-{Random.below(1 << 48)}.tmp"
-  var permissions_from: Path? = none
-  if @own_number() is some(own) {
-    // A rename would replace even a file that has been made read-only.
-    _ = io.open_to_write(path(own), create: false, durable: false)
-    permissions_from = path(own)
-  }
-
-  file = io.create_new(draft, replacing: permissions_from)
-  saved = {
+  file = io.create_new(draft, replacing: @own_number().map(own => path(own)))
+  (number, saved_stat) = {
     file.add(text)
     file.sync()
     stat = file.stat()
     file.close()
-    Saved { number: @put_in_place(draft), stat }
+    (@put_in_place(draft), stat)
   } catch e {
     io.remove(draft)
     fail e
   }
 
-  @last_saved = saved
-  io.sync_parent(path(saved.number))
-  name(saved.number)
+  @last_saved = Saved { home: :numbered(number), stat: saved_stat, text: Frozen.of(text) }
+  io.sync_parent(path(number))
+  name(number)
 }
 
 // Returns the number in the draft's new name. Nothing slow may come between the look at the old
@@ -93,7 +182,23 @@ fn BookmarkFile.put_in_place(self, draft: Path) -> Int {
 // Returns the number in the file's name, if it's still there as this run left it.
 fn BookmarkFile.own_number(self) -> Int? {
   saved = try @last_saved
-  if io.stat_no_follow(path(saved.number)) == saved.stat { saved.number } else { none }
+  :numbered(number) = saved.home else return none
+  if io.stat_no_follow(path(number)) == saved.stat { number } else { none }
+}
+
+// A link is followed only if the user opened it.
+fn Saved.is_in_place(self) -> Bool {
+  match @home {
+    :numbered(number) => io.stat_no_follow(path(number)) == @stat
+    :opened(file) => io.stat(file) == @stat
+  }
+}
+
+fn Home.path(self) -> Path {
+  match self {
+    :numbered(number) => path(number)
+    :opened(file) => file
+  }
 }
 
 fn name(number: Int) -> Text {

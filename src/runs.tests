@@ -288,7 +288,7 @@ test "a signal during a save leaves the file with what's printed" with scenarios
     run = open_the_sample()
     press_b_on(run, taiwili, "Bookmarked")
     press(run, "g{fiandir}\r", "b bookmark")
-    operation = each(1..=20)
+    operation = each(1..=30)
     (_, signaled) = sim.pause_at_file_operation(
       operation,
       1m,
@@ -299,7 +299,7 @@ test "a signal during a save leaves the file with what's printed" with scenarios
       _ => run.signal(:hup),
     )
 
-    if operation == 20 { expect signaled is none }  // So no operation was left out.
+    if operation == 30 { expect signaled is none }  // So no operation was left out.
     if signaled is none { run.signal(:hup) }
     expect run.wait_for_exit(1s) is not none
     expect run.stdout() == printout_of([taiwili, fiandir])
@@ -494,5 +494,98 @@ test "a refusal names the file and the line, shows no screen and writes nothing"
     for option in ["--seed", "--peoples", "--trades"] {
       expect_refusal("--open cast.md {option} moon", 2, ["--open"])
     }
+  })
+}
+
+test "a run carries on in the printout that it opened" with scenarios {
+  scenarios.run(main.main, autostart: false, () => {
+    main_host().run_function(() => io.make_folders("game"))
+    write_file("game/cast.md", the_cast())
+    noting = open_file("game/cast.md")
+    press(noting, "\x1b[BeHas a map.\r", "Noted, and kept in game/cast.md.")
+    press(noting, "e\x15Has the map.", "Enter keep")
+    press(noting, "\r", "Noted, and kept in game/cast.md.")
+    kill(noting)
+    expect read_file("game/cast.md") == "{the_cast()}\nNote: Has the map.\n"
+
+    emptying = open_file("game/cast.md")
+    press(emptying, "\x1b[Be", "Enter keep")
+    expect screen(emptying).contains("│ Has the map.")
+    press(emptying, "\x15\r", "Note removed.")
+    expect read_file("game/cast.md") == the_cast() and names_in_folder() == ["game"]
+    expect main_host().run_function(() => io.list_names("game")) == ["cast.md"]
+  })
+}
+
+test "an opened link stays a link, to a file with its old permissions" with scenarios {
+  scenarios.run(main.main, autostart: false, files: [("cast.md", the_cast())], () => {
+    main_host().run_function(() => {
+      file_details.chmod("cast.md", 0o640)
+      file_details.make_symlink("cast.md", "link.md")
+    })
+
+    run = open_file("link.md")
+    press(run, "d", "1 bookmark")
+    press(run, "eGone.\r", "Noted, and kept in link.md.")
+    expect read_file("cast.md") == "{printout_of([fiandir])}\nNote: Gone.\n"
+    expect main_host().run_function(() => file_details.metadata("cast.md", false))?.mode == 0o640
+  })
+}
+
+test "a printout that can't be written, or whose folder can't, is left alone" with scenarios {
+  scenarios.run(main.main, autostart: false, () => {
+    main_host().run_function(() => io.make_folders("game"))
+    write_file("game/cast.md", the_cast())
+    is_folder = each(false, true)
+    main_host().run_function(() => {
+      if is_folder {
+        file_details.chmod("game", 0o555)
+      } else {
+        file_details.chmod("game/cast.md", 0o444)
+      }
+    })
+
+    run = open_file("game/cast.md")
+    press(run, "\x1b[BeHas the map.\r", "Noted, and kept in bookmarks.md.")
+    expect read_file("bookmarks.md") == "{the_cast()}\nNote: Has the map.\n"
+    expect read_file("game/cast.md") == the_cast()
+  })
+}
+
+test "an edit during the run is left alone, even if it keeps the file's size and time"
+    with scenarios {
+  (name, is_opened) = each(("cast.md", true), ("bookmarks.md", false))
+  scenarios.run(main.main, autostart: false, files: [("cast.md", printout_of([taiwili]))], () => {
+    run = if is_opened { open_file("cast.md", "1 bookmark") } else { open_the_sample() }
+    if is_opened { press(run, "m", "b bookmark") } else { press_b_on(run, taiwili, "Bookmarked") }
+    main_host().run_function(() => {
+      path: Path = "./{name}"
+      before = io.stat(path) else panic("it's there")
+      io.open_to_write(path).write_at(2, "empire")
+      file_details.set_times(path, before.modified, before.modified)
+      expect io.stat(path) == before
+    })
+
+    new_name = if is_opened { "bookmarks.md" } else { "bookmarks-2.md" }
+    press_b_on(run, fiandir, "kept in {new_name}.")
+    expect read_file(name) == printout_of([taiwili]).replace("Empire", "empire")
+    expect read_file(new_name) == the_cast()
+  })
+}
+
+test "of two runs that open one file, the first to make a change has it" with scenarios {
+  scenarios.run(main.main, autostart: false, files: [("cast.md", the_cast())], () => {
+    (second, first) = (open_file("cast.md"), open_file("cast.md"))
+    press(first, "eFled north.\r", "Noted, and kept in cast.md.")
+    var kept = the_cast().replace("\n## Fiandir", "\nNote: Fled north.\n\n## Fiandir")
+    if each(false, true) {
+      // It keeps the file even if it undoes its change.
+      press(first, "e\x15\r", "Note removed.")
+      kept = the_cast()
+    }
+
+    press(second, "d", "1 bookmark")
+    expect files_in_folder()
+      == Map.of_pairs([("cast.md", kept), ("bookmarks.md", printout_of([fiandir]))])
   })
 }
