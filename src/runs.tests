@@ -589,3 +589,148 @@ test "of two runs that open one file, the first to make a change has it" with sc
       == Map.of_pairs([("cast.md", kept), ("bookmarks.md", printout_of([fiandir]))])
   })
 }
+
+// Waits for the run to say where it kept a note, and returns that file's name.
+fn file_noted_in(run: HostProcess) -> Text {
+  expect scenarios.becomes_true(1m, () => screen(run).contains("Noted, and kept in "))
+  screen(run).lines()[23].trim().trim_prefix("Noted, and kept in ").trim_suffix(".")
+}
+
+test "a run that opens a file at any point in another's save loses neither's note" with scenarios {
+  set_time_limit(120s)
+  one = printout_of([taiwili])
+  scenarios.run(main.main, autostart: false, () => {
+    is_opened = each(true, false)
+    if is_opened { write_file("bookmarks.md", one) }
+    first = if is_opened { open_file("bookmarks.md", "1 bookmark") } else { open_the_sample() }
+    if not is_opened { press_b_on(first, taiwili, "Bookmarked") }
+    press(first, "eFirst", "Enter keep")
+
+    operation = each(1..=40)
+    (first_name, second_name) = sim.pause_at_file_operation(
+      operation,
+      1m,
+      () => {
+        first.type_text("\r")
+        file_noted_in(first)
+      },
+      _ => {
+        second = open_file("bookmarks.md", "1 bookmark")
+        second.type_text("e Second\r")
+        file_noted_in(second)
+      },
+    )
+
+    if operation == 40 { expect second_name is none }  // So no operation was left out.
+    if second_name == first_name {
+      // The first save was in place by then, so the second run added to its note.
+      expect read_file(first_name) == "{one}\nNote: First Second\n"
+    } else {
+      expect read_file(first_name) == "{one}\nNote: First\n"
+      if second_name is some(name) {
+        expect read_file(name) is some(text)
+          and text.starts_with(one)
+          and text.ends_with(" Second\n")
+      }
+    }
+  })
+}
+
+test "two runs that change one opened file at the same moment keep a file each" with scenarios {
+  set_time_limit(120s)
+  scenarios.run(main.main, autostart: false, files: [("cast.md", the_cast())], () => {
+    runs = [open_file("cast.md"), open_file("cast.md")]
+    for i, run in runs { press(run, "\x1b[BeRun {i}", "Enter keep") }
+    simulate(only: [], () => {
+      for run in runs { run.type_text("\r") }
+      scenarios.wait(1m)
+    })
+
+    expect names_in_folder() == ["bookmarks.md", "cast.md"]
+    for i, run in runs {
+      expect read_file(file_noted_in(run)) == "{the_cast()}\nNote: Run {i}\n"
+    }
+  })
+}
+
+test "whatever fails during a save, an opened file is whole, and a kept note is where it's said to be"
+    with scenarios {
+  set_time_limit(120s)
+  before = printout_of([taiwili])
+  after = "{before}\nNote: Fled.\n"
+  scenarios.run(main.main, autostart: false, files: [("cast.md", before)], () => {
+    run = open_file("cast.md", "1 bookmark")
+    press(run, "eFled.", "Enter keep")
+    simulate(() => {
+      run.type_text("\r")
+      scenarios.wait(1m)
+    })
+
+    scenarios.power_loss()
+    expect read_file("cast.md") == before or read_file("cast.md") == after
+    if screen(run).contains("Noted") { expect read_file(file_noted_in(run)) == after }
+  })
+}
+
+// What a user may do to a cast over many runs. Each number picks a person or a note.
+type Turn = note(u8, u8) | press_b_twice(u8) | kill_and_open
+
+type Turns = List<Turn> where it.size <= 8
+
+const some_notes: List<Text> = ["", "Has the map.", "Note: twice", "## Nobody (9.9.9.9.9)"]
+
+// What a cast should print as, worked out from the ticket's words. An empty note is no note.
+fn printout_with_notes(people: Map<Text, Text>) -> Text {
+  var text = ""
+  for number, note in people {
+    alone = printout_of([number])
+    start = if text.is_empty() {
+      0
+    } else {
+      alone.find_bytes("\n## ") else panic("it has a heading")
+    }
+
+    text.add(alone[start..])
+    if not note.is_empty() { text.add("\nNote: {note}\n") }
+  }
+
+  text
+}
+
+test "over many runs, an opened file gains and loses only what's changed on the screen" (
+  turns: Turns,
+) with scenarios {
+  set_time_limit(120s)
+  scenarios.run(main.main, autostart: false, files: [("cast.md", the_cast())], () => {
+    var people = Map<Text, Text>(), run = open_file("cast.md")
+    for number in [taiwili, fiandir] { people[number] = "" }
+    press(run, "m", "b bookmark")
+    for turn in turns {
+      match turn {
+        :note(whom, which) => {
+          (number, note) = (cast[whom % 3], some_notes[which % 4])
+          run.type_text("g{number}\re\x15{note}\r")
+          if people.has(number) or not note.is_empty() { people[number] = note }
+        }
+        // That removes someone who has a note, and sends anyone else in the cast to its end.
+        :press_b_twice(whom) => {
+          number = cast[whom % 3]
+          run.type_text("g{number}\rbb")
+          comes_back = people.get(number) == ""
+          people.retain((other, _) => other != number)
+          if comes_back { people[number] = "" }
+        }
+        :kill_and_open => if people.size > 0 {
+          kill(run)
+          run = open_file("cast.md", people.size.with_noun("bookmark"))
+          press(run, "m", "b bookmark")
+        }
+      }
+
+      scenarios.wait(1s)
+      expect files_in_folder() == Map.of_pairs([("cast.md", printout_with_notes(people))])
+    }
+
+    expect quit(run) == printout_with_notes(people)
+  })
+}
