@@ -77,6 +77,8 @@
 - Opening changes no file. If rule 9 lets the run carry on in the file, the first run to make a change
   has it. Otherwise, or if its folder can't be written, the first change starts a new file with the
   whole cast. A link given to `--open` is followed, and stays a link.
+- If another run or program keeps the file locked for a second when I make a change, it's left to them,
+  and the change starts a new one.
 - Once the screen shows a change to the bookmarks or notes, the file holds exactly what quitting would
   print, which may be nothing. It's never half written, and two runs never share one. A run with no
   change makes none.
@@ -86,7 +88,7 @@
 - If I move, delete, replace or edit the file during the run, it's no longer the run's. The next
   change starts a new one with all the bookmarks, under the first free name.
 - A kill or a failing disk during a save can leave a hidden `.bookmarks-NUMBER.tmp`. By rule 9, no
-  later run removes it.
+  later run removes it. For an opened file, see the first question above.
 - Ctrl-C exits with 130, after printing the bookmarks. Like `q`, it waits for the keys before it.
   A signal or a closed terminal doesn't, and those keys are dropped.
 - If standard output can't take the bookmarks, they go to standard error, and the exit code is 1.

@@ -9,12 +9,27 @@ partners to other towns, and bookmark anyone to get a character sketch for your 
     tmp/census
     tmp/census --seed moon --peoples "Elves, Giants" --trades "farmer, witch, spy" > cast.md
 
-The options only fill in the opening form. List peoples and trades from the commonest to the
+Those options only fill in the opening form. List peoples and trades from the commonest to the
 rarest. Bookmarks are printed when you leave, so the last line above saves them in cast.md.
 
 They're also kept in bookmarks.md in the current folder as you make them, so closing the window
 loses none. If that name is taken, a run uses the first free one of bookmarks-2.md, bookmarks-3.md
-and so on. The program never reads these files.
+and so on.
+
+Press `e` on a person's page, or in the list of bookmarks, to keep a note of up to 200 characters on
+them. To carry on another day, open any printout or bookmark file:
+
+    tmp/census --open cast.md
+
+If the file is just as the program printed it, and can be written, your changes are saved in it as
+you make them. If you've edited it, or another run has changed it first, it's left alone, and your
+first change puts the whole cast in a new bookmarks.md. The screen says which file has it.
+
+**Don't run `--open cast.md > cast.md`.** The shell empties the file before the program starts, and
+the cast is lost.
+
+A link that is itself named like bookmarks.md, in the current folder, can't be opened. Open the file
+that it leads to.
 
 Towns can share a name, so a printed sketch ends with the census number and province of each
 relative and partner in its last paragraph:
@@ -38,6 +53,7 @@ then Enter five times.
 | `r` | Meet a random person here who fits the filter |
 | `g` | Go to a census number, such as 3.14 or the 1.1.1.1.1 on a sketch |
 | `b`, `m` | Bookmark a person, or list the bookmarks |
+| `e` | Edit a person's note. Enter keeps it, Esc cancels, and an empty one removes it |
 | `n`, `q` | Describe a new empire, or quit |
 
 ## What's proved
@@ -70,10 +86,16 @@ from it is only tested.
   bookmark changes none. Only the person in view, or the selected bookmark, is added or removed, and
   a new bookmark has that person's sketch. When the screen ends, even by a failure, the program goes
   on to make the printout and write it, and turns to standard error if that fails.
-- **Each change is saved, or the screen says that it isn't.** A key that adds or removes a bookmark
+- **Notes stay.** A note is one line of printable text, of at most 200 characters. Keeping one gives
+  it to the person whose box is open, and changes nobody else's bookmark or note. Removing a bookmark
+  loses a note only if a warning for that bookmark stands. That any other key ends a warning is only
+  tested.
+- **Each change is saved, or the screen says that it isn't.** A key that changes a bookmark or a note
   goes on to save the printout, and if that fails, the notice is "Can't keep the bookmarks in a file".
-  A save replaces a file only if it has just found it to be the run's own, and removes only its own
-  draft. Telling whose a file is, and what reaches the disk, are only tested.
+  A save replaces a file that the run made only if it has just found it to be the run's own, and
+  removes only its own draft. It asks the library to replace an opened file only if that still has
+  the text that the run last saw there. Telling whose a file is, and what reaches the disk, are only
+  tested.
 
 ## What's only tested
 - That a seed gives the same empire from one version to the next. For four empires, src/golden has
@@ -87,7 +109,10 @@ from it is only tested.
 - The labels of a table's rows, the order of the rows and of the side panel, and the words of a
   sketch. So are the word for each relation, such as "aunt", and the town that's given for them.
 - That the lines under a printed sketch follow its last paragraph, and that each census number in a
-  printout opens the person beside it.
+  printout, outside its notes, opens the person beside it.
+- All of `--open`: what it takes, skips and refuses, and that a printout opens to the same text, even
+  if its seeds, trades or notes look like other kinds of line.
+- That a long note and the selected row fit at 80 by 24.
 - That spelling changes no story or name, except of streets, which may be named after a trade.
 - That capitals don't change which plural is chosen, and that a people never gets a second "the".
 - The screen, and which key does what. Tests read the names and numbers off the screen, and add the
@@ -98,10 +123,12 @@ from it is only tested.
   `kill -9`, or after a signal while the terminal has stopped taking output.
 - That the file has what quitting would print, even after `kill -9` or a closed terminal, and that no
   other file is touched, with two runs in one folder. Saves are also tried against signals, kills,
-  power cuts and failing disks. One gap is known: a save looks at its file and then replaces it, so
-  another program's file would be lost if it took that name in the instant between.
+  power cuts and failing disks, and with two runs that have opened one file. One gap is known: a save
+  looks at its file and then replaces it, so another program's file would be lost if it took that
+  name in the instant between. Two runs of this program take turns, unless the disk has no locks.
 - Speed. Most keys take under a tenth of a second. With 10 peoples, 30 trades and a filter on hands,
   the largest provinces take about a quarter. So a key that's held down there can outrun the screen.
+  Opening a cast takes about two seconds for each hundred people.
 
 ## What's checked as it runs
 That a page has a row to select, that an opened bed has someone in it, and that indexes and sums are
@@ -117,7 +144,8 @@ Every household has six numbered beds, so each place is a run of beds.
 | places, listing, profile | Runs of beds as provinces, towns and streets, and their tables |
 | shuffle, circles, ties, agents, kin | Who is related to whom, worked out from either end |
 | tongues, place_names, person, address, dossier, lore, sketch | Names and stories |
-| page, tour, bookmarks, app | What's open, and what the user can do |
+| page, tour, bookmarks, note, app | What's open, and what the user can do |
+| cast | Reading a printout back |
 | bookmark_file | The only code that touches files |
 | view, the other views, main | The screen and the keys |
 | proofs/, golden/ | Lemmas, and the pages that must never change |

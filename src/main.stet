@@ -14,7 +14,8 @@ import ./cast
 import ./charter { Draft }
 import ./view
 
-// Opens an invented empire of millions, down to any one household. The options fill in its form.
+// Opens an invented empire of millions, down to any one household. The options fill in its form,
+// or open a saved cast.
 data Options {
   seed: Text?,      // any word or number
   peoples: Text?,   // names with commas between them, commonest first
