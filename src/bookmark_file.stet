@@ -106,8 +106,8 @@ fn BookmarkFile.save_opened(edit self, text: Str) -> Text? {
   saved = try copy @last_saved
   :opened(file) = saved.home else return none
   Snapshot { bytes: copy saved.text.value.bytes }.replace_if_unchanged(file, text) catch e {
-    // Trying again wouldn't help with these, as when the file's folder can't be written.
-    if e.reason is :changed | :denied | :read_only | :invalid { return none }
+    // Trying again wouldn't help, as when the file's folder can't be written or it's a mount point.
+    if e.reason is :changed | :denied | :read_only | :invalid | :busy { return none }
     fail e
   }
 
