@@ -77,8 +77,8 @@
 - Opening changes no file. If rule 9 lets the run carry on in the file, the first run to make a change
   has it. Otherwise, or if its folder can't be written, the first change starts a new file with the
   whole cast. A link given to `--open` is followed, and stays a link.
-- If another run or program keeps the file locked for a second when I make a change, it's left to them,
-  and the change starts a new one.
+- If another run or program keeps the file locked for a second when I make a change, it's left to
+  them, and the change starts a new one.
 - Once the screen shows a change to the bookmarks or notes, the file holds exactly what quitting would
   print, which may be nothing. It's never half written, and two runs never share one. A run with no
   change makes none.

@@ -83,7 +83,7 @@ from it is only tested.
 - **Spelling moves nothing.** Respelling the peoples and trades changes no border, and nobody's bed,
   people, trade, generation, sex or hand.
 - **Bookmarks stay.** Adding or removing one leaves the others in order, and opening an empire or a
-  bookmark changes none. Only the person in view, or the selected bookmark, is added or removed, and
+  bookmark changes none. `b` and `d` add or remove only the person in view or the selected one, and
   a new bookmark has that person's sketch. When the screen ends, even by a failure, the program goes
   on to make the printout and write it, and turns to standard error if that fails.
 - **Notes stay.** A note is one line of printable text, of at most 200 characters. Keeping one gives

@@ -168,6 +168,11 @@ pub fn App.keep_note(edit self) {
     }
   }
 
+  // Nobody else gains a bookmark.
+  claim every item in @bookmarks.items[(old @bookmarks.items).size..] {
+    old @note_box is some(box) and item.is_of(box.empire, box.bed)
+  }
+
   // If what was typed can be a note, the box closes and that's its person's note.
   claim if old @note_box is some(box) and Note.parse(box.typed) returns note {
     @note_box is none and @bookmarks.note_of(box.empire, box.bed) == note
