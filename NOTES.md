@@ -1,11 +1,11 @@
 # Notes
 
 ## Open questions about the spec
-- **Does an opened file's unfinished save count as part of that file, under rule 9?** It's taken to.
-  A kill while saving an opened FILE can leave a hidden `.FILE.….saving~`, and the next save of FILE
-  removes it, even in a later run. The only way to leave it is to let the program write anywhere.
-- **Whose is a note under a heading of my own, such as "## Plans"?** Other text is skipped, so it goes
-  to the last person above it.
+- **Is a players' copy a printout, under rule 11?** It's taken to be. So a file that is exactly a
+  players' copy opens in the players' view, and quitting at once prints it again.
+- **Should leaving in the players' view warn of notes that couldn't be saved?** It doesn't. Rule 14
+  keeps them out of the printout, so after "Can't keep the bookmarks in a file" they're lost, unless
+  I turn the view off before I leave.
 
 ## Rules that must always hold
 1. Every count equals the sum of the counts beneath it, under any filter.
@@ -22,11 +22,14 @@
 8. Every bookmark that the screen has said is kept is in the file, however the program ends.
 9. The program never changes or removes a file that this run didn't make. The one exception is a
    file given to `--open` that is exactly what quitting at once would print, and can be written.
+   Its hidden draft counts as part of it.
 10. Every census number in a printout, outside its notes, opens the person who is named beside it.
 11. Any printout with a person in it opens, and quitting at once prints the same text, whatever its
     seeds, lists and notes.
 12. A save loses nothing from a file but what I've just changed or removed on the screen.
 13. Every note that the screen has said is kept is in the file, however the program ends.
+14. Nothing that's shown or printed in the players' view has anyone's secret or note.
+15. Every other word of a sketch is the same in both views.
 
 ## Other rules that a user would notice
 - Any text is a seed. Its case matters. Spaces at its ends don't, nor do repeated plain spaces.
@@ -65,30 +68,40 @@
   nothing.
 - A note prints after its sketch's last line and an empty line, as "Note: " and the text, unwrapped.
 - `b` or `d` on a bookmark with a note only warns. If the very next key is the same, it removes both.
+- `v` turns the players' view on or off, on a place, on a person's page and in the list of
+  bookmarks. In a box or the form it's a letter. The view lasts through moves and changes of empire,
+  and those three screens say "Players' view" at the top right.
+- In the view, a sketch has no "Secretly," sentence, and no note is shown. `e` only says "Notes are
+  hidden. Press v to show them.", even on a place. `b` and `d` still warn that there is a note.
+- Leaving in the view, by any means, prints the players' copy. It has no "Secretly," sentences, and no
+  "Note:" lines or the empty lines before them. Each empire's title ends in " (players' copy)".
 - `--open` takes lines that begin "- Seed:", "- Peoples:", "- Trades:" or "Note:", and "## " headings
   that end in a five-part number in brackets. It skips the rest, and a sketch's own lines, whatever
   they look like. Someone listed twice keeps their first place and their last "Note:" line.
 - An empire's three lines may come in any order, and a repeated one begins the next empire. A note
   belongs to the last person above it, unless one of those lines comes between.
+- A "Note:" line is skipped if the last "#" or "##" heading above it is my own. That's any but a
+  person's, or the title of an empire whose seed is in the file.
 - `--open` refuses a file that can't be read as UTF-8, or has no person. With the first bad line's
   number, it refuses an empire that the form would, a person without a whole empire above, a number
   that opens nobody, a wrong name, and a note that has no person or that the box would refuse. It
   then shows no screen, writes nothing and exits with 1. With another option, it exits with 2.
 - Opening changes no file. If rule 9 lets the run carry on in the file, the first run to make a change
-  has it. Otherwise, or if its folder can't be written, the first change starts a new file with the
-  whole cast. A link given to `--open` is followed, and stays a link.
+  has it. Otherwise, or if it's a players' copy or its folder can't be written, the first change
+  starts a new file with the whole cast. A link given to `--open` is followed, and stays a link.
 - If another run or program keeps the file locked for a second when I make a change, it's left to
   them, and the change starts a new one.
 - Once the screen shows a change to the bookmarks or notes, the file holds exactly what quitting would
-  print, which may be nothing. It's never half written, and two runs never share one. A run with no
-  change makes none.
+  print with the players' view off, which may be nothing. So it always has the secrets and notes. It's
+  never half written, and two runs never share one. A run with no change makes none.
 - The notice after adding is "Bookmarked, and kept in bookmarks.md.", with the real name. If the file
   can't be written, the change stands, the screen says "Can't keep the bookmarks in a file. They'll
   be printed when you quit.", and the next change tries again.
 - If I move, delete, replace or edit the file during the run, it's no longer the run's. The next
   change starts a new one with all the bookmarks, under the first free name.
 - A kill or a failing disk during a save can leave a hidden `.bookmarks-NUMBER.tmp`. By rule 9, no
-  later run removes it. For an opened file, see the first question above.
+  later run removes it. A kill while saving an opened FILE can leave a hidden `.FILE.….saving~`,
+  which the next save of FILE removes, even in a later run.
 - Ctrl-C exits with 130, after printing the bookmarks. Like `q`, it waits for the keys before it.
   A signal or a closed terminal doesn't, and those keys are dropped.
 - If standard output can't take the bookmarks, they go to standard error, and the exit code is 1.
