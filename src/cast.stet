@@ -5,6 +5,7 @@ import ./charter { Draft }
 import ./empire { Empire }
 import ./note { Note }
 import ./person { Person }
+import ./place_names { empire_name }
 
 pub type Refusal = no_person | bad_line(number: Int, reason: Text)
 
@@ -24,20 +25,23 @@ table Field | label: Str {
 }
 
 // `draft` has the latest empire, as far as the lines in `fields` give it. `person` is the position
-// of the latest person under it, and `sketch_lines` are what their paragraphs print as.
+// of the latest person under it, and `sketch_lines` are what their paragraphs print as. `titles`
+// has the names of all the file's empires.
 data Reader {
+  titles: Set<Text>,
   bookmarks: Bookmarks = Bookmarks.new(),
   draft: Draft = Draft {},
   fields: List<Field> = [],
   person: Size? = none,
   sketch_lines: List<Text> = [],
+  is_under_users_heading: Bool = false,
 }
 
 pub fn parse(text: Str) -> Bookmarks {
   claim if succeeds { result.items.size > 0 }
 
   lines = text.lines()
-  var reader = Reader {}
+  var reader = Reader { titles: Set.of(lines.filter_map(line => empire_named_by(line))) }
   for i, line in lines {
     // A people or a trade can be any text, so a sketch can wrap to a line that looks like a note, a
     // heading or a seed. In a printout, the real ones come after an empty line.
@@ -49,13 +53,34 @@ pub fn parse(text: Str) -> Bookmarks {
   reader.bookmarks
 }
 
+// An empire's name follows from its seed alone. A bad seed is refused when its line is read.
+fn empire_named_by(line: Str) -> Text? {
+  draft = Draft { seed: try line.strip_prefix(Field.seed.label) }
+  empire_name(Empire.new(draft.parse() catch _ { return none }))
+}
+
 fn Reader.read_line(edit self, line: Str) {
   for field in Field.all {
     if line.strip_prefix(field.label) is some(typed) { @read_field(field, typed) }
   }
 
-  if parse_heading(line) is some((name, number)) { @read_person(name, number) }
-  if line.strip_prefix("Note:") is some(typed) { @read_note(typed) }
+  if parse_heading(line) is some((name, number)) {
+    @read_person(name, number)
+    @is_under_users_heading = false
+  } else if any_heading(line) is some((marks, text)) {
+    @is_under_users_heading = not (marks == "#" and @titles.has(text))
+  }
+
+  if line.strip_prefix("Note:") is some(typed) and not @is_under_users_heading { @read_note(typed) }
+}
+
+// Returns the marks and the text of a "#" or "##" heading. An editor may have put a byte-order mark
+// before the first.
+fn any_heading(line: Str) -> (Str, Str)? {
+  bare = line.trim_prefix("\u{feff}")
+  marks = try bare.words().first()
+  if marks != "#" and marks != "##" { return none }
+  (marks, (try bare.strip_prefix(marks)).trim())
 }
 
 fn Reader.read_field(edit self, field: Field, typed: Str) {

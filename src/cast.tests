@@ -47,6 +47,8 @@ test "a sketch or a note can't pass for another kind of line" {
     "- Trades:",
     "## Hawea Pokanga (2.50.15.11.1)",
     "## Nobody (99.9.9.9.9)",
+    "# Plans",
+    "## Plans",
   )
 
   // A word that fills a line leaves the fake on a line of its own.
@@ -83,6 +85,27 @@ test "someone listed twice keeps their first place and last note" {
     == [("Taiwili Pokanga ({taiwili})", "New."), ("Fiandir Ciavith ({fiandir})", "Hers.")]
 }
 
+test "a note under a heading of the user's own is skipped, wherever that is" {
+  heading =
+    each("## Plans", "# Plans", "#", "##\tPlans", "# Empire of Ash", "## Empire of Woramfen")
+  plans = "{heading}\n\nNote: Buy snacks.\n### Later\nNote:\nNote: {"x".repeat(201)}\n"
+  cast = "{the_cast()}\nNote: Has the map.\n"
+  edited = each(
+    "{cast}\n{plans}",
+    "{plans}\n{cast}",
+    "\u{feff}{plans}\n{cast}",
+    cast.replace("## Fiandir", "{plans}\n## Fiandir"),
+    cast.replace("# Empire of Woramfen", heading).replace("## Tai", "Note: Whose?\n## Tai"),
+  )
+  expect parse(edited).printout() == cast
+}
+
+test "a note under any other line still goes to the last person" {
+  line = each("### Plans", "#plans", "Plan # 2", "# Empire of Woramfen")
+  expect parse("{the_cast()}\n{line}\n\nNote: Has the map.\n").printout()
+    == "{the_cast()}\nNote: Has the map.\n"
+}
+
 test "a file with no person is refused" {
   expect parse(each("", "my notes\n", the_cast().replace("## ", "")[..])) fails :no_person
 }
@@ -99,6 +122,8 @@ test "a refusal gives the first bad line" {
     ("- Peoples:", "Peoples:", "line 7: A person needs an empire's"),
     ("\n## Taiwili", "- Seed: nowhere\n## Taiwili", "line 7: A person needs an empire's"),
     ("\n## Taiwili", "Note: Whose?\n## Taiwili", "line 6: A note needs a person"),
+    ("# Empire", "Note: Buy snacks.\n# Empire", "line 1: A note needs a person"),
+    ("\n- Seed", "Note: Whose?\n- Seed", "line 2: A note needs a person"),
     ("36.1)\n", "36.1)\n- Seed: moon\nNote: Whose?", "line 9: A note needs a person"),
     ("36.1)\n", "36.1)\nNote: \x1b[2J", "line 8: Leave out control characters."),
     ("36.1)\n", "36.1)\nNote: " + "é".repeat(201), "line 8: A note has at most 200 characters."),

@@ -734,3 +734,17 @@ test "over many runs, an opened file gains and loses only what's changed on the 
     expect quit(run) == printout_with_notes(people)
   })
 }
+
+fn the_noted_cast() -> Text { "{the_cast()}\nNote: Has the map.\n" }
+
+test "a note among the user's own plans replaces nobody's" with scenarios {
+  edited = "{the_noted_cast()}\n{each("##", "#")} Plans\n\nNote: Buy snacks.\n"
+  scenarios.run(main.main, autostart: false, files: [("cast.md", edited)], () => {
+    run = open_file("cast.md")
+    press(run, "\x1b[B", "Note: Has the map.")
+    expect quit(run) == the_noted_cast()
+
+    write_file("cast.md", "Note: Buy snacks.\n{edited}")
+    expect_refusal("--open cast.md", 1, ["cast.md", "line 1:"])
+  })
+}
