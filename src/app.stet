@@ -39,7 +39,7 @@ pub data App {
 pub fn App.open(path: Path) -> App {
   opened = bookmark_file.read(path)
   bookmarks = cast.parse(opened.text)
-  file = BookmarkFile.adopting(opened, bookmarks.printout())
+  file = BookmarkFile.adopting(opened, bookmarks.printout(:game_master))
   empire = copy bookmarks.items[0].empire
   App {
     screen: :bookmarks,
@@ -198,7 +198,7 @@ pub fn App.keep_note(edit self) {
 // Saves the bookmarks and returns the file's name, or else says that they can't be saved.
 fn App.keep_bookmarks(edit self) -> Text? {
   // A signal doesn't cut the save short, so that the file has what's then printed.
-  as_cleanup(() => @file.save(@bookmarks.printout())) catch _ {
+  as_cleanup(() => @file.save(@bookmarks.printout(:game_master))) catch _ {
     @notice = cant_keep
     return none
   }

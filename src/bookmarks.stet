@@ -6,9 +6,10 @@ import ./dossier { Dossier, Link }
 import ./empire { Empire }
 import ./note { Note }
 import ./place_names { empire_name }
-import ./sketch { Sketch }
+import ./sketch { Audience, Sketch }
 
 const print_width = 78.0
+pub const players_mark = " (players' copy)"
 
 pub data Bookmark { empire: Empire, bed: Bed, sketch: Sketch, note: Note? = none }
 
@@ -94,24 +95,25 @@ pub fn Bookmarks.remove(edit self, position: Size) {
 }
 
 // Each empire's sketches come after what's needed to open that empire again.
-pub fn Bookmarks.printout(self) -> Text {
+pub fn Bookmarks.printout(self, audience: Audience) -> Text {
   var blocks = List<Text>(), last_charter: Charter? = none
   for item in @items {
-    if last_charter != item.empire.charter { blocks.push(charter_block(item.empire)) }
+    if last_charter != item.empire.charter { blocks.push(charter_block(item.empire, audience)) }
     last_charter = item.empire.charter
     blocks.push("## {item.sketch.title}")
-    blocks += item.sketch.paragraphs.map(paragraph => wrapped(paragraph).join("\n"))
+    blocks += item.sketch.paragraphs(audience).map(paragraph => wrapped(paragraph).join("\n"))
     blocks.push(item.sketch.named.map(link => whereabouts(link)).join("\n"))
-    if item.note is some(note) { blocks.push("Note: {note.text}") }
+    if audience == :game_master and item.note is some(note) { blocks.push("Note: {note.text}") }
   }
 
   blocks.map(block => "{block}\n").join("\n")
 }
 
-fn charter_block(empire: Empire) -> Text {
+fn charter_block(empire: Empire, audience: Audience) -> Text {
   charter = empire.charter
+  mark = if audience == :players { players_mark } else { "" }
   """
-    # {empire_name(empire)}
+    # {empire_name(empire)}{mark}
 
     - Seed: {charter.seed}
     - Peoples: {charter.peoples.join(", ")}

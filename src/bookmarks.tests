@@ -4,18 +4,23 @@ import ./person { Person }
 import ./samples { AnyCharter, full_empire, someone }
 
 fn headings(bookmarks: Bookmarks) -> List<Text> {
-  bookmarks.printout().lines().filter(line => line.starts_with("#")).map(line => "{line}")
+  bookmarks.printout(:game_master)
+    .lines()
+    .filter(line => line.starts_with("#"))
+    .map(line => "{line}")
 }
 
-test "no bookmarks print nothing" { expect Bookmarks.new().printout() == "" }
+test "no bookmarks print nothing" { expect Bookmarks.new().printout(each(Audience.all)) == "" }
 
 test "sketches print in the order they were picked, under their empire" {
   var bookmarks = Bookmarks.new()
   for bed in [1, 2, 0, 2] { _ = bookmarks.toggle(full_empire(), bed) }
   expect headings(bookmarks)
     == ["# Empire of Woramfen", "## Momeo Pelanga (1.1.1.1.2)", "## Kolua Maikehu (1.1.1.1.1)"]
-  expect bookmarks.printout().contains("- Seed: nowhere\n- Peoples: Vessari, Orrow,")
-  expect bookmarks.printout().lines().all(line => line.size <= 78 or line.starts_with("- "))
+  expect bookmarks.printout(:game_master).contains("- Seed: nowhere\n- Peoples: Vessari, Orrow,")
+  expect bookmarks.printout(:game_master)
+    .lines()
+    .all(line => line.size <= 78 or line.starts_with("- "))
 }
 
 test "the same bed in another empire is another person" {
@@ -30,11 +35,12 @@ test "every word of every sketch is printed, under its own empire, as the empire
     empire = full_empire(seed)
     _ = bookmarks.toggle(empire, bed)
     sketch = Sketch.of(empire, Dossier.of(empire, bed))
-    expected += [charter_block(empire), "##", sketch.title] + sketch.paragraphs
+    expected += [charter_block(empire, :game_master), "##", sketch.title]
+      + sketch.paragraphs(:game_master)
     expected += sketch.named.map(link => whereabouts(link))
   }
 
-  expect bookmarks.printout().words().list() == expected.join(" ").words().list()
+  expect bookmarks.printout(:game_master).words().list() == expected.join(" ").words().list()
 }
 
 test "a long list of bookmarks is printed to its end" {
@@ -46,7 +52,7 @@ test "a long list of bookmarks is printed to its end" {
 
 fn expect_to_open_again(draft: Draft) {
   charter = draft.parse() catch _ { return }
-  lines = charter_block(Empire.new(charter)).lines()
+  lines = charter_block(Empire.new(charter), :game_master).lines()
   retyped = Draft {
     seed: lines[2].trim_prefix("- Seed: "),
     peoples: lines[3].trim_prefix("- Peoples: "),
@@ -70,7 +76,7 @@ fn printout_of(empire: Empire, number: Str) -> Text {
   address = Address.from_number(empire, number) else panic("that number is a person's")
   var bookmarks = Bookmarks.new()
   _ = bookmarks.toggle(empire, address.trail[5].beds.from)
-  bookmarks.printout()
+  bookmarks.printout(:game_master)
 }
 
 // The sample has two towns named Wenwold, 3.30 and 5.33.
@@ -110,7 +116,7 @@ fn address_in(empire: Empire, line: Str) -> Address {
 fn expect_to_find_everyone(empire: Empire, bed: Bed) {
   var bookmarks = Bookmarks.new()
   _ = bookmarks.toggle(empire, bed)
-  blocks = bookmarks.printout().split_text("\n\n").map(block => "{block}")
+  blocks = bookmarks.printout(:game_master).split_text("\n\n").map(block => "{block}")
   expect blocks.size == 7
   expect address_in(empire, blocks[2]).trail[5].beds.from == bed
 
@@ -146,13 +152,52 @@ test "everyone whom a printed sketch names in a town can be found from it" (
 test "a note follows its own sketch, unwrapped, and the rest prints as it does without" {
   var bookmarks = Bookmarks.new()
   for bed in [0, 1] { _ = bookmarks.add(full_empire(), bed) }
-  (plain, text) = (bookmarks.printout(), "word ".repeat(39) + "ends.")
+  (plain, text) = (bookmarks.printout(:game_master), "word ".repeat(39) + "ends.")
 
   bookmarks.set_note(0, Note.parse(text))
   bookmarks.set_note(1, Note.parse("Has the map."))
-  expect bookmarks.printout()
+  expect bookmarks.printout(:game_master)
     == plain.replace("\n## Momeo", "\nNote: {text}\n\n## Momeo") + "\nNote: Has the map.\n"
 
   for position in [0, 1] { bookmarks.set_note(position, none) }
-  expect bookmarks.printout() == plain
+  expect bookmarks.printout(:game_master) == plain
+}
+
+// Makes the players' copy as its user would by hand. It goes by each block's place under its
+// heading, since a people or a trade can have any words.
+fn cut_by_hand(printout: Str) -> Text {
+  var kept = List<Text>(), below_heading = 0
+  for block in printout.trim_suffix("\n").split_text("\n\n") {
+    below_heading = if block.starts_with("#") { 0 } else { below_heading + 1 }
+    if block.starts_with("# ") {
+      kept.push("{block} (players' copy)")
+    } else if below_heading == 2 {
+      (before, _) = block.replace("\n", " ").cut_text(" Secretly,")
+      kept.push(wrapped(before).join("\n"))
+    } else if below_heading != 5 {
+      kept.push(block)
+    }
+  }
+
+  "{kept.join("\n\n")}\n"
+}
+
+test "the players' copy is the printout with its secrets and notes cut out" (
+  charter: AnyCharter,
+  draw: u32,
+  typed: Text,
+) {
+  set_time_limit(120s)
+  odd = Empire.new(
+    Draft { seed: "Note: Secretly, a seed.", peoples: "Secretly", trades: "Note: spy" }.parse()
+  )
+
+  var bookmarks = Bookmarks.new()
+  for (empire, note) in [(charter.empire(), "Fled."), (odd, typed), (charter.empire(), "")] {
+    position = bookmarks.add(empire, someone(empire, draw / u32(bookmarks.items.size + 1)))
+    bookmarks.set_note(position, Note.parse(note) catch _ { none })
+  }
+
+  expect bookmarks.printout(:players) == cut_by_hand(bookmarks.printout(:game_master))
+  expect bookmarks.printout(:players).replace("\n", " ").contains("of the Secretly, aged")
 }

@@ -120,7 +120,7 @@ fn Reader.read_person(edit self, name: Str, number: Str) {
   }
 
   position = @bookmarks.add(empire, person.bed)
-  paragraphs = @bookmarks.items[position].sketch.paragraphs
+  paragraphs = @bookmarks.items[position].sketch.paragraphs(:game_master)
   (@person, @sketch_lines) = (position, paragraphs.flat_map(paragraph => wrapped(paragraph)))
 }
 

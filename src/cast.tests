@@ -13,8 +13,9 @@ fn add(edit bookmarks: Bookmarks, draft: Draft, draw: u32, typed: Str) {
 }
 
 fn expect_to_open_again(bookmarks: Bookmarks) {
-  printout = bookmarks.printout()
-  expect parse(printout).items == bookmarks.items and parse(printout).printout() == printout
+  printout = bookmarks.printout(:game_master)
+  expect parse(printout).items == bookmarks.items
+    and parse(printout).printout(:game_master) == printout
 }
 
 test "any printout opens, whatever its seeds, lists and notes" (
@@ -58,7 +59,7 @@ test "a sketch or a note can't pass for another kind of line" {
   add(edit bookmarks, Draft { seed: fake, trades: name }, 2, fake)
   add(edit bookmarks, Draft { seed: "moon", peoples: name }, 3, "")
   add(edit bookmarks, Draft { seed: "moon", peoples: "Elves" }, 4, fake)
-  expect bookmarks.printout().count("\n{fake}\nzzz") >= 3
+  expect bookmarks.printout(:game_master).count("\n{fake}\nzzz") >= 3
   expect_to_open_again(bookmarks)
 }
 
@@ -75,7 +76,7 @@ test "other text is skipped, and sketches are made afresh" {
     cast.replace("- Seed: nowhere\n", "").replace("founder\n\n", "founder\n- Seed: nowhere\n"),
     cast + cast,
   )
-  expect parse(edited).printout() == cast
+  expect parse(edited).printout(:game_master) == cast
 }
 
 test "someone listed twice keeps their first place and last note" {
@@ -97,12 +98,12 @@ test "a note under a heading of the user's own is skipped, wherever that is" {
     cast.replace("## Fiandir", "{plans}\n## Fiandir"),
     cast.replace("# Empire of Woramfen", heading).replace("## Tai", "Note: Whose?\n## Tai"),
   )
-  expect parse(edited).printout() == cast
+  expect parse(edited).printout(:game_master) == cast
 }
 
 test "a note under any other line still goes to the last person" {
   line = each("### Plans", "#plans", "Plan # 2", "# Empire of Woramfen")
-  expect parse("{the_cast()}\n{line}\n\nNote: Has the map.\n").printout()
+  expect parse("{the_cast()}\n{line}\n\nNote: Has the map.\n").printout(:game_master)
     == "{the_cast()}\nNote: Has the map.\n"
 }
 

@@ -76,7 +76,7 @@ fn print_bookmarks(bookmarks: Bookmarks, code: u8) -> u8 {
   claim after io.write_stdout(_) failed _ { io.print_error called }
   claim before io.print_error(shown) { last Bookmarks.printout returned text and shown == text }
 
-  printout = bookmarks.printout()
+  printout = bookmarks.printout(:game_master)
   io.write_stdout(printout) catch e {
     io.print_error(printout)
     return io.report(1, "census: can't print the bookmarks, so they're shown above: {e}")

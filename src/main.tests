@@ -86,7 +86,8 @@ test "every bookmark that's kept is printed whole, from each empire, and no othe
     _ = kept.toggle(full_empire(seed), bed)
   }
 
-  expect Stdout.out.ends_with(kept.printout()) and kept.printout().count("\n## ") == 3
+  expect Stdout.out.ends_with(kept.printout(:game_master))
+    and kept.printout(:game_master).count("\n## ") == 3
 }
 
 // This takes what's drawn, which really goes to the terminal, and refuses the printout.

@@ -60,7 +60,7 @@ fn transcript(empire: Empire, page: Page) -> List<Text> {
       }
     }
     :portrait(Portrait { dossier, sketch }) => {
-      lines += [sketch.title] + sketch.paragraphs
+      lines += [sketch.title] + sketch.paragraphs(:game_master)
       for link in dossier.links {
         other = link.person
         lines.push(
@@ -144,7 +144,7 @@ fn without_spelling(page: Page) -> (List<Text>, Listing?, List<Person>, List<Tex
     :directory(directory) => (names, directory.listing, [], [])
     :portrait(Portrait { dossier, sketch }) => {
       people = [dossier.person] + dossier.links.map(link => link.person)
-      (names, none, people, [sketch.title] + sketch.paragraphs[1..])
+      (names, none, people, [sketch.title] + sketch.paragraphs(:game_master)[1..])
     }
   }
 }

@@ -45,7 +45,8 @@ pub fn sketch_panel(sketch: Sketch, is_bookmarked: Bool, note: Note?, columns: S
 fn sketch_and_note(sketch: Sketch, note: Note, columns: Size, rows: Int) {
   runs = [Run { text: "Note: ", style: heading }, Run { text: note.text }]
   room: Size = max(rows - tui.wrap(runs, columns).size, 0)
-  spaced_rows = sketch.paragraphs.sum(text => tui.wrap([Run { text }], columns).size + 1)
+  spaced_rows =
+    sketch.paragraphs(:game_master).sum(text => tui.wrap([Run { text }], columns).size + 1)
   gap: Size = if spaced_rows <= room { 1 } else { 0 }
   ui.column(gap: gap, () => {
     paragraphs(sketch, gap, height: :at_most(room))
@@ -55,7 +56,7 @@ fn sketch_and_note(sketch: Sketch, note: Note, columns: Size, rows: Int) {
 
 fn paragraphs(sketch: Sketch, gap: Size, height: ui.Length) {
   ui.column(height: height, gap: gap, () => {
-    for paragraph in sketch.paragraphs { ui.text(paragraph) }
+    for paragraph in sketch.paragraphs(:game_master) { ui.text(paragraph) }
   })
 }
 

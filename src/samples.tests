@@ -20,7 +20,7 @@ pub fn printout_of(numbers: [Text]) -> Text {
     _ = bookmarks.toggle(empire, address.trail[5].beds.from)
   }
 
-  bookmarks.printout()
+  bookmarks.printout(:game_master)
 }
 
 // Returns a list as it's typed in the form, such as "folk 1,folk 2".

@@ -6,8 +6,19 @@ import ./lore
 import ./person { Person }
 import ./ties { membership }
 
-// `named` has those whom the last paragraph names, in its order.
-pub data Sketch { title: Text, paragraphs: List<Text>, named: List<Link> }
+// Whom a screen or a printout is for. Players get no secrets and no notes.
+pub type Audience = game_master | players
+
+// `named` has those whom the last paragraph names, in its order. The paragraphs are private, so
+// that other modules can read them only by saying who they're for.
+pub type Sketch {
+  pub readonly title: Text,
+  pub readonly named: List<Link>,
+  introduction: Text,
+  character: Text,
+  secret: Text,
+  connections: Text,
+}
 
 data Passage { text: Text, named: List<Link> }
 
@@ -16,9 +27,17 @@ pub fn Sketch.of(empire: Empire, dossier: Dossier) -> Sketch {
   (kin, partners) = (family(dossier), business(empire, dossier))
   Sketch {
     title: "{person.name()} ({dossier.address.number()})",
-    paragraphs: [introduction(empire, dossier), character(person), "{kin.text} {partners.text}"],
     named: kin.named + partners.named,
+    introduction: introduction(empire, dossier),
+    character: character(person),
+    secret: secret(person),
+    connections: "{kin.text} {partners.text}",
   }
+}
+
+pub fn Sketch.paragraphs(self, audience: Audience) -> List<Text> {
+  second = if audience == :players { @character } else { "{@character} {@secret}" }
+  [@introduction, second, @connections]
 }
 
 fn introduction(empire: Empire, dossier: Dossier) -> Text {
@@ -47,11 +66,11 @@ fn character(person: Person) -> Text {
   look = person.dice.about("look").pick(lore.looks)
   manner = person.dice.about("manner").pick(lore.manners)
   wish = person.dice.about("wish").pick(lore.wishes)
-  secret = person.dice.about("secret").pick(lore.secrets)
-  person.given_name + in_pronouns(
-    person,
-    " has {look}, and {manner}. [They] wants {wish}. Secretly, [they] {secret}.",
-  )
+  person.given_name + in_pronouns(person, " has {look}, and {manner}. [They] wants {wish}.")
+}
+
+fn secret(person: Person) -> Text {
+  in_pronouns(person, "Secretly, [they] {person.dice.about("secret").pick(lore.secrets)}.")
 }
 
 // A child's siblings are at home, so a child's sketch leads to an aunt or an uncle instead.

@@ -1,9 +1,9 @@
 import ./census
-import ./samples { full_empire, numbered_empire, someone }
+import ./samples { AnyCharter, full_empire, numbered_empire, someone }
 
 fn sketch_text(empire: Empire, bed: census.Bed) -> Text {
   sketch = Sketch.of(empire, Dossier.of(empire, bed))
-  "{sketch.title}\n{sketch.paragraphs.join("\n")}"
+  "{sketch.title}\n{sketch.paragraphs(:game_master).join("\n")}"
 }
 
 fn last_sentence(text: Str) -> Text { text.split_text(". ").last() else "" }
@@ -42,4 +42,17 @@ test "the first person of the sample empire" {
     "Kolua has a dimple that gets her out of things, and asks after your mother by name. She wants "
       + "proof that the weights in the market are false. Secretly, she is terrified of geese.",
   ]
+}
+
+test "players get every word of a sketch but its secret" (charter: AnyCharter, draw: u32) {
+  set_time_limit(120s)
+  empire = charter.empire()
+  dossier = Dossier.of(empire, someone(empire, draw))
+  sketch = Sketch.of(empire, dossier)
+  (whole, shown) = (sketch.paragraphs(:game_master), sketch.paragraphs(:players))
+  (before, some(_)) = whole[1].cut_text(" Secretly, ") else panic("everyone has a secret")
+  expect shown == [whole[0], before, whole[2]]
+  for phrase in lore.secrets {
+    expect not shown.any(text => text.contains(in_pronouns(dossier.person, phrase)))
+  }
 }

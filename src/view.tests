@@ -422,7 +422,7 @@ fn show_a_long_note(take draft: Draft, draw: u32) -> List<Bool> {
   list = screen_of(edit app, "m", 24)
   expect has_lines(list, 0, [portrait.sketch.title])
 
-  sketch = portrait.sketch.paragraphs.join(" ")
+  sketch = portrait.sketch.paragraphs(:game_master).join(" ")
   [panel_text(page), panel_text(list)].map(text => {
     expect text.contains(sketch.first_bytes(40)) and text.contains("Note: {long_note}")
     text.contains("{sketch} Note: ")
