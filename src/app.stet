@@ -8,10 +8,12 @@ import ./charter { Draft }
 import ./dice { Dice }
 import ./empire { Empire }
 import ./note { Note }
+import ./sketch { Audience }
 import ./tour { Tour }
 
 const cant_keep = "Can't keep the bookmarks in a file. They'll be printed when you quit."
 const has_a_note = "This bookmark has a note. Press that key again to remove both."
+const notes_are_hidden = "Notes are hidden. Press v to show them."
 
 pub type Screen = form | tour | bookmarks
 
@@ -23,6 +25,7 @@ pub data NoteBox { empire: Empire, bed: Bed, typed: Text }
 // refused for, and `last_warning` that of the key before.
 pub data App {
   screen: Screen = :form,
+  audience: Audience = :game_master,
   draft: Draft = Draft {},
   tour: Tour? = none,
   bookmarks: Bookmarks = Bookmarks.new(),
@@ -62,6 +65,10 @@ pub fn App.begin_key(edit self) {
 // position, since a click can select another bookmark between two keys.
 fn App.needs_warning(self, position: Size) -> Bool {
   @bookmarks.items.get(position)?.note is not none and @last_warning != position
+}
+
+pub fn App.toggle_players_view(edit self) {
+  @audience = if @audience == :players { :game_master } else { :players }
 }
 
 // Opens the empire that the form describes, or says what's wrong with the form.
@@ -138,6 +145,11 @@ pub fn App.toggle_bookmark(edit self) {
 }
 
 pub fn App.edit_note_in_view(edit self) {
+  if @audience == :players {
+    @notice = notes_are_hidden
+    return
+  }
+
   tour = @tour else return
   if tour.here().level != :person {
     @notice = "Only a person can have a note."
@@ -148,6 +160,11 @@ pub fn App.edit_note_in_view(edit self) {
 }
 
 pub fn App.edit_selected_note(edit self) {
+  if @audience == :players {
+    @notice = notes_are_hidden
+    return
+  }
+
   bookmark = @bookmarks.items.get(@selected_bookmark) else return
   @note_box = note_box(@bookmarks, bookmark.empire, bookmark.bed)
 }
@@ -197,7 +214,8 @@ pub fn App.keep_note(edit self) {
 
 // Saves the bookmarks and returns the file's name, or else says that they can't be saved.
 fn App.keep_bookmarks(edit self) -> Text? {
-  // A signal doesn't cut the save short, so that the file has what's then printed.
+  // The file keeps the secrets and notes, even in the players' view. A signal doesn't cut the save
+  // short, so that the file has the bookmarks that are then printed.
   as_cleanup(() => @file.save(@bookmarks.printout(:game_master))) catch _ {
     @notice = cant_keep
     return none

@@ -1,12 +1,13 @@
 // The list of bookmarks, with the selected one's sketch.
 import extra/term_ui as ui
 import ./app { App }
-import ./portrait_view { sketch_panel }
+import ./portrait_view { players_label, sketch_panel }
 import ./styles { muted }
 
 pub fn show(edit app: App) {
   items = app.bookmarks.items
   var selected = app.selected_bookmark
+  if app.audience == :players { players_label() }
   ui.with_size((columns, rows) => {
     ui.panel(items.size.with_noun("bookmark"), height: :fill, padding: (1, 0), () => {
       if items.is_empty() {
@@ -17,7 +18,7 @@ pub fn show(edit app: App) {
     })
 
     if items.get(selected) is some(item) {
-      sketch_panel(item.sketch, is_bookmarked: true, note: item.note, columns: columns, rows: rows)
+      sketch_panel(item.sketch, is_bookmarked: true, item.note, app.audience, columns, rows)
     }
   })
 

@@ -6,8 +6,8 @@ import ./empire { Empire }
 import ./note { Note }
 import ./page { Portrait }
 import ./person { Person }
-import ./sketch { Sketch }
-import ./styles { heading, muted }
+import ./sketch { Audience, Sketch }
+import ./styles { chosen, heading, muted }
 
 // Returns the row that's now selected.
 pub fn show(
@@ -15,12 +15,13 @@ pub fn show(
   portrait: Portrait,
   is_bookmarked: Bool,
   note: Note?,
+  audience: Audience,
   selected: Size,
 ) -> Size {
   links = portrait.dossier.links
   var now_selected = selected
   ui.with_size((columns, rows) => {
-    sketch_panel(portrait.sketch, is_bookmarked, note, columns, rows)
+    sketch_panel(portrait.sketch, is_bookmarked, note, audience, columns, rows)
     ui.panel("Kin and partners", padding: (1, 0), () => {
       now_selected = ui.list("links", links.size, selected, i => {
         link_row(empire, portrait.dossier.person, links[i])
@@ -31,32 +32,43 @@ pub fn show(
   now_selected
 }
 
+// Both screens that can have a sketch show this on their top row, in the players' view.
+pub fn players_label() { ui.label(" Players' view ", style: chosen, align: :right) }
+
 // It shares `rows` with a list in another panel.
-pub fn sketch_panel(sketch: Sketch, is_bookmarked: Bool, note: Note?, columns: Size, rows: Size) {
+pub fn sketch_panel(
+  sketch: Sketch,
+  is_bookmarked: Bool,
+  note: Note?,
+  audience: Audience,
+  columns: Size,
+  rows: Size,
+) {
   title = if is_bookmarked { "★ {sketch.title}" } else { sketch.title }
-  ui.panel(title, padding: (1, 0), () => match note {
+  texts = sketch.paragraphs(audience)
+  ui.panel(title, padding: (1, 0), () => if audience == :game_master and note is some(shown) {
     // Each panel has a border, this one has padding, and the list needs a row.
-    some(shown) => sketch_and_note(sketch, shown, max(columns - 4, 1), rows - 5)
-    none => paragraphs(sketch, gap: 1, height: :auto)
+    sketch_and_note(texts, shown, max(columns - 4, 1), rows - 5)
+  } else {
+    paragraphs(texts, gap: 1, height: :auto)
   })
 }
 
 // If they don't both fit, the gaps go first, and then the end of the sketch.
-fn sketch_and_note(sketch: Sketch, note: Note, columns: Size, rows: Int) {
+fn sketch_and_note(texts: [Text], note: Note, columns: Size, rows: Int) {
   runs = [Run { text: "Note: ", style: heading }, Run { text: note.text }]
   room: Size = max(rows - tui.wrap(runs, columns).size, 0)
-  spaced_rows =
-    sketch.paragraphs(:game_master).sum(text => tui.wrap([Run { text }], columns).size + 1)
+  spaced_rows = texts.sum(text => tui.wrap([Run { text }], columns).size + 1)
   gap: Size = if spaced_rows <= room { 1 } else { 0 }
   ui.column(gap: gap, () => {
-    paragraphs(sketch, gap, height: :at_most(room))
+    paragraphs(texts, gap, height: :at_most(room))
     ui.styled_text(runs)
   })
 }
 
-fn paragraphs(sketch: Sketch, gap: Size, height: ui.Length) {
+fn paragraphs(texts: [Text], gap: Size, height: ui.Length) {
   ui.column(height: height, gap: gap, () => {
-    for paragraph in sketch.paragraphs(:game_master) { ui.text(paragraph) }
+    for text in texts { ui.text(text) }
   })
 }
 

@@ -5,8 +5,9 @@ import ./bookmarks { Bookmarks }
 import ./directory_view
 import ./listing { Entry }
 import ./page { Directory }
-import ./portrait_view
+import ./portrait_view { players_label }
 import ./profile_view
+import ./sketch { Audience }
 import ./styles { chosen, heading, key_hint, muted }
 import ./tour { Tour }
 import ./traits { Filter, Question }
@@ -21,8 +22,11 @@ table FilterKey | question: Question | forward: Char | back: Char | unset: Str {
   hand          | :hand              | 'h'           | 'H'        | "either hand"
 }
 
-pub fn show(edit tour: Tour, bookmarks: Bookmarks) {
-  breadcrumbs(tour.page.names)
+pub fn show(edit tour: Tour, bookmarks: Bookmarks, audience: Audience) {
+  ui.row(height: :fixed(1), () => {
+    breadcrumbs(tour.page.names)
+    if audience == :players { players_label() }
+  })
 
   // Each page is a component of its own, so that it isn't scrolled as far as the last one was.
   var selected = tour.selected
@@ -33,7 +37,7 @@ pub fn show(edit tour: Tour, bookmarks: Bookmarks) {
         bed = portrait.dossier.person.bed
         is_bookmarked = bookmarks.find(tour.empire, bed) is not none
         note = bookmarks.note_of(tour.empire, bed)
-        portrait_view.show(tour.empire, portrait, is_bookmarked, note, tour.selected)
+        portrait_view.show(tour.empire, portrait, is_bookmarked, note, audience, tour.selected)
       }
     }
   })

@@ -34,9 +34,11 @@ pub fn show(edit app: App) {
         ("Enter", "visit"),
         ("e", "note"),
         ("d", "remove"),
+        ("v", "for players"),
         ("Esc", "back"),
         ("q", "quit and print"),
       ])
+      if ui.is_pressed(:char('v')) { app.toggle_players_view() }
       if ui.is_pressed(:char('q')) { ui.quit() }
     }
   }
@@ -46,7 +48,7 @@ pub fn show(edit app: App) {
 
 fn tour_screen(edit app: App) {
   edit tour = app.tour else panic("the tour's screen is shown only after a census is taken")
-  tour_view.show(edit tour, app.bookmarks)
+  tour_view.show(edit tour, app.bookmarks, app.audience)
   keys = [
     ("→", "open"),
     ("←", "up"),
@@ -68,6 +70,7 @@ fn tour_screen(edit app: App) {
   if ui.is_pressed(:char('n')) { app.screen = :form }
   if ui.is_pressed(:char('r')) { app.visit_any_match(Dice.new("{Random.below(1 << 48)}")) }
   if ui.is_pressed(:char('g')) { app.typed_number = "" }
+  if ui.is_pressed(:char('v')) { app.toggle_players_view() }
   if ui.is_pressed(:char('q')) { ui.quit() }
   if app.typed_number is not none { number_dialog(edit app) }
 }
