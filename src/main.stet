@@ -12,6 +12,7 @@ import ./app { App }
 import ./bookmarks { Bookmarks }
 import ./cast
 import ./charter { Draft }
+import ./sketch { Audience }
 import ./view
 
 // Opens an invented empire of millions, down to any one household. The options fill in its form,
@@ -66,7 +67,7 @@ table exit_code(ending: ui.Ending) -> u8 {
 }
 
 // Returns the exit code, which is `code` unless standard output refuses them.
-fn print_bookmarks(bookmarks: Bookmarks, code: u8) -> u8 {
+fn print_bookmarks(bookmarks: Bookmarks, audience: Audience, code: u8) -> u8 {
   claim Bookmarks.printout called and io.write_stdout called
   claim before io.write_stdout(bytes) {
     last Bookmarks.printout returned text and bytes == text.bytes
@@ -76,7 +77,7 @@ fn print_bookmarks(bookmarks: Bookmarks, code: u8) -> u8 {
   claim after io.write_stdout(_) failed _ { io.print_error called }
   claim before io.print_error(shown) { last Bookmarks.printout returned text and shown == text }
 
-  printout = bookmarks.printout(:game_master)
+  printout = bookmarks.printout(audience)
   io.write_stdout(printout) catch e {
     io.print_error(printout)
     return io.report(1, "census: can't print the bookmarks, so they're shown above: {e}")
@@ -108,5 +109,5 @@ fn main() -> u8 {
     io.report(1, "census: can't use the terminal: {e}")
   }
 
-  print_bookmarks(app.bookmarks, code)
+  print_bookmarks(app.bookmarks, app.audience, code)
 }

@@ -76,6 +76,14 @@ test "bookmarks are printed however the user leaves" {
   expect Stdout.out.contains("\n## Kolua Maikehu (1.1.1.1.1)\n\nA left-handed weaver")
 }
 
+test "the players' copy is printed however the user leaves the players' view" {
+  leave_after("\rg1.1.1.1.1\reXyzzy\rv", each(Leaving.all))
+  (_, some(printed)) = Stdout.out.cut_bytes("# Empire of Woramfen (players' copy)\n")
+    else panic("it printed the players' copy")
+  expect printed.contains("\n## Kolua Maikehu (1.1.1.1.1)\n")
+  expect not printed.contains("geese") and not printed.contains("Xyzzy")
+}
+
 test "every bookmark that's kept is printed whole, from each empire, and no other" {
   // Mark three people, unmark the second, and mark one in another empire.
   keys = "\rg1.1.1.1.1\rbg1.1.1.1.2\rbg1.1.1.2.2\rbg1.1.1.1.2\rbn\x15moon\rg1.1.1.1.1\rb"
@@ -108,4 +116,12 @@ test "bookmarks that don't fit on the disk are shown on standard error" {
   with Stdout = BrokenStdout { reason: :full } { expect main() == 1 }
   expect Log.lines.any(line => line.contains("the disk is full"))
   expect Stderr.bytes.contains("\n## Kolua Maikehu (1.1.1.1.1)\n")
+}
+
+test "in the players' view, standard error gets the players' copy too" {
+  run_as_written()
+  Stdin.after(1s, "\rg1.1.1.1.1\reXyzzy\rvq")
+  with Stdout = BrokenStdout { reason: :full } { expect main() == 1 }
+  expect Stderr.bytes.contains("(players' copy)\n") and Stderr.bytes.contains("## Kolua")
+  expect not Stderr.bytes.contains("geese") and not Stderr.bytes.contains("Xyzzy")
 }

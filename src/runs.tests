@@ -748,3 +748,65 @@ test "a note among the user's own plans replaces nobody's" with scenarios {
     expect_refusal("--open cast.md", 1, ["cast.md", "line 1:"])
   })
 }
+
+test "an opened cast's secrets and notes are hidden on both screens, until v" with scenarios {
+  scenarios.run(main.main, autostart: false, files: [("cast.md", the_noted_cast())], () => {
+    run = open_file("cast.md")
+    press(run, "v\x1b[B", "★ Fiandir")
+    if each(false, true) { press(run, "\r", "Kin and partners") }
+    press(run, "e", "Notes are hidden. Press v to show them.")
+    expect not ["pardon", "Has the map.", "Enter keep"].any(text => screen(run).contains(text))
+
+    press(run, "v", "Note: Has the map.")
+    press(run, "e", "Enter keep")
+    expect screen(run).contains("│ Has the map.")
+  })
+}
+
+// The noted cast, with the four changes that make it a handout.
+fn the_players_copy() -> Text {
+  the_noted_cast()
+    .replace("# Empire of Woramfen\n", "# Empire of Woramfen (players' copy)\n")
+    .replace("chess. Secretly, she is the\nmasked winner of last year's wrestling.\n", "chess.\n")
+    .replace("house. Secretly, he has\na pardon, signed and blank.\n", "house.\n")
+    .replace("Thetithien\n\nNote: Has the map.\n", "Thetithien\n")
+}
+
+test "leaving in the view prints the players' copy, and leaves the file whole" with scenarios {
+  (keys, code, printed) = each(
+    ("vq", 0, the_players_copy()),
+    ("v\x03", 130, the_players_copy()),
+    ("vvq", 0, the_noted_cast()),
+  )
+  scenarios.run(main.main, autostart: false, files: [("cast.md", the_noted_cast())], () => {
+    run = open_file("cast.md")
+    run.type_text(keys)
+    expect run.wait_for_exit(1s) == code and run.stdout() == printed
+    expect files_in_folder() == Map.of_pairs([("cast.md", the_noted_cast())])
+  })
+}
+
+test "with no bookmark, there's no players' copy" with scenarios {
+  scenarios.run(main.main, autostart: false, () => {
+    run = open_the_sample()
+    press(run, "v{to_the_moon}g1.1.1.1.1\r", "Davet Henodwell")
+    expect screen(run).contains("Players' view")
+      and quit(run) == ""
+      and names_in_folder().is_empty()
+  })
+}
+
+test "a change in the players' view saves every secret and note" with scenarios {
+  scenarios.run(main.main, autostart: false, files: [("cast.md", the_noted_cast())], () => {
+    run = open_file("cast.md")
+    press(run, "vd", "1 bookmark")
+    kept = "{printout_of([fiandir])}\nNote: Has the map.\n"
+    expect read_file("cast.md") == kept
+
+    press(run, "m", "b bookmark")
+    press_b_on(run, taiwili, "Bookmarked, and kept in cast.md.")
+    expect not quit(run).contains("Secretly")
+    expect read_file("cast.md")
+      == printout_with_notes(Map.of_pairs([(fiandir, "Has the map."), (taiwili, "")]))
+  })
+}
