@@ -38,7 +38,9 @@ pub data App {
   last_warning: Size? = none,
 }
 
-// Starts in the list of the bookmarks that a printout has, with the first one's empire behind it.
+// Starts in the list of the bookmarks that a printout has, with the first one's empire behind it. A
+// players' copy starts in the players' view, so that quitting at once prints it again. It's never
+// adopted, since a save would put the secrets in it.
 pub fn App.open(path: Path) -> App {
   opened = bookmark_file.read(path)
   bookmarks = cast.parse(opened.text)
@@ -46,6 +48,7 @@ pub fn App.open(path: Path) -> App {
   empire = copy bookmarks.items[0].empire
   App {
     screen: :bookmarks,
+    audience: if opened.text == bookmarks.printout(:players) { :players } else { :game_master },
     draft: Draft.of(empire.charter),
     tour: Tour.new(empire),
     bookmarks,

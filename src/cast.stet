@@ -1,6 +1,6 @@
 // Reads a printout back into bookmarks. The user may have edited it.
 import ./address { Address }
-import ./bookmarks { Bookmarks, wrapped }
+import ./bookmarks { Bookmarks, players_mark, wrapped }
 import ./charter { Draft }
 import ./empire { Empire }
 import ./note { Note }
@@ -68,7 +68,7 @@ fn Reader.read_line(edit self, line: Str) {
     @read_person(name, number)
     @is_under_users_heading = false
   } else if any_heading(line) is some((marks, text)) {
-    @is_under_users_heading = not (marks == "#" and @titles.has(text))
+    @is_under_users_heading = not (marks == "#" and @titles.has(text.trim_suffix(players_mark)))
   }
 
   if line.strip_prefix("Note:") is some(typed) and not @is_under_users_heading { @read_note(typed) }

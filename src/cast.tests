@@ -16,6 +16,9 @@ fn expect_to_open_again(bookmarks: Bookmarks) {
   printout = bookmarks.printout(:game_master)
   expect parse(printout).items == bookmarks.items
     and parse(printout).printout(:game_master) == printout
+
+  handout = bookmarks.printout(:players)
+  expect parse(handout).printout(:players) == handout
 }
 
 test "any printout opens, whatever its seeds, lists and notes" (
@@ -102,7 +105,13 @@ test "a note under a heading of the user's own is skipped, wherever that is" {
 }
 
 test "a note under any other line still goes to the last person" {
-  line = each("### Plans", "#plans", "Plan # 2", "# Empire of Woramfen")
+  line = each(
+    "### Plans",
+    "#plans",
+    "Plan # 2",
+    "# Empire of Woramfen",
+    "# Empire of Woramfen (players' copy)",
+  )
   expect parse("{the_cast()}\n{line}\n\nNote: Has the map.\n").printout(:game_master)
     == "{the_cast()}\nNote: Has the map.\n"
 }

@@ -810,3 +810,15 @@ test "a change in the players' view saves every secret and note" with scenarios 
       == printout_with_notes(Map.of_pairs([(fiandir, "Has the map."), (taiwili, "")]))
   })
 }
+
+test "a players' copy opens to the same text, and never gets a secret or a note" with scenarios {
+  scenarios.run(main.main, autostart: false, files: [("handout.md", the_players_copy())], () => {
+    looking = open_file("handout.md")
+    expect screen(looking).contains("Players' view") and quit(looking) == the_players_copy()
+
+    noting = open_file("handout.md")
+    press(noting, "v\x1b[BeHas the map.\r", "Noted, and kept in bookmarks.md.")
+    expect files_in_folder()
+      == Map.of_pairs([("bookmarks.md", the_noted_cast()), ("handout.md", the_players_copy())])
+  })
+}
