@@ -96,17 +96,30 @@ pub fn Bookmarks.remove(edit self, position: Size) {
 
 // Each empire's sketches come after what's needed to open that empire again.
 pub fn Bookmarks.printout(self, audience: Audience) -> Text {
+  claim before Bookmark.blocks(_, reader) { reader == audience }
+
   var blocks = List<Text>(), last_charter: Charter? = none
   for item in @items {
     if last_charter != item.empire.charter { blocks.push(charter_block(item.empire, audience)) }
     last_charter = item.empire.charter
-    blocks.push("## {item.sketch.title}")
-    blocks += item.sketch.paragraphs(audience).map(paragraph => wrapped(paragraph).join("\n"))
-    blocks.push(item.sketch.named.map(link => whereabouts(link)).join("\n"))
-    if audience == :game_master and item.note is some(note) { blocks.push("Note: {note.text}") }
+    blocks += item.blocks(audience)
   }
 
   blocks.map(block => "{block}\n").join("\n")
+}
+
+fn Bookmark.blocks(self, audience: Audience) -> List<Text> {
+  var blocks: List<Text> = ["## {@sketch.title}"]
+  blocks += @sketch.paragraphs(audience).map(paragraph => wrapped(paragraph).join("\n"))
+  blocks.push(@sketch.named.map(link => whereabouts(link)).join("\n"))
+  if audience == :game_master and @note is some(note) { blocks.push("Note: {note.text}") }
+  blocks
+}
+
+// Someone's part of the players' copy is the same whatever their secret and their note.
+pub proof fn players_copy_gives_nothing_away(a: Bookmark, b: Bookmark) {
+  require a.sketch.is_outwardly(b.sketch)
+  claim a.blocks(:players) == b.blocks(:players)
 }
 
 fn charter_block(empire: Empire, audience: Audience) -> Text {

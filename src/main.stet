@@ -69,6 +69,7 @@ table exit_code(ending: ui.Ending) -> u8 {
 // Returns the exit code, which is `code` unless standard output refuses them.
 fn print_bookmarks(bookmarks: Bookmarks, audience: Audience, code: u8) -> u8 {
   claim Bookmarks.printout called and io.write_stdout called
+  claim before Bookmarks.printout(_, reader) { reader == audience }
   claim before io.write_stdout(bytes) {
     last Bookmarks.printout returned text and bytes == text.bytes
   }

@@ -44,6 +44,9 @@ pub fn sketch_panel(
   columns: Size,
   rows: Size,
 ) {
+  claim before Sketch.paragraphs(_, reader) { reader == audience }
+  claim if audience == :players { sketch_and_note never called }
+
   title = if is_bookmarked { "★ {sketch.title}" } else { sketch.title }
   texts = sketch.paragraphs(audience)
   ui.panel(title, padding: (1, 0), () => if audience == :game_master and note is some(shown) {

@@ -40,6 +40,23 @@ pub fn Sketch.paragraphs(self, audience: Audience) -> List<Text> {
   [@introduction, second, @connections]
 }
 
+// The two may differ only in their secrets.
+pub spec fn Sketch.is_outwardly(self, other: Sketch) -> Bool {
+  self == Sketch { ..other, secret: @secret }
+}
+
+pub proof fn players_learn_no_secret(a: Sketch, b: Sketch) {
+  require a.is_outwardly(b)
+  claim a.paragraphs(:players) == b.paragraphs(:players)
+}
+
+pub proof fn players_miss_only_the_secret(sketch: Sketch) {
+  spec (whole, shown) = (sketch.paragraphs(:game_master), sketch.paragraphs(:players))
+  claim whole.size == 3 and shown.size == 3
+  claim whole[0] == shown[0] and whole[2] == shown[2]
+  claim whole[1].bytes == shown[1].bytes + [' '] + sketch.secret.bytes
+}
+
 fn introduction(empire: Empire, dossier: Dossier) -> Text {
   person = dossier.person
   kind = capitalized(with_article(person.kind(empire)))

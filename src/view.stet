@@ -6,6 +6,7 @@ import ./bookmark_file { BookmarkFile }
 import ./bookmarks { Bookmarks }
 import ./bookmarks_view
 import ./dice { Dice }
+import ./portrait_view
 import ./styles { heading, key_hint, muted }
 import ./tour_view
 
@@ -19,6 +20,13 @@ pub fn show(edit app: App) {
   claim before BookmarkFile.save(_, text) {
     last Bookmarks.printout returned printed and text == printed
   }
+
+  // What's saved is never the players' copy.
+  claim before Bookmarks.printout(_, audience) { audience == :game_master }
+
+  // In the players' view, every sketch is drawn for players, and no note's box opens.
+  claim before portrait_view.sketch_panel(audience: reader) { reader == old app.audience }
+  claim if old app.audience == :players and old app.note_box is none { app.note_box is none }
 
   ui.intercept_keys(_ => {
     app.begin_key()
