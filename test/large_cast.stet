@@ -1,5 +1,6 @@
 // Makes a cast of 100 with the built program, PROGRAM, and opens it from another folder. Only the
-// built program is held to the limits in package.stet, which have to let it save there.
+// built program is held to the limits in package.stet, which have to let it save there. Last,
+// it prints the players' copy.
 import exec
 import io
 import net
@@ -70,6 +71,20 @@ fn main() {
   if noted != "{made}\nNote: Last.\n" or io.read_text("game/cast.md") != noted {
     panic("the last note wasn't kept")
   }
+
+  handout = printed_after("{program} --open game/cast.md", (terminal, edit screen) => {
+    press(terminal, edit screen, "", "100 bookmarks", slowest_opening)
+    press(terminal, edit screen, "v", "Players' view")
+  })
+
+  if not handout.starts_with("# Empire of Woramfen (players' copy)\n")
+      or handout.count("\n## ") != 100
+      or handout.contains("Secretly")
+      or handout.contains("Note:") {
+    panic("the players' copy is {handout}")
+  }
+
+  if io.read_text("game/cast.md") != noted { panic("the players' view changed the file") }
 
   if io.list_names(".") != ["game"] or io.list_names("game") != ["cast.md"] {
     panic("it made another file")
