@@ -22,11 +22,23 @@ them. To carry on another day, open any printout or bookmark file:
     tmp/census --open cast.md
 
 If the file is just as the program printed it, and can be written, your changes are saved in it as
-you make them. If you've edited it, or another run has changed it first, it's left alone, and your
-first change puts the whole cast in a new bookmarks.md. The screen says which file has it.
+you make them. If you've edited it, or another run has changed it first, or it's a players' copy,
+it's left alone, and your first change puts the whole cast in a new bookmarks.md. The screen says
+which file has it.
 
 **Don't run `--open cast.md > cast.md`.** The shell empties the file before the program starts, and
 the cast is lost.
+
+Press `v` to turn the screen to your players, on any place, on a person's page or in the list of
+bookmarks. The top row then says "Players' view", sketches leave out their secrets, and notes are
+hidden, until you press `v` again. If you leave in that view, what's printed is the players' copy,
+which has no secrets or notes either. So for a handout, press `v` and `q` in:
+
+    tmp/census --open cast.md > handout.md
+
+The bookmark file always has the secrets and notes. If the screen has said that it can't keep that
+file, turn the view off before you leave, or your unsaved notes are lost. A players' copy that you
+haven't edited opens in the players' view.
 
 A link that is itself named like bookmarks.md, in the current folder, can't be opened. Open the file
 that it leads to.
@@ -54,6 +66,7 @@ then Enter five times.
 | `g` | Go to a census number, such as 3.14 or the 1.1.1.1.1 on a sketch |
 | `b`, `m` | Bookmark a person, or list the bookmarks |
 | `e` | Edit a person's note. Enter keeps it, Esc cancels, and an empty one removes it |
+| `v` | Turn the players' view on or off |
 | `n`, `q` | Describe a new empire, or quit |
 
 ## What's proved
@@ -90,6 +103,12 @@ from it is only tested.
   it to the person whose box is open, and changes nobody else's bookmark or note. Removing a bookmark
   loses a note only if a warning for that bookmark stands. That any other key ends a warning is only
   tested.
+- **Players get no secret or note.** The players' paragraphs of a sketch are the same whatever its
+  secret, and differ from yours only by that sentence. Someone's part of the players' copy is the
+  same whatever their secret and note. In the view, the sketch panel asks only for the players'
+  paragraphs and leaves out the note, and no note's box opens. What's saved is never the players'
+  copy. That the sentence left out is the "Secretly," one, what reaches the screen, and that leaving
+  in the view picks the players' copy, are only tested.
 - **Each change is saved, or the screen says that it isn't.** A key that changes a bookmark or a note
   goes on to save the printout, and if that fails, the notice is "Can't keep the bookmarks in a file".
   A save replaces a file that the run made only if it has just found it to be the run's own, and
@@ -112,6 +131,7 @@ from it is only tested.
   printout, outside its notes, opens the person beside it.
 - All of `--open`: what it takes, skips and refuses, and that a printout opens to the same text, even
   if its seeds, trades or notes look like other kinds of line.
+- That the players' view lasts, and says so, and that a players' copy opens to the same text.
 - That a long note and the selected row fit at 80 by 24.
 - That spelling changes no story or name, except of streets, which may be named after a trade.
 - That capitals don't change which plural is chosen, and that a people never gets a second "the".
@@ -121,7 +141,7 @@ from it is only tested.
   `q`, Ctrl-C, a signal or a closed terminal, even while keys are waiting. After a closed terminal
   it can only arrive if it was sent elsewhere, as with `> cast.md`. Nothing is printed after
   `kill -9`, or after a signal while the terminal has stopped taking output.
-- That the file has what quitting would print, even after `kill -9` or a closed terminal, and that no
+- That the file has the full printout, even after `kill -9` or a closed terminal, and that no
   other file is touched, with two runs in one folder. Saves are also tried against signals, kills,
   power cuts and failing disks, and with two runs that have opened one file. One gap is known: a save
   looks at its file and then replaces it, so another program's file would be lost if it took that
