@@ -70,19 +70,18 @@ then Enter five times.
 | `n`, `q` | Describe a new empire, or quit |
 
 ## What's proved
-These hold for every seed, list and filter. They say that an answer is right whenever there is one:
-that the program never crashes is only tested. They stop at the page that's open, and what's drawn
-from it is only tested.
+These hold for every seed, list and filter. Four things that they rely on are only tested: that the
+program never crashes, which key does what, what's drawn on the screen, and what reaches the disk.
 
 - **Counts add up.** The open table's total is the sum of its rows, for everyone and under the
-  filter. The side panel's counts by people and by trade each add up to the number that the filter
-  admits.
+  filter. The side panel's counts by people and by trade each add up to the number who fit the
+  filter.
 - **Counts are of real people.** Each of those counts is what going from door to door would find,
-  and no key makes the filter count an empty bed. A table lists each inhabited part of its place
-  once, and nothing else, so everyone there is in exactly one row. Opening a row leads to that
-  row's place or person.
-- **`r` finds a match.** It opens someone who fits the filter, in the open place, whenever there is
-  anyone. Stepping a filter changes only that question, and doesn't move you.
+  and never includes an empty bed. A table lists each inhabited part of its place once, and nothing
+  else, so everyone there is in exactly one row. Opening a row leads to that row's place or person.
+- **`r` finds a match.** If anyone in the open place fits the filter, it opens one of them. On a
+  person's page, it picks from the whole empire.
+- **A filter key changes only its own part of the filter,** and doesn't move you.
 - **The route makes no difference.** However you reach a place in one empire, it has the same
   places above it, and under the same filter it has the same page.
 - **Everyone is named back.** If one person's page lists another, that one's page lists them back:
@@ -90,31 +89,33 @@ from it is only tested.
   nephew for an aunt or uncle. They're listed with the name, age and trade that their own page has.
   Nobody lists an empty bed, or lists someone twice as the same relation.
 - **Everyone has a partner in another town,** unless their town holds everyone of their trade and
-  generation. Every grown person has a sibling in another town, who is an aunt or uncle to their
-  children, unless their town holds more than about five twelfths of their people and generation.
+  generation.
+- **Every grown person has a sibling in another town,** unless their town holds more than about five
+  twelfths of their people and generation. That sibling is an aunt or uncle to their children.
 - **A household is of one people.**
 - **Spelling moves nothing.** Respelling the peoples and trades changes no border, and nobody's bed,
   people, trade, generation, sex or hand.
-- **Bookmarks stay.** Adding or removing one leaves the others in order, and opening an empire or a
-  bookmark changes none. `b` and `d` add or remove only the person in view or the selected one, and
-  a new bookmark has that person's sketch. When the screen ends, even by a failure, the program goes
-  on to make the printout and write it, and turns to standard error if that fails.
-- **Notes stay.** A note is one line of printable text, of at most 200 characters. Keeping one gives
-  it to the person whose box is open, and changes nobody else's bookmark or note. Removing a bookmark
-  loses a note only if a warning for that bookmark stands. That any other key ends a warning is only
-  tested.
-- **Players get no secret or note.** The players' paragraphs of a sketch are the same whatever its
-  secret, and differ from yours only by that sentence. Someone's part of the players' copy is the
-  same whatever their secret and note. In the view, the sketch panel asks only for the players'
-  paragraphs and leaves out the note, and no note's box opens. What's saved is never the players'
-  copy. That the sentence left out is the "Secretly," one, what reaches the screen, and that leaving
-  in the view picks the players' copy, are only tested.
-- **Each change is saved, or the screen says that it isn't.** A key that changes a bookmark or a note
-  goes on to save the printout, and if that fails, the notice is "Can't keep the bookmarks in a file".
-  A save replaces a file that the run made only if it has just found it to be the run's own, and
-  removes only its own draft. It asks the library to replace an opened file only if that still has
-  the text that the run last saw there. Telling whose a file is, and what reaches the disk, are only
-  tested.
+- **Bookmarks stay.** `b` and `d` remove no bookmark but that of the person in view or the selected
+  one. Adding or removing one leaves the others in order, and a new one has its person's sketch.
+  Opening an empire or visiting a bookmark changes none.
+- **Leaving tries to print the bookmarks,** even after a failure. If standard output refuses the
+  printout, it goes to standard error. That it has every bookmark and note is only tested.
+- **A note goes to one person.** It's one line of printable text, of at most 200 characters. Keeping
+  one gives it to the person whose note box is open, and changes nobody else's bookmark or note. That
+  the box is for the person you chose, and that the note has the words you typed, are only tested.
+- **A bookmark with a note is removed only after a warning** for that bookmark. That any other key
+  cancels the warning is only tested.
+- **The players' version of a sketch leaves out its secret, and nothing else.** Each person's entry
+  in the players' copy is the same whatever their secret and note. In the players' view, no note box
+  opens, and what's saved is never the players' copy. The rest of keeping secrets and notes from
+  players is only tested: that the sentence left out is the "Secretly," one, that the screen and the
+  printout as a whole show neither, and that leaving in the view prints the players' copy.
+- **Each change to a bookmark or a note starts a save.** If the save reports a failure, the notice is
+  "Can't keep the bookmarks in a file". That the file then has the change, when there's no such
+  notice, is only tested.
+- **A save checks a file before replacing it.** For a file that the run started, it checks that the
+  file is still the run's own, and removes nothing but its own temporary file. For an opened file, it
+  asks that the text be as the run last saw it. That those checks work is only tested.
 
 ## What's only tested
 - That a seed gives the same empire from one version to the next. For four empires, src/golden has
