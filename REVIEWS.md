@@ -61,3 +61,55 @@ All with the built program, in tmux. Nothing else went wrong.
 
 Not tried: read-only files and folders, since the review ran as root, and the instant between a
 save's look at its file and its replacing it, which README.md names as a gap.
+
+## 2027-01-09, a second look, at 27de16d
+Two more bugs. "The cast" is as above. The code is as the first review saw it, so its bugs stand.
+
+### Bugs
+1. **Alt and a letter in the note box throws the note away, and can delete a person from the file.**
+   Alt-B moves back a word in a shell, and is what Option-← sends in many Mac terminals.
+   - Input: cast.md is the cast. Run `--open cast.md`, press Enter and `e`, type "Owes the guild ten
+     crowns", and press Alt-B.
+   - Right: the cursor moves or nothing happens, and Taiwili stays. README.md says that Esc cancels
+     the box and `b` bookmarks. Neither was pressed, and rule 12 lets a save lose only what I removed.
+   - Seen: the box closes, the typed words are gone, and the screen says "Bookmark removed." Taiwili
+     is no longer in cast.md or the printout, and no other file has her.
+   - In the list, Alt-D in her box removes her from cast.md with no notice. Letters typed after such
+     a key are commands: ↓, `e`, Alt-B and the start of the word "hidden" delete Fiandir and his note.
+   - In the opening form, Alt-B or Alt-Backspace quits with 0, and the typed lists are lost.
+   - main.stet chooses to keep a key that quickly follows Esc. Neither README.md nor NOTES.md gives
+     this cost.
+2. **A cast whose "- Trades:" line has been wrapped opens as different people, with no warning.**
+   The sample's line has 114 characters, and sketches wrap at 78, so any reflow of the file breaks it.
+   - Input: the cast, reflowed at 80 columns by Vim's `gq`. It's enough to wrap this one line, which
+     Markdown shows just as before. Open it.
+
+         - Trades: farmer, weaver, fisher, carter, miner, brewer, smith, midwife, scribe,
+           beekeeper, mapmaker, bell founder
+
+   - Right: Taiwili is a left-handed bell founder of Farmers Close, as the file still says, or else
+     the file is refused. SPEC.md has a person the same whatever route led there. NOTES.md says that
+     other lines are skipped, but not that skipping one can change who people are.
+   - Seen: the last three trades are dropped. She is "A carter" of Weavers Close, no longer
+     left-handed, with other partners and another venture. Fiandir's partners change too. That is
+     what's printed, and what the next change saves in bookmarks.md. The opened file is left alone.
+   - Of 40 random people, each alone in such a file, 27 opened changed and 13 were refused. So it's
+     small casts that get through.
+
+### For the owner to decide
+- **Should a line break in the form's lists separate names?** Paste "Elves", "Giants" and "Dwarves"
+  on three lines. The form shows three lines, and the empire has one people, "Elves Giants Dwarves".
+- **Should `n` show the empire that's open?** After visiting a bookmark in an earlier empire, the form
+  still has the later one's seed and lists, so Enter leaves the empire that was on the screen.
+
+### What was tried
+All with the built program, in tmux. Nothing else went wrong.
+- Clicks, the wheel, Tab, Ctrl keys and pastes of up to 1 MB in the note box. A paste, a click or a
+  resize after a warning. Odd numbers for `g`. Backspace through 91 steps of a random walk.
+- Long and Chinese names at 80 by 24, where sketches and the kin list fitted. Twenty casts with
+  joiners, accents and odd spaces in their seeds, lists and notes opened to the same text.
+- Closed standard streams, no TERM, the C locale, limits on file size and open files, a locked cast,
+  odd folder names, and a cast followed by a million other lines.
+- SIGQUIT prints the bookmarks. SIGUSR1 and SIGALRM don't, though the file has them.
+
+Still not tried: read-only files and folders, and the race that README.md names.
