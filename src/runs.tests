@@ -822,3 +822,48 @@ test "a players' copy opens to the same text, and never gets a secret or a note"
       == Map.of_pairs([("bookmarks.md", the_noted_cast()), ("handout.md", the_players_copy())])
   })
 }
+
+const alt_b = "\x1bb"
+
+// Types the keys, and waits until any Esc among them can no longer begin another key.
+fn type_and_pause(run: HostProcess, keys: Str) {
+  run.type_text(keys)
+  scenarios.wait(100ms)
+}
+
+test "Alt-B or Alt-D in a box loses no words and nobody, and Esc alone cancels it" with scenarios {
+  scenarios.run(main.main, autostart: false, files: [("cast.md", the_noted_cast())], () => {
+    run = open_file("cast.md")
+    type_and_pause(run, "e\x1bd")
+    expect screen(run).contains("Enter keep") and read_file("cast.md") == the_noted_cast()
+    type_and_pause(run, "\x1b")
+    expect not screen(run).contains("Enter keep")
+
+    type_and_pause(run, "\rg{alt_b}")
+    expect screen(run).contains("Go to a census number")
+    type_and_pause(run, "\x1b")
+    page = screen(run)
+    type_and_pause(run, alt_b)
+    expect screen(run) == page and page.contains("★ Taiwili") and not page.contains("Go to a")
+
+    type_and_pause(run, "eOwes the guild ten crowns{alt_b}")
+    expect screen(run).contains("│ Owes the guild ten crowns")
+    expect read_file("cast.md") == the_noted_cast()
+    press(run, "\r", "Noted, and kept in cast.md.")
+    expect read_file("cast.md")
+      == the_noted_cast().replace("\n## Fiandir", "\nNote: Owes the guild ten crowns\n\n## Fiandir")
+  })
+}
+
+test "Alt-B, Alt-F and Alt-Backspace don't quit the opening form" with scenarios {
+  scenarios.run(main.main, autostart: false, () => {
+    run = start_command("", has_piped_output: true, has_terminal: true)
+    for keys in [alt_b, "\x1bf"] { type_and_pause(run, keys) }
+    press(run, "\r", "5,350,891 residents")
+    expect screen(run).contains("Empire of Woramfen")
+
+    another = start_command("", has_piped_output: true, has_terminal: true)
+    type_and_pause(another, "\x1b\x7f")
+    expect another.wait_for_exit(1s) is none and screen(another).contains("A CENSUS OF NOWHERE")
+  })
+}
