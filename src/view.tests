@@ -571,3 +571,23 @@ test "no keys show a secret or a note while the view is on, at any size" (
     expect screen.contains(label) == (app.screen != :form)
   }
 }
+
+test "while a box or the form is open, no key but Enter changes a bookmark or a note" (
+  keys: List<(tui.Key, tui.Mods)>,
+  which: u8,
+) {
+  set_time_limit(120s)
+  var app = App {}, session = ui.Session.new((80, 24))
+  opening = ["e", "me", "g", "n"][which % 4]
+  _ = screen_of(edit app, "{to_kolua}b\reSecond\rg1.1.1.1.1\r{opening}", 24)
+  marked = copy app.bookmarks.items
+
+  // The letters that change a bookmark elsewhere are tried in every run.
+  for (key, mods) in keys + "bdmde".char_list().map(c => (tui.Key.char(c), tui.Mods.plain)) {
+    if (key, mods) == (:enter, :plain) { continue }
+    session.send_event(:key(key, mods))
+    _ = session.render((edit provider) => with ui.View = edit provider { show(edit app) })
+    expect app.bookmarks.items == marked
+    if (key, mods) == (:escape, :plain) { return }
+  }
+}
