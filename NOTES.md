@@ -30,6 +30,7 @@
 13. Every note that the screen has said is kept is in the file, however the program ends.
 14. Nothing that's shown or printed in the players' view has anyone's secret or note.
 15. Every other word of a sketch is the same in both views.
+16. While a box or the form is open, no key but Enter changes a bookmark or a note.
 
 ## Other rules that a user would notice
 - Any text is a seed. Its case matters. Spaces at its ends don't, nor do repeated plain spaces.
@@ -53,6 +54,8 @@
 - The screen is laid out for 80 by 24 or more. On a much smaller one, a sketch is cut short and
   doesn't scroll, though it prints whole. To make room for a note and the selected row, a sketch
   first loses the gaps between its paragraphs, and is then cut short.
+- Alt with a key never closes a box or the form, quits or runs a command. That includes Alt-Esc and
+  Ctrl-Alt-C. Like any key, it clears a notice and cancels a warning.
 - On a person's page, `r` picks from the whole empire.
 - Only people can be bookmarked. Bookmarks last through a change of empire, and print in the order
   they were made, under the seed, peoples and trades that open their empire again.

@@ -69,6 +69,11 @@ then Enter five times.
 | `v` | Turn the players' view on or off |
 | `n`, `q` | Describe a new empire, or quit |
 
+In a box or the form, Alt-B, Alt-F, Alt-D and Alt-Backspace edit the text as in a shell. Alt with a
+key never closes anything or runs a command. A terminal sends Alt as Esc, so Esc and then a key count
+as Alt if they come within a twentieth of a second, or both while the program is busy. Two Escs that
+arrive together do nothing.
+
 ## What's proved
 These hold for every seed, list and filter. Four things that they rely on are only tested: that the
 program never crashes, which key does what, what's drawn on the screen, and what reaches the disk.
@@ -138,6 +143,8 @@ program never crashes, which key does what, what's drawn on the screen, and what
 - That capitals don't change which plural is chosen, and that a people never gets a second "the".
 - The screen, and which key does what. Tests read the names and numbers off the screen, and add the
   numbers up. That `r` can meet each match, and that `g` goes to the number typed, are tested too.
+- That Alt with a key closes nothing and runs no command, and that while a box or the form is open,
+  no key but Enter changes a bookmark or a note.
 - That no other key loses a bookmark, that the printout has every one, and that it arrives after
   `q`, Ctrl-C, a signal or a closed terminal, even while keys are waiting. After a closed terminal
   it can only arrive if it was sent elsewhere, as with `> cast.md`. Nothing is printed after
@@ -168,5 +175,5 @@ Every household has six numbered beds, so each place is a run of beds.
 | page, tour, bookmarks, note, app | What's open, and what the user can do |
 | cast | Reading a printout back |
 | bookmark_file | The only code that touches files |
-| view, the other views, main | The screen and the keys |
+| view, the other views, keyboard, main | The screen and the keys |
 | proofs/, golden/ | Lemmas, and the pages that must never change |

@@ -12,6 +12,7 @@ import ./app { App }
 import ./bookmarks { Bookmarks }
 import ./cast
 import ./charter { Draft }
+import ./keyboard { WithAltEscape }
 import ./sketch { Audience }
 import ./view
 
@@ -45,14 +46,15 @@ const time_to_stop = 5s
 fn run_on_screen(edit app: App) -> ui.Ending {
   (ending, received) = terminal.take_over_output(() => {
     terminal.full_screen(time_to_stop, screen => with ScreenIo = screen.io() {
-      // Without `uses_alt`, a key that quickly follows Esc would be lost.
-      ui.run(edit app, ui.Options { uses_alt: false }, (edit draft, edit provider) => {
-        // After a signal, the keys that are still waiting are dropped. Handling them could use up
-        // the time that's left to print the bookmarks.
-        with ui.View = edit provider {
-          if tasks.yield_now() { view.show(edit draft) } else { ui.quit() }
-        }
-      })
+      with ScreenIo = WithAltEscape {} {
+        ui.run(edit app, (edit draft, edit provider) => {
+          // After a signal, the keys that are still waiting are dropped. Handling them could use up
+          // the time that's left to print the bookmarks.
+          with ui.View = edit provider {
+            if tasks.yield_now() { view.show(edit draft) } else { ui.quit() }
+          }
+        })
+      }
     })
   })
 

@@ -24,6 +24,12 @@ fn press(run: HostProcess, keys: Str, text: Str) {
   expect screen(run).contains(text)
 }
 
+// Types the keys, and waits until any Esc among them can no longer begin another key.
+fn type_and_pause(run: HostProcess, keys: Str) {
+  run.type_text(keys)
+  scenarios.wait(100ms)
+}
+
 fn open_the_sample() -> HostProcess {
   run = start_command("", has_piped_output: true, has_terminal: true)
   press(run, "\r", "11 provinces")
@@ -376,7 +382,8 @@ test "a note that's canceled, empty or too long changes nothing, and nor does on
   scenarios.run(main.main, autostart: false, () => {
     run = open_the_sample()
     press(run, "g{taiwili}\requit", "Enter keep")
-    press(run, "\x1be\re{"é".repeat(201)}\r", "A note has at most 200 characters.")
+    type_and_pause(run, "\x1b")
+    press(run, "e\re{"é".repeat(201)}\r", "A note has at most 200 characters.")
     expect screen(run).count("é") == 201 and not screen(run).contains("★")
     expect names_in_folder().is_empty()
 
@@ -427,7 +434,8 @@ test "the form behind the list is the first person's" with scenarios {
     first = open_the_sample()
     press(first, "{to_the_moon}g1.1.1.1.1\rbn\x15sun\rg1.1.1.1.1\rbm", "2 bookmarks")
     run = open_file("bookmarks.md")
-    press(run, "\x1bn", "farmer, witch, spy")
+    type_and_pause(run, "\x1b")
+    press(run, "n", "farmer, witch, spy")
     expect screen(run).contains("moon") and screen(run).contains("Elves, Giants")
     press(run, "\r", "Empire of Dalwold")
   })
@@ -824,12 +832,6 @@ test "a players' copy opens to the same text, and never gets a secret or a note"
 }
 
 const alt_b = "\x1bb"
-
-// Types the keys, and waits until any Esc among them can no longer begin another key.
-fn type_and_pause(run: HostProcess, keys: Str) {
-  run.type_text(keys)
-  scenarios.wait(100ms)
-}
 
 test "Alt-B or Alt-D in a box loses no words and nobody, and Esc alone cancels it" with scenarios {
   scenarios.run(main.main, autostart: false, files: [("cast.md", the_noted_cast())], () => {
