@@ -923,3 +923,17 @@ test "Alt and a key never closes a box or the form, or changes the cast" with sc
     expect files_in_folder() == Map.of_pairs([("cast.md", the_noted_cast())])
   })
 }
+
+test "a cast with a wrapped list or note is refused" with scenarios {
+  (from, to, line) = each(
+    ("scribe, ", "scribe,\n  ", 6),
+    ("scribe, ", "scribe,\n", 6),
+    ("Has the map.", "Has the\nmap.", 43),
+  )
+  wrapped = the_noted_cast().replace(from, to)
+  scenarios.run(main.main, autostart: false, files: [("cast.md", wrapped)], () => {
+    reason = "Join this line to the one above, or put an empty line between."
+    expect_refusal("--open cast.md", 1, ["cast.md", "line {line}: {reason}"])
+    expect read_file("cast.md") == wrapped
+  })
+}
