@@ -149,3 +149,26 @@ test "no damage to a printout makes the reader panic" (at: u16, length: u8, inse
   after = cast.last_bytes(max(cast.size - before.size - length, 0))
   expect_to_open_again(parse(before + inserted + after) catch _ { return })
 }
+
+test "wherever a line is wrapped, the same people and notes open, or the file is refused" (
+  line: u8,
+  space: u8,
+  indent: u8,
+) {
+  set_time_limit(120s)
+  var bookmarks = Bookmarks.new()
+  add(edit bookmarks, Draft {}, 1, "Owes the guild ten crowns.")
+  add(edit bookmarks, Draft { seed: "far side of the moon" }, 2, "Has the map.")
+
+  // Editors don't wrap a heading.
+  var lines = bookmarks.printout(:game_master).lines().map(each_line => "{each_line}")
+  wrappable =
+    List.filled_by(lines.size, i => i).filter(i => lines[i].has(' ') and lines[i][0] != '#')
+  edit wrapped_line = lines[wrappable[line % wrappable.size]]
+  words = wrapped_line.words().map(word => "{word}")
+  kept = 1 + space % (words.size - 1)
+  wrapped_line = "{words[..kept].join(" ")}\n{" ".repeat(indent % 5)}{words[kept..].join(" ")}"
+
+  opened = parse(lines.join("\n")) catch _ { return }
+  expect opened.printout(:game_master) == bookmarks.printout(:game_master)
+}
