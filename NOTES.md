@@ -87,8 +87,11 @@
   person's, or the title of an empire whose seed is in the file.
 - `--open` refuses a file that can't be read as UTF-8, or has no person. With the first bad line's
   number, it refuses an empire that the form would, a person without a whole empire above, a number
-  that opens nobody, a wrong name, and a note that has no person or that the box would refuse. It
-  then shows no screen, writes nothing and exits with 1. With another option, it exits with 2.
+  that opens nobody, a wrong name, a note that has no person or that the box would refuse, and a
+  line that looks wrapped, as README.md describes. It then shows no screen, writes nothing and exits
+  with 1. With another option, it exits with 2.
+- A line of only spaces is blank. The "-" or "Note:" that allows a line below a seed, a list or a
+  note can't be indented. A skipped note may be wrapped, but one that's later replaced may not.
 - Opening changes no file. If rule 9 lets the run carry on in the file, the first run to make a change
   has it. Otherwise, or if it's a players' copy or its folder can't be written, the first change
   starts a new file with the whole cast. A link given to `--open` is followed, and stays a link.

@@ -26,6 +26,11 @@ you make them. If you've edited it, or another run has changed it first, or it's
 it's left alone, and your first change puts the whole cast in a new bookmarks.md. The screen says
 which file has it.
 
+If you edit a cast, keep each Seed, Peoples, Trades and "Note:" line on one line. Other text directly
+below one may be the rest of it, so the file is refused, with the number of the line to join or to
+set apart. A blank line, a heading, a "Note:" line or a line that begins with "-" is allowed there.
+So a break just before one of those isn't noticed, and nor is one with an empty line in it.
+
 **Don't run `--open cast.md > cast.md`.** The shell empties the file before the program starts, and
 the cast is lost.
 

@@ -18,6 +18,8 @@ pub fn Refusal.message(self) -> Text {
 
 data BadLine { reason: Text }
 
+const note_label = "Note:"
+
 table Field | label: Str {
   seed      | "- Seed:"
   peoples   | "- Peoples:"
@@ -46,11 +48,20 @@ pub fn parse(text: Str) -> Bookmarks {
     // A people or a trade can be any text, so a sketch can wrap to a line that looks like a note, a
     // heading or a seed. In a printout, the real ones come after an empty line.
     if i > 0 and not lines[i - 1].is_empty() and reader.sketch_lines.has(line) { continue }
-    reader.read_line(line) catch bad { fail Refusal.bad_line(i + 1, bad.reason) }
+    is_taken_whole = reader.read_line(line) catch bad { fail Refusal.bad_line(i + 1, bad.reason) }
+    if is_taken_whole and lines.get(i + 1) is some(below) and could_be_overflow(below) {
+      fail Refusal.bad_line(i + 2, "Join this line to the one above, or put an empty line between.")
+    }
   }
 
   if reader.bookmarks.items.is_empty() { fail Refusal.no_person }
   reader.bookmarks
+}
+
+// This line could be the rest of the one above, wrapped by an editor.
+fn could_be_overflow(line: Str) -> Bool {
+  not (line.is_blank() or line.starts_with("-") or line.starts_with(note_label))
+    and any_heading(line) is none
 }
 
 // An empire's name follows from its seed alone. A bad seed is refused when its line is read.
@@ -59,9 +70,13 @@ fn empire_named_by(line: Str) -> Text? {
   empire_name(Empire.new(draft.parse() catch _ { return none }))
 }
 
-fn Reader.read_line(edit self, line: Str) {
+// Returns true if it took a seed, a list or a note, which runs to the end of the line.
+fn Reader.read_line(edit self, line: Str) -> Bool {
   for field in Field.all {
-    if line.strip_prefix(field.label) is some(typed) { @read_field(field, typed) }
+    if line.strip_prefix(field.label) is some(typed) {
+      @read_field(field, typed)
+      return true
+    }
   }
 
   if parse_heading(line) is some((name, number)) {
@@ -71,7 +86,10 @@ fn Reader.read_line(edit self, line: Str) {
     @is_under_users_heading = not (marks == "#" and @titles.has(text.trim_suffix(players_mark)))
   }
 
-  if line.strip_prefix("Note:") is some(typed) and not @is_under_users_heading { @read_note(typed) }
+  typed = line.strip_prefix(note_label) else return false
+  if @is_under_users_heading { return false }
+  @read_note(typed)
+  true
 }
 
 // Returns the marks and the text of a "#" or "##" heading. An editor may have put a byte-order mark

@@ -129,7 +129,8 @@ test "a refusal gives the first bad line" {
     (" nowhere", "", "line 3: Enter a seed."),
     ("Orrow,", "vessari,", "line 4: \"vessari\" is listed twice."),
     ("farmer,", "\x07,", "line 5: Leave out control characters."),
-    ("- Peoples:", "Peoples:", "line 7: A person needs an empire's"),
+    ("- Peoples:", "Peoples:", "line 4: Join this line to the one above"),
+    ("- Peoples:", "\nPeoples:", "line 8: A person needs an empire's"),
     ("\n## Taiwili", "- Seed: nowhere\n## Taiwili", "line 7: A person needs an empire's"),
     ("\n## Taiwili", "Note: Whose?\n## Taiwili", "line 6: A note needs a person"),
     ("# Empire", "Note: Buy snacks.\n# Empire", "line 1: A note needs a person"),
@@ -148,6 +149,27 @@ test "no damage to a printout makes the reader panic" (at: u16, length: u8, inse
   before = cast.first_bytes(at % cast.size)
   after = cast.last_bytes(max(cast.size - before.size - length, 0))
   expect_to_open_again(parse(before + inserted + after) catch _ { return })
+}
+
+test "only some lines may come directly below a seed, a list or a note" {
+  cast = "{the_cast()}\nNote: Has the map.\n"
+  (ending, number) = each(("nowhere\n", 4), ("Ilune\n", 5), ("founder\n", 6), ("the map.\n", 43))
+  for line in ["", " \t", "- Era: the third age", "---", "# Empire of Woramfen", "##"] {
+    expect parse(cast.replace(ending, "{ending}{line}\n")).items.size == 2
+  }
+
+  // The last is also a line of Fiandir's sketch.
+  for line in ["more", "  more", "  - more", " Note: more", "#1 enemy", "sign, and nothing else."] {
+    expect parse(cast.replace(ending, "{ending}{line}\n")) fails refusal
+      and refusal.message()
+        == "line {number}: Join this line to the one above, or put an empty line between."
+  }
+}
+
+test "a note that's skipped may be wrapped, and a cast may follow a note directly" {
+  cast = "{the_cast()}\nNote: Has the map.\n"
+  edited = each("{cast}## Plans\nNote: Buy\nsnacks.\n", "{cast}{cast}", "{cast}Note: Has the map.")
+  expect parse(edited).printout(:game_master) == cast
 }
 
 test "wherever a line is wrapped, the same people and notes open, or the file is refused" (
