@@ -937,3 +937,50 @@ test "a cast with a wrapped list or note is refused" with scenarios {
     expect read_file("cast.md") == wrapped
   })
 }
+
+// Opens the text, and expects the first screen's last row to begin with `last_row`.
+fn printed_from(text: Str, title: Str, last_row: Str) -> Text {
+  write_file("cast.md", text)
+  run = open_file("cast.md", title)
+  expect screen(run).lines()[23].trim().starts_with(last_row)
+  quit(run)
+}
+
+const no_notice = "Enter visit"
+
+test "a note under any heading of the user's own is skipped, and the screen says so"
+    with scenarios {
+  heading = each("### Plans", " ## Plans", "   # Plans", "## Plans")
+  scenarios.run(main.main, autostart: false, () => {
+    edited = "{the_noted_cast()}\n{heading}\n\nNote: Buy snacks.\n"
+    expect printed_from(edited, "2 bookmarks", "Skipped the note on line 46.") == the_noted_cast()
+  })
+}
+
+test "the screen says that a later note has replaced another" with scenarios {
+  scenarios.run(main.main, autostart: false, () => {
+    edited = "{the_noted_cast()}\nNote: Buy snacks.\n"
+    expect printed_from(edited, "2 bookmarks", "Skipped the note on line 42.")
+      == "{the_cast()}\nNote: Buy snacks.\n"
+  })
+}
+
+test "an edit that loses nothing opens with no notice" with scenarios {
+  edited = each(
+    the_noted_cast().replace("## Fiandir", " ## Fiandir"),
+    the_noted_cast().replace("founder\n", "founder\n- Era: the third age\n"),
+    the_noted_cast().repeat(2),
+  )
+  scenarios.run(main.main, autostart: false, () => {
+    expect printed_from(edited, "2 bookmarks", no_notice) == the_noted_cast()
+  })
+}
+
+test "nobody gets the note of someone whose heading is spoiled" with scenarios {
+  (from, to) = each(("## Fiandir", "### Fiandir"), ("({fiandir})"[..], "({fiandir}) - dead"[..]))
+  scenarios.run(main.main, autostart: false, () => {
+    edited = the_noted_cast().replace(from, to)
+    expect printed_from(edited, "1 bookmark", "Skipped the note on line 42.")
+      == printout_of([taiwili])
+  })
+}
