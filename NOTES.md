@@ -25,12 +25,13 @@
    Its hidden draft counts as part of it.
 10. Every census number in a printout, outside its notes, opens the person who is named beside it.
 11. Any printout with a person in it opens, and quitting at once prints the same text, whatever its
-    seeds, lists and notes.
+    seeds, lists and notes. It opens with no notice of a skipped note.
 12. A save loses nothing from a file but what I've just changed or removed on the screen.
 13. Every note that the screen has said is kept is in the file, however the program ends.
 14. Nothing that's shown or printed in the players' view has anyone's secret or note.
 15. Every other word of a sketch is the same in both views.
 16. While a box or the form is open, no key but Enter changes a bookmark or a note.
+17. `--open` never drops a "Note:" line's words without saying so.
 
 ## Other rules that a user would notice
 - Any text is a seed. Its case matters. Spaces at its ends don't, nor do repeated plain spaces.
@@ -83,8 +84,10 @@
   they look like. Someone listed twice keeps their first place and their last "Note:" line.
 - An empire's three lines may come in any order, and a repeated one begins the next empire. A note
   belongs to the last person above it, unless one of those lines comes between.
-- A "Note:" line is skipped if the last "#" or "##" heading above it is my own. That's any but a
-  person's, or the title of an empire whose seed is in the file.
+- A "Note:" line is skipped if the last heading above it is my own. That's any but a person's, or
+  the "#" title of an empire whose seed is in the file.
+- A "Note:" line counts as replaced if any later one for that person has other words, apart from stray
+  spaces. An empty "Note:" line gets the notice like any other.
 - `--open` refuses a file that can't be read as UTF-8, or has no person. With the first bad line's
   number, it refuses an empire that the form would, a person without a whole empire above, a number
   that opens nobody, a wrong name, a note that has no person or that the box would refuse, and a

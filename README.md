@@ -31,6 +31,15 @@ below one may be the rest of it, so the file is refused, with the number of the 
 set apart. A blank line, a heading, a "Note:" line or a line that begins with "-" is allowed there.
 So a break just before one of those isn't noticed, and nor is one with an empty line in it.
 
+A heading has up to three spaces, one to six "#", and then a space or nothing. A person's has exactly
+"##", and ends in their number. Any other but an empire's title is your own, and "Note:" lines under
+it are skipped. If one is skipped, or a later one replaces it with other words, the first screen says
+"Skipped the note on line N." It names only the earliest.
+
+Other lines are passed over without a word. So if you spoil a person's heading, they're left out, and
+there's a notice only if they have a note. A line that's indented further or underlined isn't a
+heading, so a note below it goes to the person above. An indented "Note:" isn't a note.
+
 **Don't run `--open cast.md > cast.md`.** The shell empties the file before the program starts, and
 the cast is lost.
 

@@ -2,7 +2,7 @@
 import ./address { Address }
 import ./bookmark_file { BookmarkFile }
 import ./bookmarks { Bookmarks }
-import ./cast
+import ./cast { Cast }
 import ./census { Bed }
 import ./charter { Draft }
 import ./dice { Dice }
@@ -43,7 +43,7 @@ pub data App {
 // adopted, since a save would put the secrets in it.
 pub fn App.open(path: Path) -> App {
   opened = bookmark_file.read(path)
-  bookmarks = cast.parse(opened.text)
+  Cast { bookmarks, skipped_note } = cast.parse(opened.text)
   file = BookmarkFile.adopting(opened, bookmarks.printout(:game_master))
   empire = copy bookmarks.items[0].empire
   App {
@@ -53,6 +53,7 @@ pub fn App.open(path: Path) -> App {
     tour: Tour.new(empire),
     bookmarks,
     file,
+    notice: if skipped_note is some(line) { "Skipped the note on line {line}." } else { "" },
   }
 }
 

@@ -7,6 +7,10 @@ import ./note { Note }
 import ./person { Person }
 import ./place_names { empire_name }
 
+// `skipped_note` is the number of the first "Note:" line that was skipped, or that a later one
+// replaced with other words.
+pub data Cast { bookmarks: Bookmarks, skipped_note: Int? }
+
 pub type Refusal = no_person | bad_line(number: Int, reason: Text)
 
 pub fn Refusal.message(self) -> Text {
@@ -28,7 +32,8 @@ table Field | label: Str {
 
 // `draft` has the latest empire, as far as the lines in `fields` give it. `person` is the position
 // of the latest person under it, and `sketch_lines` are what their paragraphs print as. `titles`
-// has the names of all the file's empires.
+// has the names of all the file's empires. `first_notes` has the number of each person's first
+// "Note:" line, by their position.
 data Reader {
   titles: Set<Text>,
   bookmarks: Bookmarks = Bookmarks.new(),
@@ -37,10 +42,12 @@ data Reader {
   person: Size? = none,
   sketch_lines: List<Text> = [],
   is_under_users_heading: Bool = false,
+  first_notes: Map<Size, Int> = Map(),
+  skipped_notes: List<Int> = [],
 }
 
-pub fn parse(text: Str) -> Bookmarks {
-  claim if succeeds { result.items.size > 0 }
+pub fn parse(text: Str) -> Cast {
+  claim if succeeds { result.bookmarks.items.size > 0 }
 
   lines = text.lines()
   var reader = Reader { titles: Set.of(lines.filter_map(line => empire_named_by(line))) }
@@ -48,14 +55,17 @@ pub fn parse(text: Str) -> Bookmarks {
     // A people or a trade can be any text, so a sketch can wrap to a line that looks like a note, a
     // heading or a seed. In a printout, the real ones come after an empty line.
     if i > 0 and not lines[i - 1].is_empty() and reader.sketch_lines.has(line) { continue }
-    is_taken_whole = reader.read_line(line) catch bad { fail Refusal.bad_line(i + 1, bad.reason) }
+    is_taken_whole = reader.read_line(i + 1, line) catch bad {
+      fail Refusal.bad_line(i + 1, bad.reason)
+    }
+
     if is_taken_whole and lines.get(i + 1) is some(below) and could_be_overflow(below) {
       fail Refusal.bad_line(i + 2, "Join this line to the one above, or put an empty line between.")
     }
   }
 
   if reader.bookmarks.items.is_empty() { fail Refusal.no_person }
-  reader.bookmarks
+  Cast { bookmarks: reader.bookmarks, skipped_note: reader.skipped_notes.min() }
 }
 
 // This line could be the rest of the one above, wrapped by an editor.
@@ -71,7 +81,7 @@ fn empire_named_by(line: Str) -> Text? {
 }
 
 // Returns true if it took a seed, a list or a note, which runs to the end of the line.
-fn Reader.read_line(edit self, line: Str) -> Bool {
+fn Reader.read_line(edit self, line_number: Int, line: Str) -> Bool {
   for field in Field.all {
     if line.strip_prefix(field.label) is some(typed) {
       @read_field(field, typed)
@@ -87,17 +97,24 @@ fn Reader.read_line(edit self, line: Str) -> Bool {
   }
 
   typed = line.strip_prefix(note_label) else return false
-  if @is_under_users_heading { return false }
-  @read_note(typed)
+  if @is_under_users_heading {
+    @skipped_notes.push(line_number)
+    return false
+  }
+
+  @read_note(line_number, typed)
   true
 }
 
-// Returns the marks and the text of a "#" or "##" heading. An editor may have put a byte-order mark
-// before the first.
+// A heading may have up to three spaces before it, as in Markdown.
+fn unindented(line: Str) -> Str { line[min(line.skip(0, " "), 3)..] }
+
+// Returns the marks and the text of a heading. An editor may have put a byte-order mark before the
+// first.
 fn any_heading(line: Str) -> (Str, Str)? {
-  bare = line.trim_prefix("\u{feff}")
+  bare = unindented(line.trim_prefix("\u{feff}"))
   marks = try bare.words().first()
-  if marks != "#" and marks != "##" { return none }
+  if not "######".starts_with(marks) { return none }
   (marks, (try bare.strip_prefix(marks)).trim())
 }
 
@@ -117,7 +134,7 @@ fn Reader.read_field(edit self, field: Field, typed: Str) {
 
 // Returns the name and the number in a line such as "## Ann Oak (1.2.3.4.5)".
 fn parse_heading(line: Str) -> (Str, Str)? {
-  title = try line.strip_prefix("## ")
+  title = try unindented(line).strip_prefix("## ")
   (name, some(number)) = (try title.trim().strip_suffix(")")).cut_last('(') else return none
   parts = number.split('.').list()
   is_number = parts.all(part => not part.is_empty() and part.bytes.all(byte => byte.is_digit()))
@@ -142,8 +159,10 @@ fn Reader.read_person(edit self, name: Str, number: Str) {
   (@person, @sketch_lines) = (position, paragraphs.flat_map(paragraph => wrapped(paragraph)))
 }
 
-fn Reader.read_note(edit self, typed: Str) {
+fn Reader.read_note(edit self, line_number: Int, typed: Str) {
   position = @person else fail BadLine { reason: "A note needs a person above it." }
   note = Note.parse(typed) catch problem { fail BadLine { reason: problem.message } }
+  first = copy @first_notes.get_or_insert(position, line_number)
+  if first != line_number and note != @bookmarks.items[position].note { @skipped_notes.push(first) }
   @bookmarks.set_note(position, note)
 }

@@ -14,11 +14,14 @@ fn add(edit bookmarks: Bookmarks, draft: Draft, draw: u32, typed: Str) {
 
 fn expect_to_open_again(bookmarks: Bookmarks) {
   printout = bookmarks.printout(:game_master)
-  expect parse(printout).items == bookmarks.items
-    and parse(printout).printout(:game_master) == printout
+  opened = parse(printout)
+  expect opened.bookmarks.items == bookmarks.items
+    and opened.bookmarks.printout(:game_master) == printout
 
   handout = bookmarks.printout(:players)
-  expect parse(handout).printout(:players) == handout
+  opened_handout = parse(handout)
+  expect opened_handout.bookmarks.printout(:players) == handout
+  expect opened.skipped_note is none and opened_handout.skipped_note is none
 }
 
 test "any printout opens, whatever its seeds, lists and notes" (
@@ -53,6 +56,7 @@ test "a sketch or a note can't pass for another kind of line" {
     "## Nobody (99.9.9.9.9)",
     "# Plans",
     "## Plans",
+    "### Plans",
   )
 
   // A word that fills a line leaves the fake on a line of its own.
@@ -79,19 +83,28 @@ test "other text is skipped, and sketches are made afresh" {
     cast.replace("- Seed: nowhere\n", "").replace("founder\n\n", "founder\n- Seed: nowhere\n"),
     cast + cast,
   )
-  expect parse(edited).printout(:game_master) == cast
+  expect parse(edited).bookmarks.printout(:game_master) == cast
 }
 
 test "someone listed twice keeps their first place and last note" {
   again = "## Taiwili Pokanga ({taiwili})\n"
-  bookmarks = parse("{the_cast()}Note: Hers.\n{again}Note: Old.\n{again}Note:  New. \r\n{again}")
+  bookmarks =
+    parse("{the_cast()}Note: Hers.\n{again}Note: Old.\n{again}Note:  New. \r\n{again}").bookmarks
   expect bookmarks.items.map(item => (item.sketch.title, item.note?.text else ""))
     == [("Taiwili Pokanga ({taiwili})", "New."), ("Fiandir Ciavith ({fiandir})", "Hers.")]
 }
 
 test "a note under a heading of the user's own is skipped, wherever that is" {
-  heading =
-    each("## Plans", "# Plans", "#", "##\tPlans", "# Empire of Ash", "## Empire of Woramfen")
+  heading = each(
+    "## Plans",
+    "# Plans",
+    "### Plans",
+    "   ###### Plans",
+    "#",
+    "##\tPlans",
+    "# Empire of Ash",
+    "## Empire of Woramfen",
+  )
   plans = "{heading}\n\nNote: Buy snacks.\n### Later\nNote:\nNote: {"x".repeat(201)}\n"
   cast = "{the_cast()}\nNote: Has the map.\n"
   edited = each(
@@ -101,18 +114,21 @@ test "a note under a heading of the user's own is skipped, wherever that is" {
     cast.replace("## Fiandir", "{plans}\n## Fiandir"),
     cast.replace("# Empire of Woramfen", heading).replace("## Tai", "Note: Whose?\n## Tai"),
   )
-  expect parse(edited).printout(:game_master) == cast
+  expect parse(edited).bookmarks.printout(:game_master) == cast
 }
 
 test "a note under any other line still goes to the last person" {
   line = each(
-    "### Plans",
+    "####### Plans",
+    "    ## Plans",
+    "\t## Plans",
     "#plans",
     "Plan # 2",
     "# Empire of Woramfen",
+    "   # Empire of Woramfen",
     "# Empire of Woramfen (players' copy)",
   )
-  expect parse("{the_cast()}\n{line}\n\nNote: Has the map.\n").printout(:game_master)
+  expect parse("{the_cast()}\n{line}\n\nNote: Has the map.\n").bookmarks.printout(:game_master)
     == "{the_cast()}\nNote: Has the map.\n"
 }
 
@@ -148,14 +164,14 @@ test "no damage to a printout makes the reader panic" (at: u16, length: u8, inse
   cast = "{the_cast()}\nNote: Has the map.\n"
   before = cast.first_bytes(at % cast.size)
   after = cast.last_bytes(max(cast.size - before.size - length, 0))
-  expect_to_open_again(parse(before + inserted + after) catch _ { return })
+  expect_to_open_again(parse(before + inserted + after).bookmarks catch _ { return })
 }
 
 test "only some lines may come directly below a seed, a list or a note" {
   cast = "{the_cast()}\nNote: Has the map.\n"
   (ending, number) = each(("nowhere\n", 4), ("Ilune\n", 5), ("founder\n", 6), ("the map.\n", 43))
-  for line in ["", " \t", "- Era: the third age", "---", "# Empire of Woramfen", "##"] {
-    expect parse(cast.replace(ending, "{ending}{line}\n")).items.size == 2
+  for line in ["", " \t", "- Era: the third age", "---", "# Empire of Woramfen", "##", "   ### A"] {
+    expect parse(cast.replace(ending, "{ending}{line}\n")).bookmarks.items.size == 2
   }
 
   // The last is also a line of Fiandir's sketch.
@@ -169,7 +185,7 @@ test "only some lines may come directly below a seed, a list or a note" {
 test "a note that's skipped may be wrapped, and a cast may follow a note directly" {
   cast = "{the_cast()}\nNote: Has the map.\n"
   edited = each("{cast}## Plans\nNote: Buy\nsnacks.\n", "{cast}{cast}", "{cast}Note: Has the map.")
-  expect parse(edited).printout(:game_master) == cast
+  expect parse(edited).bookmarks.printout(:game_master) == cast
 }
 
 test "wherever a line is wrapped, the same people and notes open, or the file is refused" (
@@ -192,5 +208,5 @@ test "wherever a line is wrapped, the same people and notes open, or the file is
   wrapped_line = "{words[..kept].join(" ")}\n{" ".repeat(indent % 5)}{words[kept..].join(" ")}"
 
   opened = parse(lines.join("\n")) catch _ { return }
-  expect opened.printout(:game_master) == bookmarks.printout(:game_master)
+  expect opened.bookmarks.printout(:game_master) == bookmarks.printout(:game_master)
 }
