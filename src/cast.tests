@@ -70,6 +70,14 @@ test "a sketch or a note can't pass for another kind of line" {
   expect_to_open_again(bookmarks)
 }
 
+test "a note is taken even if its person's sketch has the same line" {
+  var bookmarks = Bookmarks.new()
+  add(edit bookmarks, Draft { trades: "{"x".repeat(78)} Note: spy {"z".repeat(78)}" }, 1, "")
+  printout = bookmarks.printout(:game_master)
+  expect printout.contains("\nNote: spy\n")
+  expect parse("{printout}Note: spy\n").bookmarks.items[0].note?.text == "spy"
+}
+
 test "other text is skipped, and sketches are made afresh" {
   cast = the_cast()
   edited = each(
