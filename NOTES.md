@@ -80,8 +80,8 @@
 - Leaving in the view, by any means, prints the players' copy. It has no "Secretly," sentences, and no
   "Note:" lines or the empty lines before them. Each empire's title ends in " (players' copy)".
 - `--open` takes lines that begin "- Seed:", "- Peoples:", "- Trades:" or "Note:", and "## " headings
-  that end in a five-part number in brackets. It skips the rest, and a sketch's own lines, whatever
-  they look like. Someone listed twice keeps their first place and their last "Note:" line.
+  that end in a five-part number in brackets. It skips the rest, and a sketch's own lines, once each,
+  whatever they look like. Someone listed twice keeps their first place and their last "Note:" line.
 - An empire's three lines may come in any order, and a repeated one begins the next empire. A note
   belongs to the last person above it, unless one of those lines comes between.
 - A "Note:" line is skipped if the last heading above it is my own. That's any but a person's, or

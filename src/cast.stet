@@ -54,7 +54,11 @@ pub fn parse(text: Str) -> Cast {
   for i, line in lines {
     // A people or a trade can be any text, so a sketch can wrap to a line that looks like a note, a
     // heading or a seed. In a printout, the real ones come after an empty line.
-    if i > 0 and not lines[i - 1].is_empty() and reader.sketch_lines.has(line) { continue }
+    if i > 0 and not lines[i - 1].is_empty() and reader.sketch_lines.find(line) is some(at) {
+      _ = reader.sketch_lines.remove(at)  // If it comes again, the user wrote it.
+      continue
+    }
+
     is_taken_whole = reader.read_line(i + 1, line) catch bad {
       fail Refusal.bad_line(i + 1, bad.reason)
     }
