@@ -984,3 +984,62 @@ test "nobody gets the note of someone whose heading is spoiled" with scenarios {
       == printout_of([taiwili])
   })
 }
+
+const unsaved = "Notes aren't saved. Press v and q to print them, or q to lose them."
+
+// Gives Taiwili a note that can't be saved.
+fn keep_an_unsaved_note() -> HostProcess {
+  allow_writing(false)
+  run = open_the_sample()
+  press(run, "g{taiwili}\reHas the map.\r", cant_keep)
+  run
+}
+
+// The players' copy of Taiwili alone.
+fn her_handout() -> Text { the_players_copy().cut_text("\n## Fiandir").0 }
+
+test "q in the players' view warns of unsaved notes, and only the very next q loses them"
+    with scenarios {
+  scenarios.run(main.main, autostart: false, () => {
+    run = keep_an_unsaved_note()
+    press(run, "{each("", "m")}vq", unsaved)
+    for other in ["\x1b[B", "z", alt_b, "vv"] {
+      type_and_pause(run, other)
+      expect not screen(run).contains(unsaved)
+      press(run, "q", unsaved)
+    }
+
+    if each(false, true) {
+      expect quit(run) == her_handout()
+    } else {
+      run.type_text("v")
+      expect quit(run) == "{printout_of([taiwili])}\nNote: Has the map.\n"
+    }
+  })
+}
+
+test "Ctrl-C and signals leave the players' view at once, even with unsaved notes" with scenarios {
+  scenarios.run(main.main, autostart: false, () => {
+    run = keep_an_unsaved_note()
+    press(run, "v", "Players' view")
+    if each(false, true) { run.type_text("\x03") } else { run.signal(:term) }
+    expect run.wait_for_exit(1s) is not none and run.stdout() == her_handout()
+  })
+}
+
+test "q leaves the players' view at once if there's no note, or the last save worked"
+    with scenarios {
+  scenarios.run(main.main, autostart: false, () => {
+    run = keep_an_unsaved_note()
+    if each(false, true) {
+      allow_writing(true)
+      press(run, "e\r", "Noted, and kept in bookmarks.md.")
+    } else {
+      type_and_pause(run, "e\x15\r")
+      expect screen(run).contains(cant_keep)
+    }
+
+    press(run, "v", "Players' view")
+    expect quit(run) == her_handout()
+  })
+}
