@@ -591,3 +591,47 @@ test "while a box or the form is open, no key but Enter changes a bookmark or a 
     if (key, mods) == (:escape, :plain) { return }
   }
 }
+
+// What may happen to a cast of two, from either's page or the list.
+table Move      | keys: Str {
+  write_note    | "ex\r"
+  empty_note    | "e\x15\r"
+  bookmark      | "b"
+  remove        | "d"
+  bookmarks     | "m"
+  other_person  | "\r"
+  players_view  | "v"
+  quit          | "q"
+  fill_the_disk | ""
+  free_the_disk | ""
+}
+
+type Moves = List<Move> where it.size <= 15
+
+// Returns the screen afterwards.
+fn Move.make(self, edit app: App, edit session: ui.Session) -> Text {
+  if self == :fill_the_disk { Fs.free_bytes = 0 }
+  if self == :free_the_disk { Fs.free_bytes = 1_000_000 }
+  session.send_keys(@keys)
+  session.render((edit provider) => with ui.View = edit provider { show(edit app) }).text()
+}
+
+test "q leaves with every note printed or saved, or just after a warning" (moves: Moves) {
+  set_time_limit(120s)
+  var app = App {}, session = ui.Session.new((80, 24))
+  var screen = screen_of(edit app, "{to_kolua}b\r", 24)
+  for move in [Move.fill_the_disk, :write_note, :players_view] + moves + [Move.quit, :quit] {
+    was_warned = screen.contains("Notes aren't saved.")
+    screen = move.make(edit app, edit session)
+    if session.has_quit() {
+      is_saved = Fs.files.any((_, bytes) => bytes == app.bookmarks.printout(:game_master).bytes)
+      printed = app.bookmarks.printout(app.audience)
+      expect was_warned
+        or is_saved
+        or notes(app).all(note => printed.contains("Note: {note}\n") or note.is_empty())
+      return
+    }
+  }
+
+  panic("q twice always leaves")
+}
