@@ -1,11 +1,7 @@
 # Notes
 
 ## Open questions about the spec
-- **Is a players' copy a printout, under rule 11?** It's taken to be. So a file that is exactly a
-  players' copy opens in the players' view, and quitting at once prints it again.
-- **Should leaving in the players' view warn of notes that couldn't be saved?** It doesn't. Rule 14
-  keeps them out of the printout, so after "Can't keep the bookmarks in a file" they're lost, unless
-  I turn the view off before I leave.
+None.
 
 ## Rules that must always hold
 1. Every count equals the sum of the counts beneath it, under any filter.
@@ -25,7 +21,7 @@
    Its hidden draft counts as part of it.
 10. Every census number in a printout, outside its notes, opens the person who is named beside it.
 11. Any printout with a person in it opens, and quitting at once prints the same text, whatever its
-    seeds, lists and notes. It opens with no notice of a skipped note.
+    seeds, lists and notes. It opens with no notice of a skipped note. A players' copy is a printout.
 12. A save loses nothing from a file but what I've just changed or removed on the screen.
 13. Every note that the screen has said is kept is in the file, however the program ends.
 14. Nothing that's shown or printed in the players' view has anyone's secret or note.
@@ -79,6 +75,9 @@
   hidden. Press v to show them.", even on a place. `b` and `d` still warn that there is a note.
 - Leaving in the view, by any means, prints the players' copy. It has no "Secretly," sentences, and no
   "Note:" lines or the empty lines before them. Each empire's title ends in " (players' copy)".
+- In the view, if the last save failed and any bookmark has a note, even one that was saved earlier,
+  `q` only says "Notes aren't saved. Press v and q to print them, or q to lose them." If the very next
+  key is `q`, it leaves. Any other key cancels the warning, and works as usual.
 - `--open` takes lines that begin "- Seed:", "- Peoples:", "- Trades:" or "Note:", and "## " headings
   that end in a five-part number in brackets. It skips the rest, and a sketch's own lines, once each,
   whatever they look like. Someone listed twice keeps their first place and their last "Note:" line.

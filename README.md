@@ -50,9 +50,11 @@ which has no secrets or notes either. So for a handout, press `v` and `q` in:
 
     tmp/census --open cast.md > handout.md
 
-The bookmark file always has the secrets and notes. If the screen has said that it can't keep that
-file, turn the view off before you leave, or your unsaved notes are lost. A players' copy that you
-haven't edited opens in the players' view.
+The bookmark file always has the secrets and notes. If the last save failed and any bookmark has a
+note, `q` in the view only warns. Press `v` and `q` to print the notes, or `q` again to leave without
+them. Ctrl-C, a signal and a closed terminal don't warn, so in the view they lose unsaved notes.
+
+A players' copy that you haven't edited opens in the players' view.
 
 A link that is itself named like bookmarks.md, in the current folder, can't be opened. Open the file
 that it leads to.

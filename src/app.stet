@@ -14,15 +14,19 @@ import ./tour { Tour }
 const cant_keep = "Can't keep the bookmarks in a file. They'll be printed when you quit."
 const has_a_note = "This bookmark has a note. Press that key again to remove both."
 const notes_are_hidden = "Notes are hidden. Press v to show them."
+const notes_are_unsaved = "Notes aren't saved. Press v and q to print them, or q to lose them."
 
 pub type Screen = form | tour | bookmarks
+
+// What a key was refused for, since it would lose a note.
+pub type Warning = removing(position: Size) | leaving
 
 // Whose note is being edited, and what has been typed so far.
 pub data NoteBox { empire: Empire, bed: Bed, typed: Text }
 
 // `notice` is a message that's shown until the next key. `typed_number` is none unless the user is
-// being asked for a census number. `warning` has the position of a bookmark that this key was
-// refused for, and `last_warning` that of the key before.
+// being asked for a census number. `warning` is this key's, and `last_warning` that of the key
+// before.
 pub data App {
   screen: Screen = :form,
   audience: Audience = :game_master,
@@ -30,12 +34,13 @@ pub data App {
   tour: Tour? = none,
   bookmarks: Bookmarks = Bookmarks.new(),
   file: BookmarkFile = BookmarkFile.new(),
+  has_last_save_failed: Bool = false,
   selected_bookmark: Size = 0,
   typed_number: Text? = none,
   note_box: NoteBox? = none,
   notice: Text = "",
-  warning: Size? = none,
-  last_warning: Size? = none,
+  warning: Warning? = none,
+  last_warning: Warning? = none,
 }
 
 // Starts in the list of the bookmarks that a printout has, with the first one's empire behind it. A
@@ -68,11 +73,29 @@ pub fn App.begin_key(edit self) {
 // Removing this bookmark would lose a note, and the last key didn't warn of that. It goes by the
 // position, since a click can select another bookmark between two keys.
 fn App.needs_warning(self, position: Size) -> Bool {
-  @bookmarks.items.get(position)?.note is not none and @last_warning != position
+  @bookmarks.items.get(position)?.note is not none and @last_warning != :removing(position)
 }
 
 pub fn App.toggle_players_view(edit self) {
   @audience = if @audience == :players { :game_master } else { :players }
+}
+
+// Returns true if the program may end. Otherwise it warns that the players' copy would lose notes.
+pub fn App.ask_to_leave(edit self) -> Bool {
+  claim result or (@notice == notes_are_unsaved and @warning == :leaving)
+  claim result
+    == (@audience == :game_master
+      or not @has_last_save_failed
+      or @last_warning == :leaving
+      or every item in @bookmarks.items { item.note is none })
+
+  has_notes = @bookmarks.items.any(item => item.note is not none)
+  if @audience == :players and @has_last_save_failed and has_notes and @last_warning != :leaving {
+    (@notice, @warning) = (notes_are_unsaved, :leaving)
+    return false
+  }
+
+  true
 }
 
 // Opens the empire that the form describes, or says what's wrong with the form.
@@ -107,7 +130,7 @@ pub fn App.visit_any_match(edit self, dice: Dice) {
 // No note has been lost, unless the user had just been warned of it.
 spec fn App.keeps_notes_of(self, before: App) -> Bool {
   every i, item in before.bookmarks.items {
-    item.note is none or before.last_warning == i or @bookmarks.items.has(item)
+    item.note is none or before.last_warning == :removing(i) or @bookmarks.items.has(item)
   }
 }
 
@@ -115,7 +138,9 @@ pub fn App.toggle_bookmark(edit self) {
   // Only the person in view gains or loses a bookmark.
   claim if @tour is some(tour) and tour.person_in_view() is some(bed) {
     if (old @bookmarks).find(tour.empire, bed) is some(at) and (old self).needs_warning(at) {
-      @bookmarks.items == old @bookmarks.items and @notice == has_a_note and @warning == at
+      @bookmarks.items == old @bookmarks.items
+        and @notice == has_a_note
+        and @warning == :removing(at)
     } else {
       @bookmarks.has(tour.empire, bed) != (old @bookmarks).has(tour.empire, bed)
         and every item in old @bookmarks.items {
@@ -138,7 +163,7 @@ pub fn App.toggle_bookmark(edit self) {
   }
 
   if @bookmarks.find(tour.empire, bed) is some(position) and @needs_warning(position) {
-    (@notice, @warning) = (has_a_note, position)
+    (@notice, @warning) = (has_a_note, :removing(position))
     return
   }
 
@@ -218,12 +243,17 @@ pub fn App.keep_note(edit self) {
 
 // Saves the bookmarks and returns the file's name, or else says that they can't be saved.
 fn App.keep_bookmarks(edit self) -> Text? {
+  claim @has_last_save_failed == (BookmarkFile.save failed _)
+
   // The file keeps the secrets and notes, even in the players' view. A signal doesn't cut the save
   // short, so that the file has the bookmarks that are then printed.
-  as_cleanup(() => @file.save(@bookmarks.printout(:game_master))) catch _ {
-    @notice = cant_keep
+  name = as_cleanup(() => @file.save(@bookmarks.printout(:game_master))) catch _ {
+    (@notice, @has_last_save_failed) = (cant_keep, true)
     return none
   }
+
+  @has_last_save_failed = false
+  name
 }
 
 pub fn App.open_selected_bookmark(edit self) {
@@ -252,7 +282,7 @@ pub fn App.remove_selected_bookmark(edit self) {
 
   if @selected_bookmark >= @bookmarks.items.size { return }
   if @needs_warning(@selected_bookmark) {
-    (@notice, @warning) = (has_a_note, @selected_bookmark)
+    (@notice, @warning) = (has_a_note, :removing(@selected_bookmark))
     return
   }
 

@@ -28,6 +28,9 @@ pub fn show(edit app: App) {
   claim before portrait_view.sketch_panel(audience: reader) { reader == old app.audience }
   claim if old app.audience == :players and old app.note_box is none { app.note_box is none }
 
+  // Once there's an empire, no key quits without asking whether that would lose notes.
+  claim before ui.quit() { old app.tour is none or last App.ask_to_leave returned true }
+
   ui.intercept_keys(_ => {
     app.begin_key()
     false
@@ -47,7 +50,7 @@ pub fn show(edit app: App) {
         ("q", "quit and print"),
       ])
       if ui.is_pressed(:char('v')) { app.toggle_players_view() }
-      if ui.is_pressed(:char('q')) { ui.quit() }
+      if ui.is_pressed(:char('q')) and app.ask_to_leave() { ui.quit() }
     }
   }
 
@@ -79,7 +82,7 @@ fn tour_screen(edit app: App) {
   if ui.is_pressed(:char('r')) { app.visit_any_match(Dice.new("{Random.below(1 << 48)}")) }
   if ui.is_pressed(:char('g')) { app.typed_number = "" }
   if ui.is_pressed(:char('v')) { app.toggle_players_view() }
-  if ui.is_pressed(:char('q')) { ui.quit() }
+  if ui.is_pressed(:char('q')) and app.ask_to_leave() { ui.quit() }
   if app.typed_number is not none { number_dialog(edit app) }
 }
 
