@@ -1043,3 +1043,19 @@ test "q leaves the players' view at once if there's no note, or the last save wo
     expect quit(run) == her_handout()
   })
 }
+
+test "a removal names the file that it's saved in" with scenarios {
+  (keys, notice, kept) = each(
+    ("d", "Bookmark removed.", "{printout_of([fiandir])}\nNote: Has the map.\n"),
+    ("\rb", "Bookmark removed.", "{printout_of([fiandir])}\nNote: Has the map.\n"),
+    ("\x1b[Be\x15\r", "Note removed.", the_cast()),
+  )
+  (added, name) = each(("\nMy plans\n", "bookmarks-2.md"), ("", "cast.md"))
+  scenarios.run(main.main, autostart: false, files: [("bookmarks.md", "older")], () => {
+    write_file("cast.md", the_noted_cast() + added)
+    var expected = files_in_folder()
+    press(open_file("cast.md"), keys, "{notice} Saved in {name}.")
+    expected[name] = kept
+    expect files_in_folder() == expected
+  })
+}
