@@ -1,4 +1,5 @@
 // A Session runs the view with no terminal.
+import io
 import system { FakeDisk }
 import ./charter { Draft }
 import ./empire { Empire }
@@ -616,6 +617,10 @@ fn Move.make(self, edit app: App, edit session: ui.Session) -> Text {
   session.render((edit provider) => with ui.View = edit provider { show(edit app) }).text()
 }
 
+fn files_in_folder() -> Map<Text, Text> {
+  Map.of(io.list_names("."), name => (name, io.read_text("./{name}")))
+}
+
 test "q leaves with every note printed or saved, or just after a warning" (moves: Moves) {
   set_time_limit(120s)
   var app = App {}, session = ui.Session.new((80, 24))
@@ -624,7 +629,7 @@ test "q leaves with every note printed or saved, or just after a warning" (moves
     was_warned = screen.contains("Notes aren't saved.")
     screen = move.make(edit app, edit session)
     if session.has_quit() {
-      is_saved = Fs.files.any((_, bytes) => bytes == app.bookmarks.printout(:game_master).bytes)
+      is_saved = files_in_folder().any((_, text) => text == app.bookmarks.printout(:game_master))
       printed = app.bookmarks.printout(app.audience)
       expect was_warned
         or is_saved
@@ -634,4 +639,22 @@ test "q leaves with every note printed or saved, or just after a warning" (moves
   }
 
   panic("q twice always leaves")
+}
+
+test "whichever key writes a file, the screen names that file" (moves: Moves) {
+  set_time_limit(120s)
+  var app = App {}, session = ui.Session.new((80, 24))
+  _ = screen_of(edit app, "{to_kolua}eFirst\r\rb", 24)
+  for i, move in (moves + Move.all).filter(move => move != :quit) {
+    // A file that the user has edited is left alone, so the next save starts another.
+    if i % 2 == 1 and Fs.free_bytes > 1000 {
+      for name, _ in files_in_folder() { io.append_lines("./{name}", "My plans\n") }
+    }
+
+    before = files_in_folder()
+    last_row = move.make(edit app, edit session).lines()[23]
+    for name, text in files_in_folder() {
+      if before.get(name) != text { expect last_row.contains(" in {name}.") }
+    }
+  }
 }
