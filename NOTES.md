@@ -64,8 +64,8 @@ None.
 - `e` works on a person's page and in the list of bookmarks. On a place, even a household, it says
   "Only a person can have a note."
 - Keeping a note bookmarks the person, and says "Noted, and kept in bookmarks.md.", with the real
-  name. An empty one removes only the note, and says "Note removed." If there was none, it does
-  nothing.
+  name. An empty one removes only the note, and says "Note removed. Saved in bookmarks.md." If there
+  was none, it does nothing.
 - A note prints after its sketch's last line and an empty line, as "Note: " and the text, unwrapped.
 - `b` or `d` on a bookmark with a note only warns. If the very next key is the same, it removes both.
 - `v` turns the players' view on or off, on a place, on a person's page and in the list of
@@ -102,9 +102,10 @@ None.
 - Once the screen shows a change to the bookmarks or notes, the file holds exactly what quitting would
   print with the players' view off, which may be nothing. So it always has the secrets and notes. It's
   never half written, and two runs never share one. A run with no change makes none.
-- The notice after adding is "Bookmarked, and kept in bookmarks.md.", with the real name. If the file
-  can't be written, the change stands, the screen says "Can't keep the bookmarks in a file. They'll
-  be printed when you quit.", and the next change tries again.
+- The notice after adding is "Bookmarked, and kept in bookmarks.md.", and after `b` or `d` removes
+  someone it's "Bookmark removed. Saved in bookmarks.md.", with the real name. A notice has one row,
+  so a long path is cut short. If the file can't be written, the change stands, the screen says "Can't
+  keep the bookmarks in a file. They'll be printed when you quit.", and the next change tries again.
 - If I move, delete, replace or edit the file during the run, it's no longer the run's. The next
   change starts a new one with all the bookmarks, under the first free name.
 - A kill or a failing disk during a save can leave a hidden `.bookmarks-NUMBER.tmp`. By rule 9, no

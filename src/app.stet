@@ -168,9 +168,7 @@ pub fn App.toggle_bookmark(edit self) {
   }
 
   is_added = @bookmarks.toggle(tour.empire, bed)
-  if @keep_bookmarks() is some(name) {
-    @notice = if is_added { "Bookmarked, and kept in {name}." } else { "Bookmark removed." }
-  }
+  @keep_bookmarks(if is_added { :bookmarked } else { :bookmark_removed })
 }
 
 pub fn App.edit_note_in_view(edit self) {
@@ -236,24 +234,30 @@ pub fn App.keep_note(edit self) {
   if note is none and @bookmarks.note_of(empire, bed) is none { return }
   position = @bookmarks.add(empire, bed)
   @bookmarks.set_note(position, note)
-  if @keep_bookmarks() is some(name) {
-    @notice = if note is none { "Note removed." } else { "Noted, and kept in {name}." }
-  }
+  @keep_bookmarks(if note is none { :note_removed } else { :noted })
 }
 
-// Saves the bookmarks and returns the file's name, or else says that they can't be saved.
-fn App.keep_bookmarks(edit self) -> Text? {
+// The file's name follows `lead` in the notice.
+table Change       | lead: Str {
+  bookmarked       | "Bookmarked, and kept in"
+  bookmark_removed | "Bookmark removed. Saved in"
+  noted            | "Noted, and kept in"
+  note_removed     | "Note removed. Saved in"
+}
+
+// Saves the bookmarks, and says which file has them, or else that they can't be saved.
+fn App.keep_bookmarks(edit self, change: Change) {
+  claim every BookmarkFile.save(_, _) returned name { @notice.ends_with("{name}.") }
   claim @has_last_save_failed == (BookmarkFile.save failed _)
 
   // The file keeps the secrets and notes, even in the players' view. A signal doesn't cut the save
   // short, so that the file has the bookmarks that are then printed.
   name = as_cleanup(() => @file.save(@bookmarks.printout(:game_master))) catch _ {
     (@notice, @has_last_save_failed) = (cant_keep, true)
-    return none
+    return
   }
 
-  @has_last_save_failed = false
-  name
+  (@notice, @has_last_save_failed) = ("{change.lead} {name}.", false)
 }
 
 pub fn App.open_selected_bookmark(edit self) {
@@ -287,5 +291,5 @@ pub fn App.remove_selected_bookmark(edit self) {
   }
 
   @bookmarks.remove(@selected_bookmark)
-  _ = @keep_bookmarks()
+  @keep_bookmarks(:bookmark_removed)
 }

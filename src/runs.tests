@@ -163,7 +163,7 @@ fn take_step(step: Step, runs: [HostProcess], edit model: Model) {
       was_marked = model.marked[run].has(number)
       notice = match model.toggle(run, number) {
         some(name) => if was_marked {
-          "Bookmark removed."
+          "Bookmark removed. Saved in {name}."
         } else {
           "Bookmarked, and kept in {name}."
         }
@@ -175,14 +175,15 @@ fn take_step(step: Step, runs: [HostProcess], edit model: Model) {
     :press_d(which) => {
       run = Int(which % 2)
       press(runs[run], "m\x1b[H", "d remove")
-      is_kept = if model.marked[run].first() is some(first) {
-        model.toggle(run, copy first) is not none
+      last_row: Text = if model.marked[run].first() is some(first) {
+        model.toggle(run, copy first).map(name => "Bookmark removed. Saved in {name}.")
+          else cant_keep
       } else {
-        true
+        "d remove"
       }
 
       press(runs[run], "d", model.marked[run].size.with_noun("bookmark"))
-      expect screen(runs[run]).contains(cant_keep) == not is_kept
+      expect screen(runs[run]).lines()[23].contains(last_row)
       press(runs[run], "m", "b bookmark")
     }
     :put_notes(which) => if model.is_writable {
