@@ -1,7 +1,9 @@
 # Notes
 
 ## Open questions about the spec
-None.
+- **Is "##Plans", with no space after its marks, a heading?** It isn't, as in Markdown, so a note that
+  wraps to "#1 enemy" is refused and not cut short. But if a person's heading loses that space, or
+  gains four before it, their note goes to the person above, with a notice only if it replaces one.
 
 ## Rules that must always hold
 1. Every count equals the sum of the counts beneath it, under any filter.
@@ -76,8 +78,8 @@ None.
 - Leaving in the view, by any means, prints the players' copy. It has no "Secretly," sentences, and no
   "Note:" lines or the empty lines before them. Each empire's title ends in " (players' copy)".
 - In the view, if the last save failed and any bookmark has a note, even one that was saved earlier,
-  `q` only says "Notes aren't saved. Press v and q to print them, or q to lose them." If the very next
-  key is `q`, it leaves. Any other key cancels the warning, and works as usual.
+  `q` only says "Notes aren't saved. Press v and q to print them, or q to lose them." If the very
+  next key is `q`, it leaves. Any other key cancels the warning, and works as usual.
 - `--open` takes lines that begin "- Seed:", "- Peoples:", "- Trades:" or "Note:", and "## " headings
   that end in a five-part number in brackets. It skips the rest, and a sketch's own lines, once each,
   whatever they look like. Someone listed twice keeps their first place and their last "Note:" line.
@@ -85,8 +87,8 @@ None.
   belongs to the last person above it, unless one of those lines comes between.
 - A "Note:" line is skipped if the last heading above it is my own. That's any but a person's, or
   the "#" title of an empire whose seed is in the file.
-- A "Note:" line counts as replaced if any later one for that person has other words, apart from stray
-  spaces. An empty "Note:" line gets the notice like any other.
+- A "Note:" line counts as replaced if any later one for that person has other words, apart from
+  stray spaces. An empty "Note:" line gets the notice like any other.
 - `--open` refuses a file that can't be read as UTF-8, or has no person. With the first bad line's
   number, it refuses an empire that the form would, a person without a whole empire above, a number
   that opens nobody, a wrong name, a note that has no person or that the box would refuse, and a
@@ -104,8 +106,9 @@ None.
   never half written, and two runs never share one. A run with no change makes none.
 - The notice after adding is "Bookmarked, and kept in bookmarks.md.", and after `b` or `d` removes
   someone it's "Bookmark removed. Saved in bookmarks.md.", with the real name. A notice has one row,
-  so a long path is cut short. If the file can't be written, the change stands, the screen says "Can't
-  keep the bookmarks in a file. They'll be printed when you quit.", and the next change tries again.
+  so a long path is cut short. If the file can't be written, the change stands, the screen says
+  "Can't keep the bookmarks in a file. They'll be printed when you quit.", and the next change tries
+  again.
 - If I move, delete, replace or edit the file during the run, it's no longer the run's. The next
   change starts a new one with all the bookmarks, under the first free name.
 - A kill or a failing disk during a save can leave a hidden `.bookmarks-NUMBER.tmp`. By rule 9, no

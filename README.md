@@ -36,9 +36,10 @@ A heading has up to three spaces, one to six "#", and then a space or nothing. A
 it are skipped. If one is skipped, or a later one replaces it with other words, the first screen says
 "Skipped the note on line N." It names only the earliest.
 
-Other lines are passed over without a word. So if you spoil a person's heading, they're left out, and
-there's a notice only if they have a note. A line that's indented further or underlined isn't a
-heading, so a note below it goes to the person above. An indented "Note:" isn't a note.
+Other lines are passed over without a word. So if a person's heading becomes one of your own, they're
+left out, and there's a notice only if they have a note. A line with four spaces before its "#", or
+none after, isn't a heading at all, and nor is underlined text. A note below one of those goes to the
+person above. An indented "Note:" isn't a note.
 
 **Don't run `--open cast.md > cast.md`.** The shell empties the file before the program starts, and
 the cast is lost.
@@ -132,8 +133,12 @@ program never crashes, which key does what, what's drawn on the screen, and what
   players is only tested: that the sentence left out is the "Secretly," one, that the screen and the
   printout as a whole show neither, and that leaving in the view prints the players' copy.
 - **Each change to a bookmark or a note starts a save.** If the save reports a failure, the notice is
-  "Can't keep the bookmarks in a file". That the file then has the change, when there's no such
-  notice, is only tested.
+  "Can't keep the bookmarks in a file". Otherwise the save writes a notice that ends in the name it
+  reports. That this notice reaches the screen, and that the file of that name has the change, are
+  only tested.
+- **`q` warns before it loses notes.** In the players' view, if the last save failed and a bookmark
+  has a note, it leaves only after a warning. In any other case it isn't held up. That any other key
+  cancels the warning, and that only a save that works ends the need for one, are only tested.
 - **A save checks a file before replacing it.** For a file that the run started, it checks that the
   file is still the run's own, and removes nothing but its own temporary file. For an opened file, it
   asks that the text be as the run last saw it. That those checks work is only tested.
@@ -151,8 +156,9 @@ program never crashes, which key does what, what's drawn on the screen, and what
   sketch. So are the word for each relation, such as "aunt", and the town that's given for them.
 - That the lines under a printed sketch follow its last paragraph, and that each census number in a
   printout, outside its notes, opens the person beside it.
-- All of `--open`: what it takes, skips and refuses, and that a printout opens to the same text, even
-  if its seeds, trades or notes look like other kinds of line.
+- All of `--open`: what it takes, skips and refuses, which skipped note it names, and that a printout
+  opens to the same text with no notice, even if its seeds, trades or notes look like other kinds of
+  line.
 - That the players' view lasts, and says so, and that a players' copy opens to the same text.
 - That a long note and the selected row fit at 80 by 24.
 - That spelling changes no story or name, except of streets, which may be named after a trade.
