@@ -24,6 +24,9 @@ pub fn Address.in_full(self, empire: Empire) -> Text {
 // Such as "3.14.27" for the 27th street of the 14th town in the third province.
 pub fn Address.number(self) -> Text { @trail[1..].map(place => "{place.number}").join(".") }
 
+// Returns the bed of the person whose address this is. A place's address doesn't go down that far.
+pub fn Address.person_bed(self) -> Bed { @trail[Int(Level.person)].beds.from }
+
 // Returns none unless this is the census number of a person, or of a place that has people.
 pub fn Address.from_number(empire: Empire, number: Str) -> Address? {
   claim if result is some(address) { leads_down(empire, address.trail) }

@@ -10,6 +10,7 @@ test "a census number leads back to its person" (draw: u32) {
   empire = full_empire()
   address = Address.of(empire, someone(empire, draw))
   expect Address.from_number(empire, address.number()) == address
+  expect address.person_bed() == someone(empire, draw)
 }
 
 test "a shorter number leads to a place" {

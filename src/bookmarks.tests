@@ -75,7 +75,7 @@ test "odd spaces and marks survive being printed and typed again" {
 fn printout_of(empire: Empire, number: Str) -> Text {
   address = Address.from_number(empire, number) else panic("that number is a person's")
   var bookmarks = Bookmarks.new()
-  _ = bookmarks.toggle(empire, address.trail[5].beds.from)
+  _ = bookmarks.toggle(empire, address.person_bed())
   bookmarks.printout(:game_master)
 }
 
@@ -118,13 +118,13 @@ fn expect_to_find_everyone(empire: Empire, bed: Bed) {
   _ = bookmarks.toggle(empire, bed)
   blocks = bookmarks.printout(:game_master).split_text("\n\n").map(block => "{block}")
   expect blocks.size == 7
-  expect address_in(empire, blocks[2]).trail[5].beds.from == bed
+  expect address_in(empire, blocks[2]).person_bed() == bed
 
   links = Dossier.of(empire, bed).links
   var unread = blocks[5].replace("\n", " "), passed_over = ""
   for line in blocks[6].lines() {
     address = address_in(empire, line)
-    person = Person.in_bed(empire, address.trail[5].beds.from)
+    person = Person.in_bed(empire, address.person_bed())
     relation = line.split_text(", ").get(1) else panic("it has a relation")
     (town, province) = (address.name(empire, :town), address.name(empire, :province))
     expect line == "- {person.name()} ({address.number()}), {relation}, in {town}, {province}"

@@ -153,7 +153,7 @@ fn Reader.read_person(edit self, name: Str, number: Str) {
   empire = Empire.new(@draft.parse() catch _ { panic("each field was checked as it was read") })
   address = Address.from_number(empire, number)
     else fail BadLine { reason: "The census has no number {number}." }
-  person = Person.in_bed(empire, address.trail[5].beds.from)
+  person = Person.in_bed(empire, address.person_bed())
   if name.words().list().join(" ") != person.name() {
     fail BadLine { reason: "{number} is {person.name()}, and the heading has another name." }
   }

@@ -17,7 +17,7 @@ pub fn printout_of(numbers: [Text]) -> Text {
   var bookmarks = Bookmarks.new()
   for number in numbers {
     address = Address.from_number(empire, number) else panic("that number is a person's")
-    _ = bookmarks.toggle(empire, address.trail[5].beds.from)
+    _ = bookmarks.toggle(empire, address.person_bed())
   }
 
   bookmarks.printout(:game_master)
