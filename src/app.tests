@@ -1,6 +1,6 @@
 import io
 import system { FakeDisk }
-import ./samples { printout_of }
+import ./samples { printout_of, taiwili }
 
 with Fs, Disk, FileInfo, FileControl = FakeDisk.new()
 
@@ -25,7 +25,7 @@ data NoteLine { number: Int, person: Text?, words: Text }
 
 // A cast of Taiwili alone, with the additions. Also returns where its notes are.
 fn edited_cast(additions: Additions) -> (Text, List<NoteLine>) {
-  var text = printout_of(["1.1.48.36.1"]), notes = List<NoteLine>()
+  var text = printout_of([taiwili]), notes = List<NoteLine>()
   var last_person = copy people[0], is_own = false
   for addition in additions {
     text.add("\n")

@@ -1,7 +1,8 @@
 import ./address { Address }
 import ./charter { Draft }
 import ./person { Person }
-import ./samples { AnyCharter, full_empire, someone }
+import ./samples { AnyCharter, fiandir, full_empire, printout_in, printout_of, someone }
+import /test/lists { numbered }
 
 fn headings(bookmarks: Bookmarks) -> List<Text> {
   bookmarks.printout(:game_master)
@@ -50,7 +51,7 @@ test "a long list of bookmarks is printed to its end" {
   expect headings(bookmarks)[1..] == bookmarks.items.map(item => "## {item.sketch.title}")
 }
 
-fn expect_to_open_again(draft: Draft) {
+fn expect_same_charter_when_retyped(draft: Draft) {
   charter = draft.parse() catch _ { return }
   lines = charter_block(Empire.new(charter), :game_master).lines()
   retyped = Draft {
@@ -63,34 +64,30 @@ fn expect_to_open_again(draft: Draft) {
 }
 
 test "what's printed above the sketches opens their empire again" (typed: Text) {
-  expect_to_open_again(Draft { seed: "{typed}a{typed}" })
-  expect_to_open_again(Draft { peoples: "{typed}a,{typed}b", trades: "a{typed},b{typed}" })
+  expect_same_charter_when_retyped(Draft { seed: "{typed}a{typed}" })
+  expect_same_charter_when_retyped(Draft {
+    peoples: "{typed}a,{typed}b",
+    trades: "a{typed},b{typed}",
+  })
 }
 
 test "odd spaces and marks survive being printed and typed again" {
   odd = each(" ", "\t", "\n", "\u{a0}", "\u{3000} ", ", ", "- Seed: ", "e\u{301}", "☾")
-  expect_to_open_again(Draft { seed: "{odd}a{odd}b{odd}", trades: "{odd}a{odd}b{odd}" })
-}
-
-fn printout_of(empire: Empire, number: Str) -> Text {
-  address = Address.from_number(empire, number) else panic("that number is a person's")
-  var bookmarks = Bookmarks.new()
-  _ = bookmarks.toggle(empire, address.person_bed())
-  bookmarks.printout(:game_master)
+  expect_same_charter_when_retyped(Draft { seed: "{odd}a{odd}b{odd}", trades: "{odd}a{odd}b{odd}" })
 }
 
 // The sample has two towns named Wenwold, 3.30 and 5.33.
 test "a printed sketch says which town it means" {
-  expect printout_of(full_empire(), "2.42.32.36.3").ends_with(
+  expect printout_of([fiandir]).ends_with(
     ".\n\n- Ciarion Ciavith (5.33.10.43.2), uncle, in Wenwold, Mufan\n"
       + "- Thinys Raendune (7.80.5.14.3), partner, in Vialoth, Thetithien\n"
   )
 }
 
 test "someone whom a person also deals with is listed last" {
-  trades = List.filled_by(30, i => "t{i + 1}").join(",")
+  trades = numbered("trade", 30)
   empire = Empire.new(Draft { seed: "3664903", peoples: "Folk", trades }.parse())
-  expect printout_of(empire, "2.3.4.61.2").ends_with(
+  expect printout_in(empire, ["2.3.4.61.2"]).ends_with(
     ".\n\n- Goryn Pailaiddard (8.9.31.25.1), brother, in Lladmor, Patydwy\n"
       + "- Paira Braiddick (2.3.123.42.2), partner, in Denennick, Maidmor\n"
       + "- Llythan Gathellan (2.4.4.68.1), partner, in Pyraig, Maidmor\n"
@@ -98,7 +95,7 @@ test "someone whom a person also deals with is listed last" {
 }
 
 test "someone who is both a relative and a partner gets a line as each" {
-  expect printout_of(full_empire(), "1.1.136.86.2").ends_with(
+  expect printout_of(["1.1.136.86.2"]).ends_with(
     ".\n\n- Saza Qahavi (10.2.48.2.1), sister, in Koskograd, Rerin\n"
       + "- Menwen Niavivael (6.29.38.50.1), partner, in Raenavoth, Didham\n"
       + "- Saza Qahavi (10.2.48.2.1), partner, in Koskograd, Rerin\n"

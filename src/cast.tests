@@ -1,9 +1,4 @@
-import ./samples { AnyCharter, printout_of, someone }
-
-const taiwili = "1.1.48.36.1"
-const fiandir = "2.42.32.36.3"
-
-fn the_cast() -> Text { printout_of([taiwili, fiandir]) }
+import ./samples { AnyCharter, fiandir, someone, taiwili, the_cast, the_noted_cast }
 
 // Adds someone, unless the form or the box would refuse what's typed.
 fn add(edit bookmarks: Bookmarks, draft: Draft, draw: u32, typed: Str) {
@@ -114,7 +109,7 @@ test "a note under a heading of the user's own is skipped, wherever that is" {
     "## Empire of Woramfen",
   )
   plans = "{heading}\n\nNote: Buy snacks.\n### Later\nNote:\nNote: {"x".repeat(201)}\n"
-  cast = "{the_cast()}\nNote: Has the map.\n"
+  cast = the_noted_cast()
   edited = each(
     "{cast}\n{plans}",
     "{plans}\n{cast}",
@@ -137,7 +132,7 @@ test "a note under any other line still goes to the last person" {
     "# Empire of Woramfen (players' copy)",
   )
   expect parse("{the_cast()}\n{line}\n\nNote: Has the map.\n").bookmarks.printout(:game_master)
-    == "{the_cast()}\nNote: Has the map.\n"
+    == the_noted_cast()
 }
 
 test "a file with no person is refused" {
@@ -169,14 +164,14 @@ test "a refusal gives the first bad line" {
 
 test "no damage to a printout makes the reader panic" (at: u16, length: u8, inserted: Text) {
   set_time_limit(120s)
-  cast = "{the_cast()}\nNote: Has the map.\n"
+  cast = the_noted_cast()
   before = cast.first_bytes(at % cast.size)
   after = cast.last_bytes(max(cast.size - before.size - length, 0))
   expect_to_open_again(parse(before + inserted + after).bookmarks catch _ { return })
 }
 
 test "only some lines may come directly below a seed, a list or a note" {
-  cast = "{the_cast()}\nNote: Has the map.\n"
+  cast = the_noted_cast()
   (ending, number) = each(("nowhere\n", 4), ("Ilune\n", 5), ("founder\n", 6), ("the map.\n", 43))
   for line in ["", " \t", "- Era: the third age", "---", "# Empire of Woramfen", "##", "   ### A"] {
     expect parse(cast.replace(ending, "{ending}{line}\n")).bookmarks.items.size == 2
@@ -191,7 +186,7 @@ test "only some lines may come directly below a seed, a list or a note" {
 }
 
 test "a note that's skipped may be wrapped, and a cast may follow a note directly" {
-  cast = "{the_cast()}\nNote: Has the map.\n"
+  cast = the_noted_cast()
   edited = each("{cast}## Plans\nNote: Buy\nsnacks.\n", "{cast}{cast}", "{cast}Note: Has the map.")
   expect parse(edited).bookmarks.printout(:game_master) == cast
 }

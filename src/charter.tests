@@ -1,4 +1,4 @@
-fn numbered(count: Int) -> Text { List.filled_by(count, i => "name {i}").join(",") }
+import /test/lists { numbered }
 
 test "stray spaces and commas are dropped" {
   draft = Draft { seed: " old  moon ", peoples: "Elves,, Marsh  Folk ,", trades: "\tsmith" }
@@ -13,9 +13,10 @@ test "a charter needs a seed, a people and a trade" {
 }
 
 test "there are at most 10 peoples and 30 trades" {
-  expect Draft { peoples: numbered(10), trades: numbered(30) }.parse().trades.size == 30
-  expect Draft { peoples: numbered(11) }.parse() fails :peoples_out_of_range
-  expect Draft { trades: numbered(31) }.parse() fails :trades_out_of_range
+  expect Draft { peoples: numbered("name", 10), trades: numbered("name", 30) }.parse().trades.size
+    == 30
+  expect Draft { peoples: numbered("name", 11) }.parse() fails :peoples_out_of_range
+  expect Draft { trades: numbered("name", 31) }.parse() fails :trades_out_of_range
 }
 
 test "a name can't be repeated, even in another case" {

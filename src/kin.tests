@@ -3,7 +3,8 @@ import ./traits { Question }
 import ./places { trail_to }
 import ./samples { AnyCharter, full_empire, numbered_empire, small_empire, someone }
 
-fn town_of(empire: Empire, bed: Bed) -> Bed { trail_to(empire, bed)[2].beds.from }
+// This tells towns apart without `places.town_of`, which the code under test relies on.
+fn first_bed_in_town(empire: Empire, bed: Bed) -> Bed { trail_to(empire, bed)[2].beds.from }
 
 test "in a small empire, everyone who is named names back" {
   empire = small_empire(3, 60)
@@ -21,10 +22,10 @@ test "in a small empire, everyone who is named names back" {
 test "everyone has a relative and a partner in another town" (seed: u8, draw: u32) {
   empire = full_empire("{seed}")
   bed = someone(empire, draw)
-  home = town_of(empire, bed)
+  home = first_bed_in_town(empire, bed)
   relatives = related(empire, :sibling, bed) + related(empire, :parents_sibling, bed)
-  expect relatives.any(other => town_of(empire, other) != home)
-  expect related(empire, :partner, bed).any(other => town_of(empire, other) != home)
+  expect relatives.any(other => first_bed_in_town(empire, other) != home)
+  expect related(empire, :partner, bed).any(other => first_bed_in_town(empire, other) != home)
 }
 
 test "the rarest have a relative and a partner in another town, under any charter" (
@@ -35,10 +36,10 @@ test "the rarest have a relative and a partner in another town, under any charte
   question = each(Question.people, :trade)
   rarest = Filter.everyone().with_answer(question, empire.last_answer(question))
   bed = find(empire, rarest, (rank(empire, rarest, bed_count(empire)) - 1) * draw / 255)
-  home = town_of(empire, bed)
+  home = first_bed_in_town(empire, bed)
   relatives = related(empire, :sibling, bed) + related(empire, :parents_sibling, bed)
-  expect relatives.any(other => town_of(empire, other) != home)
-  expect related(empire, :partner, bed).any(other => town_of(empire, other) != home)
+  expect relatives.any(other => first_bed_in_town(empire, other) != home)
+  expect related(empire, :partner, bed).any(other => first_bed_in_town(empire, other) != home)
 }
 
 test "nobody is their own relative, or a relative twice over" (household: u16) {
@@ -64,9 +65,9 @@ test "someone whose whole circle lives in their town has a partner elsewhere, wh
   (seed, bed) =
     each(("3664903", 788_455), ("46771419", 5_413_651), ("8801012", 348), ("65055941", 4818))
   empire = numbered_empire(seed, 1, 30)
-  home = town_of(empire, bed)
-  expect tied_to(empire, :business, bed).all(other => town_of(empire, other) == home)
+  home = first_bed_in_town(empire, bed)
+  expect tied_to(empire, :business, bed).all(other => first_bed_in_town(empire, other) == home)
 
-  far = related(empire, :partner, bed).filter(other => town_of(empire, other) != home)
+  far = related(empire, :partner, bed).filter(other => first_bed_in_town(empire, other) != home)
   expect far.size == 1 and related(empire, :partner, far[0]).has(bed)
 }

@@ -8,8 +8,8 @@ import ./lore
 import ./places { trail_to }
 import ./profile { Share }
 import ./samples {
-  AnyCharter, full_empire, in_any_case, left_handed_bell_founders, numbered, numbered_empire,
-  some_filter, someone,
+  AnyCharter, full_empire, in_any_case, left_handed_bell_founders, numbered_empire, some_filter,
+  someone,
 }
 import ./wording { counted }
 

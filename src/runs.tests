@@ -7,7 +7,7 @@ import server/scenarios {
   HostProcess, main_host, read_file, remove_file, start_command, write_file,
 }
 import ./main
-import ./samples { printout_of }
+import ./samples { fiandir, hawea, kolua, printout_of, taiwili, the_cast, the_noted_cast }
 
 const cant_keep = "Can't keep the bookmarks in a file. They'll be printed when you quit."
 
@@ -55,9 +55,6 @@ fn files_in_folder() -> Map<Text, Text> {
 fn allow_writing(is_allowed: Bool) {
   main_host().run_function(() => file_details.chmod(".", if is_allowed { 0o755 } else { 0o555 }))
 }
-
-const taiwili = "1.1.48.36.1"
-const fiandir = "2.42.32.36.3"
 
 // Returns what the run printed.
 fn quit(run: HostProcess) -> Text {
@@ -113,7 +110,7 @@ test "in a folder that can't be written to, the bookmark stands and is printed" 
   })
 }
 
-const cast: List<Text> = ["1.1.1.1.1", taiwili, fiandir]
+const three_people: List<Text> = [kolua, taiwili, fiandir]
 
 const file_names: List<Text> = [
   "bookmarks.md", "bookmarks-2.md", "bookmarks-3.md", "bookmarks-4.md", "bookmarks-5.md",
@@ -159,7 +156,7 @@ fn Model.delete(edit self, name: Str) {
 fn take_step(step: Step, runs: [HostProcess], edit model: Model) {
   match step {
     :press_b(which, whom) => {
-      (run, number) = (Int(which % 2), cast[whom % 3])
+      (run, number) = (Int(which % 2), three_people[whom % 3])
       was_marked = model.marked[run].has(number)
       notice = match model.toggle(run, number) {
         some(name) => if was_marked {
@@ -263,8 +260,8 @@ test "a file that's made read-only stays as it is, until it can be written again
     expect files_in_folder() == Map.of_pairs([("bookmarks.md", printout_of([taiwili]))])
 
     main_host().run_function(() => file_details.chmod("bookmarks.md", 0o600))
-    press_b_on(run, "1.1.1.1.1", "kept in bookmarks.md.")
-    expect read_file("bookmarks.md") == printout_of([taiwili, fiandir, "1.1.1.1.1"])
+    press_b_on(run, kolua, "kept in bookmarks.md.")
+    expect read_file("bookmarks.md") == printout_of([taiwili, fiandir, kolua])
     expect main_host().run_function(() => file_details.metadata("bookmarks.md", false))?.mode
       == 0o600
   })
@@ -407,8 +404,6 @@ test "a note that can't be saved stands, and the screen doesn't say that it's ke
   })
 }
 
-fn the_cast() -> Text { printout_of([taiwili, fiandir]) }
-
 fn open_file(name: Str, title: Str = "2 bookmarks") -> HostProcess {
   run = start_command("--open {name}", has_piped_output: true, has_terminal: true)
   press(run, "", title)
@@ -471,8 +466,8 @@ test "a file that isn't exactly a printout is left alone" with scenarios {
   scenarios.run(main.main, autostart: false, files: [("cast.md", edited)], () => {
     run = open_file("cast.md")
     press(run, "m", "b bookmark")
-    press_b_on(run, "2.50.15.11.1", "Bookmarked, and kept in bookmarks.md.")
-    expect read_file("bookmarks.md") == printout_of([taiwili, fiandir, "2.50.15.11.1"])
+    press_b_on(run, hawea, "Bookmarked, and kept in bookmarks.md.")
+    expect read_file("bookmarks.md") == printout_of([taiwili, fiandir, hawea])
     expect read_file("cast.md") == edited
   })
 }
@@ -515,7 +510,7 @@ test "a run carries on in the printout that it opened" with scenarios {
     press(noting, "e\x15Has the map.", "Enter keep")
     press(noting, "\r", "Noted, and kept in game/cast.md.")
     kill(noting)
-    expect read_file("game/cast.md") == "{the_cast()}\nNote: Has the map.\n"
+    expect read_file("game/cast.md") == the_noted_cast()
 
     emptying = open_file("game/cast.md")
     press(emptying, "\x1b[Be", "Enter keep")
@@ -556,7 +551,7 @@ test "a printout that can't be written, or whose folder can't, is left alone" wi
 
     run = open_file("game/cast.md")
     press(run, "\x1b[BeHas the map.\r", "Noted, and kept in bookmarks.md.")
-    expect read_file("bookmarks.md") == "{the_cast()}\nNote: Has the map.\n"
+    expect read_file("bookmarks.md") == the_noted_cast()
     expect read_file("game/cast.md") == the_cast()
   })
 }
@@ -717,13 +712,13 @@ test "over many runs, an opened file gains and loses only what's changed on the 
     for turn in turns {
       match turn {
         :note(whom, which) => {
-          (number, note) = (cast[whom % 3], some_notes[which % 4])
+          (number, note) = (three_people[whom % 3], some_notes[which % 4])
           run.type_text("g{number}\re\x15{note}\r")
           if people.has(number) or not note.is_empty() { people[number] = note }
         }
         // That removes someone who has a note, and sends anyone else in the cast to its end.
         :press_b_twice(whom) => {
-          number = cast[whom % 3]
+          number = three_people[whom % 3]
           run.type_text("g{number}\rbb")
           comes_back = people.get(number) == ""
           people.retain((other, _) => other != number)
@@ -743,8 +738,6 @@ test "over many runs, an opened file gains and loses only what's changed on the 
     expect quit(run) == printout_with_notes(people)
   })
 }
-
-fn the_noted_cast() -> Text { "{the_cast()}\nNote: Has the map.\n" }
 
 test "a note among the user's own plans replaces nobody's" with scenarios {
   edited = "{the_noted_cast()}\n{each("##", "#")} Plans\n\nNote: Buy snacks.\n"

@@ -1,4 +1,4 @@
-// Empires and filters that several modules' tests share.
+// Empires, casts and filters that several modules' tests share.
 import ./address { Address }
 import ./bookmarks { Bookmarks }
 import ./census { Bed, bed_count, find, rank }
@@ -6,27 +6,36 @@ import ./charter { Draft, max_peoples, max_trades }
 import ./empire { Empire }
 import ./sieve { Count }
 import ./traits { Filter, Hand, Question }
+import /test/lists { numbered }
 
 pub fn full_empire(seed: Str = "nowhere") -> Empire {
   Empire.new(Draft { seed }.parse() catch _ { panic("the sample charter is valid") })
 }
 
-// What these people of the sample empire print as.
-pub fn printout_of(numbers: [Text]) -> Text {
-  empire = full_empire()
+// What the people with these census numbers print as.
+pub fn printout_in(empire: Empire, numbers: [Text]) -> Text {
   var bookmarks = Bookmarks.new()
   for number in numbers {
     address = Address.from_number(empire, number) else panic("that number is a person's")
-    _ = bookmarks.toggle(empire, address.person_bed())
+    _ = bookmarks.add(empire, address.person_bed())
   }
 
   bookmarks.printout(:game_master)
 }
 
-// Returns a list as it's typed in the form, such as "folk 1,folk 2".
-pub fn numbered(kind: Str, count: Int) -> Text {
-  List.filled_by(count, i => "{kind} {i + 1}").join(",")
-}
+// The same, in the sample empire.
+pub fn printout_of(numbers: [Text]) -> Text { printout_in(full_empire(), numbers) }
+
+// These are census numbers in the sample empire.
+pub const kolua = "1.1.1.1.1"
+pub const taiwili = "1.1.48.36.1"
+pub const fiandir = "2.42.32.36.3"
+pub const hawea = "2.50.15.11.1"
+
+pub fn the_cast() -> Text { printout_of([taiwili, fiandir]) }
+
+// The note is Fiandir's, and is on line 42.
+pub fn the_noted_cast() -> Text { "{the_cast()}\nNote: Has the map.\n" }
 
 // This is as long as a note can be, and takes four rows of a screen that's 80 wide.
 pub const long_note = "Remembers that the party has borrowed her grandmother's extraordinarily "

@@ -3,6 +3,7 @@ import ./charter { Draft, max_peoples, max_trades }
 import ./places { Place }
 import ./samples { AnyCharter, full_empire, small_empire }
 import ./traits { Age }
+import /test/lists { numbered }
 
 test "in a small empire, every tie is named back" {
   empire = small_empire(each(1, 2), 100)
@@ -20,13 +21,12 @@ test "in a small empire, every tie is named back" {
   }
 }
 
-fn names(count: Int) -> Text { List.filled_by(count, i => "name {i}").join(",") }
-
 // The rarest pools come closest, and a province's largest towns come first. A trade's pool does
 // pass this bound in a few empires in a million, which is what agents are for.
 test "no town holds enough of a rare pool to hold a whole circle" (seed: u16) {
-  peoples = names([1, 2, 5, max_peoples][seed % 4])
-  empire = Empire.new(Draft { seed: "{seed}", peoples, trades: names(max_trades) }.parse())
+  peoples = numbered("folk", [1, 2, 5, max_peoples][seed % 4])
+  empire =
+    Empire.new(Draft { seed: "{seed}", peoples, trades: numbered("trade", max_trades) }.parse())
   provinces = Place.whole(empire).parts(empire)
   towns = provinces.flat_map(province => copy province.parts(empire)[..8])
   for tie in Tie.all {

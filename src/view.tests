@@ -6,7 +6,8 @@ import ./empire { Empire }
 import ./page { Directory, Page }
 import ./places { Level, trail_to }
 import ./lore
-import ./samples { AnyCharter, long_note, numbered, someone }
+import ./samples { AnyCharter, long_note, someone }
+import /test/lists { numbered }
 
 with Fs, Disk, FileInfo, FileControl = FakeDisk.new()
 

@@ -4,9 +4,8 @@ import exec
 import settings
 import tasks
 import extra/tui
+import ./lists { numbered }
 import ./typing { press }
-
-fn names(kind: Str, count: Int) -> Text { List.filled_by(count, i => "{kind}{i + 1}").join(",") }
 
 fn main() {
   program = settings.program("PROGRAM") else panic("PROGRAM isn't set")
@@ -23,7 +22,7 @@ fn main() {
   var screen = tui.Pane.new(80, 24, 0)
   for (keys, text) in [
     ("", "A CENSUS OF NOWHERE"),
-    ("\t\x15{names("Folk", 10)}\t\x15{names("trade", 30)}", "trade30"),
+    ("\t\x15{numbered("Folk", 10)}\t\x15{numbered("trade", 30)}", "trade 30"),
     ("\r", "11 provinces"),
     ("H", "left-handed residents"),
     ("\r", "75 towns"),
@@ -32,7 +31,7 @@ fn main() {
     ("r", "Kin and partners"),
     ("b", "Bookmarked"),
     ("g7\r", "towns"),
-    ("T", "left-handed trade30s"),
+    ("T", "left-handed trade 30s"),
     ("r", "Kin and partners"),
     ("q", "## "),
   ] {
