@@ -2,11 +2,9 @@
 // It has to print its bookmark anyway. A simulated clock can't show this, since counting takes no
 // time there.
 import exec
-import settings
 import tasks
 import unix
-import extra/tui
-import ./typing { press }
+import ./typing { built_program, Run }
 
 // Each of these makes a page, on one of the screens, and can be repeated for ever.
 table Work  | keys: Str {
@@ -26,33 +24,19 @@ const stops: List<unix.SignalKind?> = [none, :hup, :term, :int, :quit]
 const backlog_bytes = 1000
 
 fn is_printed_after(work: Work, stop: unix.SignalKind?) -> Bool {
-  program = settings.program("PROGRAM") else panic("PROGRAM isn't set")
-  options = exec.Start {
-    input: :terminal,
-    output: :pipe,
-    rows: 24,
-    columns: 80,
-    input_permit: exec.any_input(),
-  }
+  var run = Run.start(built_program(), :pipe)
+  run.press("", "A CENSUS OF NOWHERE")
+  run.press("\rg1.1.1.1.1\rb", "Bookmarked")
+  run.press("g7\rH", "left-handed residents")
 
-  :started(child) = exec.start(program, options) else panic("it didn't start")
-  output = Exec.stream(child, :output) else panic("it has no output")
-  terminal = Exec.stream(child, :input) else panic("it has no terminal")
-  var screen = tui.Pane.new(80, 24, 0)
-  press(terminal, edit screen, "", "A CENSUS OF NOWHERE")
-  press(terminal, edit screen, "\rg1.1.1.1.1\rb", "Bookmarked")
-  press(terminal, edit screen, "g7\rH", "left-handed residents")
-
-  terminal.add(work.keys.repeat(backlog_bytes / work.keys.size).bytes)
+  run.terminal.add(work.keys.repeat(backlog_bytes / work.keys.size).bytes)
   _ = tasks.sleep(200ms)
   match stop {
-    some(signal) => _ = Exec.signal(child, signal, false)
-    none => _ = Net.close(terminal)
+    some(signal) => _ = Exec.signal(run.child, signal, false)
+    none => _ = Net.close(run.terminal)
   }
 
-  var printed = List<u8>()
-  while tasks.limit_waits(10s, () => output.next()) is some(piece) { printed.extend(piece) }
-  printed.contains("## Kolua Maikehu (1.1.1.1.1)")
+  run.read_to_end().contains("## Kolua Maikehu (1.1.1.1.1)")
 }
 
 fn main() {

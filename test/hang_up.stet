@@ -1,10 +1,6 @@
 // Closes the terminal under the built program, PROGRAM, whose output goes elsewhere, as in
 // `census > cast.md`. It has to print its bookmark anyway, and nothing of the screen.
-import exec
-import settings
-import tasks
-import extra/tui
-import ./typing { press }
+import ./typing { built_program, Run }
 
 // Up to the closing list, this is the text that the first version printed.
 const expected = """
@@ -35,36 +31,14 @@ const expected = """
   - Crollam Pirwick (15.29.23.40.2), partner, in Salien, Didfen
   """
 
-fn bookmark_and_hang_up(child: exec.Child) {
-  terminal = Exec.stream(child, :input) else panic("it has no terminal")
-  var screen = tui.Pane.new(80, 24, 0)
-  for (keys, text) in [
-    ("", "A CENSUS OF NOWHERE"),
-    ("\x15moon\t\x15Elves, Giants\t\x15farmer, witch, spy\r", "provinces"),
-    ("g7.5.3.9.1\r", "Kin and partners"),
-    ("b", "Bookmarked"),
-  ] {
-    press(terminal, edit screen, keys, text)
-  }
-
-  _ = Net.close(terminal)
-}
-
 fn main() {
-  program = settings.program("PROGRAM") else panic("PROGRAM isn't set")
-  options = exec.Start {
-    input: :terminal,
-    output: :pipe,
-    rows: 24,
-    columns: 80,
-    input_permit: exec.any_input(),
-  }
+  var run = Run.start(built_program(), :pipe)
+  run.press("", "A CENSUS OF NOWHERE")
+  run.press("\x15moon\t\x15Elves, Giants\t\x15farmer, witch, spy\r", "provinces")
+  run.press("g7.5.3.9.1\r", "Kin and partners")
+  run.press("b", "Bookmarked")
+  _ = Net.close(run.terminal)
 
-  :started(child) = exec.start(program, options) else panic("it didn't start")
-  output = Exec.stream(child, :output) else panic("it has no output")
-  bookmark_and_hang_up(child)
-
-  var printed = List<u8>()
-  while tasks.limit_waits(10s, () => output.next()) is some(piece) { printed.extend(piece) }
-  if printed.utf8_lossy() != "{expected}\n" { panic("it printed {printed.utf8_lossy()}") }
+  printed = run.read_to_end()
+  if printed != "{expected}\n" { panic("it printed {printed}") }
 }

@@ -3,11 +3,8 @@
 // it prints the players' copy.
 import exec
 import io
-import net
 import settings
-import tasks
-import extra/tui
-import ./typing { press }
+import ./typing { Run }
 
 // These make 200 characters, and each takes a row of the screen.
 const note_rows: List<Text> = [
@@ -21,60 +18,45 @@ const note_rows: List<Text> = [
 // for a slower machine.
 const slowest_opening = 20s
 
-// Calls `play` with the program's terminal, then quits, and returns what was printed.
-fn printed_after<E>(take command: exec.Command, play: fn(net.Conn, edit tui.Pane) fails E) -> Text {
-  options = exec.Start {
-    input: :terminal,
-    output: :pipe,
-    rows: 24,
-    columns: 80,
-    input_permit: exec.any_input(),
-  }
-
-  :started(child) = exec.start(command, options) else panic("it didn't start")
-  output = Exec.stream(child, :output) else panic("it has no output")
-  terminal = Exec.stream(child, :input) else panic("it has no terminal")
-  var screen = tui.Pane.new(80, 24, 0), printed = List<u8>()
-  play(terminal, edit screen)
-  terminal.add("q")
-  while tasks.limit_waits(10s, () => output.next()) is some(piece) { printed.extend(piece) }
-  if not exec.wait_for_end(child) is :exited(0) { panic("it didn't end cleanly") }
-  printed.utf8_lossy()
+// Calls `play` with the running program, then quits, and returns what was printed.
+fn printed_after<E>(take command: exec.Command, play: fn(edit Run) fails E) -> Text {
+  var run = Run.start(command, :pipe)
+  play(edit run)
+  run.terminal.add("q")
+  run.finish()
 }
 
 fn main() {
   program = settings.text("PROGRAM") else panic("PROGRAM isn't set")
-  made = printed_after("{program}", (terminal, edit screen) => {
-    press(terminal, edit screen, "", "A CENSUS OF NOWHERE")
-    press(terminal, edit screen, "\rg2.1.1.1.1\re{note_rows.join(" ")}\rm", "1 bookmark")
-    for count in 2..=100 {
-      press(terminal, edit screen, "mg1.1.{count}.1.1\rbm", "{count} bookmarks")
-    }
+  made = printed_after("{program}", (edit run) => {
+    run.press("", "A CENSUS OF NOWHERE")
+    run.press("\rg2.1.1.1.1\re{note_rows.join(" ")}\rm", "1 bookmark")
+    for count in 2..=100 { run.press("mg1.1.{count}.1.1\rbm", "{count} bookmarks") }
   })
 
   io.make_folders("game")
   io.rename("bookmarks.md", "game/cast.md")
-  opened = printed_after("{program} --open game/cast.md", (terminal, edit screen) => {
-    press(terminal, edit screen, "", "100 bookmarks", slowest_opening)
-    for row in note_rows { press(terminal, edit screen, "", row) }
-    press(terminal, edit screen, "\r", "Kin and partners")
-    for row in note_rows { press(terminal, edit screen, "", row) }
+  opened = printed_after("{program} --open game/cast.md", (edit run) => {
+    run.press("", "100 bookmarks", slowest_opening)
+    for row in note_rows { run.press("", row) }
+    run.press("\r", "Kin and partners")
+    for row in note_rows { run.press("", row) }
   })
 
   if opened != made or io.read_text("game/cast.md") != made { panic("it opened as {opened}") }
 
-  noted = printed_after("{program} --open game/cast.md", (terminal, edit screen) => {
-    press(terminal, edit screen, "", "100 bookmarks", slowest_opening)
-    press(terminal, edit screen, "\x1b[FeLast.\r", "Noted, and kept in game/cast.md.")
+  noted = printed_after("{program} --open game/cast.md", (edit run) => {
+    run.press("", "100 bookmarks", slowest_opening)
+    run.press("\x1b[FeLast.\r", "Noted, and kept in game/cast.md.")
   })
 
   if noted != "{made}\nNote: Last.\n" or io.read_text("game/cast.md") != noted {
     panic("the last note wasn't kept")
   }
 
-  handout = printed_after("{program} --open game/cast.md", (terminal, edit screen) => {
-    press(terminal, edit screen, "", "100 bookmarks", slowest_opening)
-    press(terminal, edit screen, "v", "Players' view")
+  handout = printed_after("{program} --open game/cast.md", (edit run) => {
+    run.press("", "100 bookmarks", slowest_opening)
+    run.press("v", "Players' view")
   })
 
   if not handout.starts_with("# Empire of Woramfen (players' copy)\n")

@@ -2,9 +2,7 @@
 // and by closing the terminal that its output goes to. Its bookmark has to be in a file by then.
 import exec
 import io
-import settings
-import extra/tui
-import ./typing { press }
+import ./typing { built_program, Run }
 
 const expected = """
   # Empire of Woramfen
@@ -36,26 +34,15 @@ const expected = """
 type Ending = kill | close_the_terminal
 
 fn bookmark_and_end(ending: Ending) {
-  program = settings.program("PROGRAM") else panic("PROGRAM isn't set")
-  options = exec.Start {
-    input: :terminal,
-    output: :terminal,
-    rows: 24,
-    columns: 80,
-    input_permit: exec.any_input(),
-  }
-
-  :started(child) = exec.start(program, options) else panic("it didn't start")
-  terminal = Exec.stream(child, :input) else panic("it has no terminal")
-  var screen = tui.Pane.new(80, 24, 0)
-  press(terminal, edit screen, "", "A CENSUS OF NOWHERE")
-  press(terminal, edit screen, "\rg1.1.48.36.1\rb", "Bookmarked")
+  var run = Run.start(built_program(), :terminal)
+  run.press("", "A CENSUS OF NOWHERE")
+  run.press("\rg1.1.48.36.1\rb", "Bookmarked")
   match ending {
-    :kill => _ = Exec.signal(child, :kill, false)
-    :close_the_terminal => _ = Net.close(terminal)
+    :kill => _ = Exec.signal(run.child, :kill, false)
+    :close_the_terminal => _ = Net.close(run.terminal)
   }
 
-  _ = exec.wait_for_end(child)
+  _ = exec.wait_for_end(run.child)
 }
 
 fn main() {
