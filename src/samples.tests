@@ -32,10 +32,39 @@ pub const taiwili = "1.1.48.36.1"
 pub const fiandir = "2.42.32.36.3"
 pub const hawea = "2.50.15.11.1"
 
+pub const three_people: List<Text> = [kolua, taiwili, fiandir]
+
 pub fn the_cast() -> Text { printout_of([taiwili, fiandir]) }
 
 // The note is Fiandir's, and is on line 42.
 pub fn the_noted_cast() -> Text { "{the_cast()}\nNote: Has the map.\n" }
+
+// The noted cast, with the four changes that make it a handout.
+pub fn the_players_copy() -> Text {
+  the_noted_cast()
+    .replace("# Empire of Woramfen\n", "# Empire of Woramfen (players' copy)\n")
+    .replace("chess. Secretly, she is the\nmasked winner of last year's wrestling.\n", "chess.\n")
+    .replace("house. Secretly, he has\na pardon, signed and blank.\n", "house.\n")
+    .replace("Thetithien\n\nNote: Has the map.\n", "Thetithien\n")
+}
+
+// A model of what a cast prints as, given each person's number and note. An empty note is no note.
+pub fn printout_with_notes(people: Map<Text, Text>) -> Text {
+  var text = ""
+  for number, note in people {
+    alone = printout_of([number])
+    start = if text.is_empty() {
+      0
+    } else {
+      alone.find_bytes("\n## ") else panic("it has a heading")
+    }
+
+    text.add(alone[start..])
+    if not note.is_empty() { text.add("\nNote: {note}\n") }
+  }
+
+  text
+}
 
 // This is as long as a note can be, and takes four rows of a screen that's 80 wide.
 pub const long_note = "Remembers that the party has borrowed her grandmother's extraordinarily "
