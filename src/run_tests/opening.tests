@@ -108,6 +108,7 @@ const no_notice = "Enter visit"
 test "an edit that loses nothing opens with no notice" with scenarios {
   edited = each(
     the_noted_cast().replace("## Fiandir", " ## Fiandir"),
+    the_noted_cast().replace("## Fiandir Ciavith", "##   Fiandir  Ciavith"),
     the_noted_cast().replace("founder\n", "founder\n- Era: the third age\n"),
     the_noted_cast().repeat(2),
   )
@@ -146,10 +147,29 @@ test "the screen says that a later note has replaced another" with scenarios {
 }
 
 test "nobody gets the note of someone whose heading is spoiled" with scenarios {
-  (from, to) = each(("## Fiandir", "### Fiandir"), ("({fiandir})"[..], "({fiandir}) - dead"[..]))
+  (from, to) = each(
+    ("## Fiandir", "### Fiandir"),
+    ("## Fiandir", "##\tFiandir"),
+    ("({fiandir})"[..], "({fiandir}) - dead"[..]),
+  )
   scenarios.run(main.main, autostart: false, () => {
     edited = the_noted_cast().replace(from, to)
     expect printed_from(edited, "1 bookmark", "Skipped the note on line 42.")
       == printout_of([taiwili])
+  })
+}
+
+test "a heading with no space after its marks, or four before them, isn't one" with scenarios {
+  edited = the_noted_cast().replace("## Fiandir", each("##Fiandir", "    ## Fiandir"))
+  scenarios.run(main.main, autostart: false, () => {
+    expect printed_from(edited, "1 bookmark", no_notice)
+      == "{printout_of([taiwili])}\nNote: Has the map.\n"
+  })
+}
+
+test "an indented note isn't one" with scenarios {
+  edited = the_noted_cast().replace("Note:", " Note:")
+  scenarios.run(main.main, autostart: false, () => {
+    expect printed_from(edited, "2 bookmarks", no_notice) == the_cast()
   })
 }

@@ -2,7 +2,7 @@
 import server/scenarios { HostProcess, read_file }
 import /src/main
 import /src/samples {
-  fiandir, printout_of, printout_with_notes, taiwili, the_noted_cast, the_players_copy,
+  fiandir, printout_of, printout_with_notes, taiwili, the_cast, the_noted_cast, the_players_copy,
 }
 import ./harness {
   allow_writing, alt_b, cant_keep, files_in_folder, names_in_folder, open_file, open_the_sample,
@@ -74,6 +74,15 @@ test "a players' copy opens to the same text, and never gets a secret or a note"
   })
 }
 
+test "an edited players' copy opens with the view off, and is left alone" with scenarios {
+  edited = "{the_players_copy()}\nBring dice.\n"
+  scenarios.run(main.main, autostart: false, files: [("handout.md", edited)], () => {
+    run = open_file("handout.md")
+    expect not screen(run).contains("Players' view") and screen(run).contains("wrestling.")
+    expect quit(run) == the_cast() and files_in_folder() == Map.of_pairs([("handout.md", edited)])
+  })
+}
+
 const unsaved = "Notes aren't saved. Press v and q to print them, or q to lose them."
 
 // Gives Taiwili a note that can't be saved.
@@ -104,6 +113,20 @@ test "q in the players' view warns of unsaved notes, and only the very next q lo
       run.type_text("v")
       expect quit(run) == "{printout_of([taiwili])}\nNote: Has the map.\n"
     }
+  })
+}
+
+test "the warnings for removing a note and for leaving cancel each other" with scenarios {
+  scenarios.run(main.main, autostart: false, () => {
+    run = keep_an_unsaved_note()
+    press(run, "v", "Players' view")
+    for key in ["b", "q", "b", "q", "b"] {
+      press(run, key, if key == "b" { "This bookmark has a note." } else { unsaved })
+      expect screen(run).contains("★ Taiwili")
+    }
+
+    press(run, "b", cant_keep)
+    expect not screen(run).contains("★") and quit(run) == ""
   })
 }
 

@@ -1,7 +1,11 @@
 // Making, visiting and removing bookmarks.
 import system { FakeDisk }
 import /src/app { App }
-import ./harness { clear, down, left, Press, screen_after, screen_of, to_kolua }
+import /src/samples { hawea }
+import ./harness {
+  backspace, clear, down, end, escape, left, open_the_noted_cast, panel_text, Press, screen_after,
+  screen_of, to_kolua,
+}
 
 with Fs, Disk, FileInfo, FileControl = FakeDisk.new()
 
@@ -37,10 +41,32 @@ test "the list of bookmarks shows the selected one's sketch, and d removes that 
   expect not rest.contains("Momeo Pelanga (")
 }
 
+test "removing the last bookmark selects the one before it, and Backspace leaves the list" {
+  var app = open_the_noted_cast()
+  expect screen_of(edit app, "\rg{hawea}\rb", 24).contains("★ Hawea")
+  list = screen_of(edit app, "m{end}d", 24)
+  expect app.selected_bookmark == 1 and list.contains("★ Fiandir Ciavith")
+  expect panel_text(list).contains("a pardon, signed and blank.")
+  expect list.contains("Note: Has the map.")
+
+  page = screen_of(edit app, backspace, 24)
+  expect page.contains("› Hawea Pokanga\n") and not page.contains("★")
+}
+
 test "bookmarks outlast their empire, and lead back into it" {
   in_another = "{to_kolua}bn{clear}moon\r"
   expect not screen_after(in_another).contains("Woramfen")
   expect screen_after("{in_another}m\r").contains("★ Kolua Maikehu")
+}
+
+test "a bookmark in another empire leaves the filter and the route behind, but not the form" {
+  var app = open_the_noted_cast()
+  _ = screen_of(edit app, escape, 24)
+  expect screen_of(edit app, "n{clear}moon\r", 24).contains("Empire of Dalwold")
+  expect screen_of(edit app, "Hm\r", 24).contains("› Taiwili Pokanga\n")
+  expect screen_of(edit app, backspace, 24)
+    .contains("Empire of Woramfen\n 5,350,891 residents in 1,945,781 households")
+  expect screen_of(edit app, "n", 24).contains("│ moon ")
 }
 
 test "only b and d take a bookmark away, whichever screen is open" {

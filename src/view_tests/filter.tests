@@ -3,7 +3,7 @@ import system { FakeDisk }
 import /src/app { App }
 import /src/charter { Draft }
 import /src/dice { Dice }
-import ./harness { screen_after, screen_of }
+import ./harness { escape, left, open_the_noted_cast, screen_after, screen_of }
 
 with Fs, Disk, FileInfo, FileControl = FakeDisk.new()
 
@@ -53,6 +53,15 @@ test "a filter that nobody meets still lists the places" {
   screen = screen_after("\r\r\r\rHTPA")
   expect screen.contains("0 left-handed elderly bell founders of the Ilune among 325 residents")
   expect screen.contains("Maikehu")
+}
+
+test "the filter lasts through a visit to a bookmark, and its keys do nothing on a person's page" {
+  var app = open_the_noted_cast()
+  _ = screen_of(edit app, escape, 24)
+  page = screen_of(edit app, "HTm\r", 24)
+  expect page.contains("› Taiwili Pokanga\n")
+  for key in ["x", "t", "p"] { expect screen_of(edit app, key, 24) == page }
+  expect screen_of(edit app, left, 24).contains(" 1 left-handed bell founder among 3 residents")
 }
 
 test "r meets someone here whom the filter admits" {

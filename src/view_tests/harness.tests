@@ -1,12 +1,18 @@
 // Runs the view in a Session, with no terminal. The tests in this folder share these helpers.
+import io
 import extra/term_ui as ui
 import /src/app { App }
-import /src/samples { fiandir, taiwili }
+import /src/samples { fiandir, taiwili, the_noted_cast }
 import /src/view
 
 pub const up = "\x1b[A"
 pub const down = "\x1b[B"
 pub const left = "\x1b[D"
+pub const right = "\x1b[C"
+pub const home = "\x1b[H"
+pub const end = "\x1b[F"
+pub const page_down = "\x1b[6~"
+pub const escape = "\x1b"
 pub const backspace = "\x7f"
 pub const clear = "\x15"
 
@@ -33,6 +39,12 @@ pub fn screen_of(edit app: App, keys: Str, rows: Int, columns: Int = 80) -> Text
 pub fn screen_after(keys: Str, rows: Int = 24) -> Text {
   var app = App {}
   screen_of(edit app, keys, rows)
+}
+
+// Starts as `--open` does, in the list of a cast of Taiwili and Fiandir.
+pub fn open_the_noted_cast() -> App {
+  io.save("cast.md", the_noted_cast())
+  App.open("cast.md")
 }
 
 // Returns what's inside the panels, as if it were all on one line.

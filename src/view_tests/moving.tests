@@ -6,7 +6,8 @@ import /src/empire { Empire }
 import /src/page { Page }
 import /src/places { trail_to }
 import ./harness {
-  backspace, down, has_lines, left, Press, Presses, render, screen_after, to_kolua, up,
+  backspace, down, end, escape, has_lines, home, left, page_down, Press, Presses, render, right,
+  screen_after, screen_of, to_kolua, to_taiwili, up,
 }
 
 with Fs, Disk, FileInfo, FileControl = FakeDisk.new()
@@ -22,6 +23,15 @@ test "Enter goes down a level at a time" {
 test "Left goes up to the row that was opened, and stops at the empire" {
   expect screen_after("\r{down}{down}\r{left}{up}\r") == screen_after("\r{down}\r")
   expect screen_after("\r{left}") == screen_after("\r")
+}
+
+test "End, Page Down and Home select a row, Right opens it, and Esc goes up" {
+  var app = App {}
+  expect screen_of(edit app, "\r{end}{right}", 24).contains("› Bravezhovo\n 555,413 residents")
+  expect screen_of(edit app, "{page_down}{right}", 24).contains("› Pidfen\n 8,561 residents")
+  expect screen_of(edit app, escape, 24).contains("› Bravezhovo\n")
+  expect screen_of(edit app, escape, 24).contains("Empire of Woramfen\n 5,350,891 residents")
+  expect screen_of(edit app, "{home}{right}", 24).contains("› Pemamiri\n")
 }
 
 test "a person's page has their sketch, and leads to a brother who names them back" {
@@ -54,6 +64,12 @@ test "g goes to a census number, which has the same page as by any other route" 
   expect screen_after("\rg2\r") == screen_after("\r{down}\r")
   expect screen_after("\rg99\r").contains("The census has no such number")
   expect screen_after("\rg99\r\x1b") == screen_after("\r")
+}
+
+test "on a narrow screen, the top row leaves out the largest places" {
+  var app = App {}
+  expect screen_of(edit app, to_taiwili, 24, columns: 50).lines()[0].trim()
+    == "… › Farmers Close › No. 36 › Taiwili Pokanga"
 }
 
 test "no keys break it at any size, and where they lead is as if it were opened first" (

@@ -22,6 +22,18 @@ test "a place is described, and its people are counted by people and by trade" {
   expect screen_after("\r\r").contains("A land of") and screen_after("\r\r\r").contains("Built ")
 }
 
+test "the side panel needs 72 columns, and without it the table is the whole width" {
+  var app = App {}
+  wide = screen_of(edit app, "\r\r", 24, columns: 72)
+  expect wide.lines()[3].split_text("│").get(3) is some(panel)
+    and panel.trim().starts_with("A land of dunes")
+
+  narrow = screen_of(edit app, "", 24, columns: 71)
+  first_row = narrow.lines()[3]
+  expect not narrow.contains("A land of")
+  expect first_row.count("│") == 2 and first_row.char_count() == 71 and first_row.ends_with("│")
+}
+
 test "the side panel tells apart names that begin alike" {
   var app = App { draft: Draft { peoples: "Children of Sun, Children of Moon" } }
   screen = screen_of(edit app, "\r", 24)
