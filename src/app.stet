@@ -8,6 +8,7 @@ import ./charter { Draft }
 import ./dice { Dice }
 import ./empire { Empire }
 import ./note { Note }
+import ./printout
 import ./sketch { Audience }
 import ./tour { Tour }
 
@@ -49,11 +50,11 @@ pub data App {
 pub fn App.open(path: Path) -> App {
   opened = bookmark_file.read(path)
   Cast { bookmarks, skipped_note } = cast.parse(opened.text)
-  file = BookmarkFile.adopting(opened, bookmarks.printout(:game_master))
+  file = BookmarkFile.adopting(opened, printout.of(bookmarks, :game_master))
   empire = copy bookmarks.items[0].empire
   App {
     screen: :bookmarks,
-    audience: if opened.text == bookmarks.printout(:players) { :players } else { :game_master },
+    audience: if opened.text == printout.of(bookmarks, :players) { :players } else { :game_master },
     draft: Draft.of(empire.charter),
     tour: Tour.new(empire),
     bookmarks,
@@ -252,7 +253,7 @@ fn App.keep_bookmarks(edit self, change: Change) {
 
   // The file keeps the secrets and notes, even in the players' view. A signal doesn't cut the save
   // short, so that the file has the bookmarks that are then printed.
-  name = as_cleanup(() => @file.save(@bookmarks.printout(:game_master))) catch _ {
+  name = as_cleanup(() => @file.save(printout.of(@bookmarks, :game_master))) catch _ {
     (@notice, @has_last_save_failed) = (cant_keep, true)
     return
   }

@@ -1,15 +1,9 @@
-// The people whom the user has picked out, and the text that they print as.
-import unicode/wrapping
+// The people whom the user has picked out, in the order they were picked.
 import ./census { Bed }
-import ./charter { Charter }
-import ./dossier { Dossier, Link }
+import ./dossier { Dossier }
 import ./empire { Empire }
 import ./note { Note }
-import ./place_names { empire_name }
-import ./sketch { Audience, Sketch }
-
-const print_width = 78.0
-pub const players_mark = " (players' copy)"
+import ./sketch { Sketch }
 
 pub data Bookmark { empire: Empire, bed: Bed, sketch: Sketch, note: Note? = none }
 
@@ -92,54 +86,4 @@ pub fn Bookmarks.remove(edit self, position: Size) {
   claim @items == (old @items).without(position)
 
   _ = @items.remove(position)
-}
-
-// Each empire's sketches come after what's needed to open that empire again.
-pub fn Bookmarks.printout(self, audience: Audience) -> Text {
-  claim before Bookmark.blocks(_, reader) { reader == audience }
-
-  var blocks = List<Text>(), last_charter: Charter? = none
-  for item in @items {
-    if last_charter != item.empire.charter { blocks.push(charter_block(item.empire, audience)) }
-    last_charter = item.empire.charter
-    blocks += item.blocks(audience)
-  }
-
-  blocks.map(block => "{block}\n").join("\n")
-}
-
-fn Bookmark.blocks(self, audience: Audience) -> List<Text> {
-  var blocks: List<Text> = ["## {@sketch.title}"]
-  blocks += @sketch.paragraphs(audience).map(paragraph => wrapped(paragraph).join("\n"))
-  blocks.push(@sketch.named.map(link => whereabouts(link)).join("\n"))
-  if audience == :game_master and @note is some(note) { blocks.push("Note: {note.text}") }
-  blocks
-}
-
-// Someone's part of the players' copy is the same whatever their secret and their note.
-pub proof fn players_copy_gives_nothing_away(a: Bookmark, b: Bookmark) {
-  require a.sketch.is_outwardly(b.sketch)
-  claim a.blocks(:players) == b.blocks(:players)
-}
-
-fn charter_block(empire: Empire, audience: Audience) -> Text {
-  charter = empire.charter
-  mark = if audience == :players { players_mark } else { "" }
-  """
-    # {empire_name(empire)}{mark}
-
-    - Seed: {charter.seed}
-    - Peoples: {charter.peoples.join(", ")}
-    - Trades: {charter.trades.join(", ")}
-    """
-}
-
-// Towns can share a name, so a sketch's own words aren't enough to find someone.
-fn whereabouts(link: Link) -> Text {
-  "- {link.person.name()} ({link.number}), {link.title}, in {link.town}, {link.province}"
-}
-
-// Returns the lines that a paragraph prints as.
-pub fn wrapped(paragraph: Str) -> List<Text> {
-  wrapping.at_spaces(paragraph, print_width, word => F64(word.char_count()))
 }

@@ -1,11 +1,12 @@
 // Reads a printout back into bookmarks. The user may have edited it.
 import ./address { Address }
-import ./bookmarks { Bookmarks, players_mark, wrapped }
+import ./bookmarks { Bookmarks }
 import ./charter { Draft }
 import ./empire { Empire }
 import ./note { Note }
 import ./person { Person }
 import ./place_names { empire_name }
+import ./printout { empire_marks, Field, note_label, person_marks, players_suffix, wrapped }
 
 // `skipped_note` is the number of the first "Note:" line that was skipped, or that a later one
 // replaced with other words.
@@ -21,14 +22,6 @@ pub fn Refusal.message(self) -> Text {
 }
 
 data BadLine { reason: Text }
-
-const note_label = "Note:"
-
-table Field | label: Str {
-  seed      | "- Seed:"
-  peoples   | "- Peoples:"
-  trades    | "- Trades:"
-}
 
 // `draft` has the latest empire, as far as the lines in `fields` give it. `person` is the position
 // of the latest person under it, and `sketch_lines` are what their paragraphs print as. `titles`
@@ -97,7 +90,8 @@ fn Reader.read_line(edit self, line_number: Int, line: Str) -> Bool {
     @read_person(name, number)
     @is_under_users_heading = false
   } else if any_heading(line) is some((marks, text)) {
-    @is_under_users_heading = not (marks == "#" and @titles.has(text.trim_suffix(players_mark)))
+    @is_under_users_heading =
+      not (marks == empire_marks and @titles.has(text.trim_suffix(players_suffix)))
   }
 
   typed = line.strip_prefix(note_label) else return false
@@ -138,7 +132,7 @@ fn Reader.read_field(edit self, field: Field, typed: Str) {
 
 // Returns the name and the number in a line such as "## Ann Oak (1.2.3.4.5)".
 fn parse_heading(line: Str) -> (Str, Str)? {
-  title = try unindented(line).strip_prefix("## ")
+  title = try unindented(line).strip_prefix("{person_marks} ")
   (name, some(number)) = (try title.trim().strip_suffix(")")).cut_last('(') else return none
   parts = number.split('.').list()
   is_number = parts.all(part => not part.is_empty() and part.bytes.all(byte => byte.is_digit()))

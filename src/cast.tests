@@ -1,3 +1,4 @@
+import ./printout
 import ./samples { AnyCharter, fiandir, someone, taiwili, the_cast, the_noted_cast }
 
 // Adds someone, unless the form or the box would refuse what's typed.
@@ -8,14 +9,14 @@ fn add(edit bookmarks: Bookmarks, draft: Draft, draw: u32, typed: Str) {
 }
 
 fn expect_to_open_again(bookmarks: Bookmarks) {
-  printout = bookmarks.printout(:game_master)
-  opened = parse(printout)
+  printed = printout.of(bookmarks, :game_master)
+  opened = parse(printed)
   expect opened.bookmarks.items == bookmarks.items
-    and opened.bookmarks.printout(:game_master) == printout
+    and printout.of(opened.bookmarks, :game_master) == printed
 
-  handout = bookmarks.printout(:players)
+  handout = printout.of(bookmarks, :players)
   opened_handout = parse(handout)
-  expect opened_handout.bookmarks.printout(:players) == handout
+  expect printout.of(opened_handout.bookmarks, :players) == handout
   expect opened.skipped_note is none and opened_handout.skipped_note is none
 }
 
@@ -61,16 +62,16 @@ test "a sketch or a note can't pass for another kind of line" {
   add(edit bookmarks, Draft { seed: fake, trades: name }, 2, fake)
   add(edit bookmarks, Draft { seed: "moon", peoples: name }, 3, "")
   add(edit bookmarks, Draft { seed: "moon", peoples: "Elves" }, 4, fake)
-  expect bookmarks.printout(:game_master).count("\n{fake}\nzzz") >= 3
+  expect printout.of(bookmarks, :game_master).count("\n{fake}\nzzz") >= 3
   expect_to_open_again(bookmarks)
 }
 
 test "a note is taken even if its person's sketch has the same line" {
   var bookmarks = Bookmarks.new()
   add(edit bookmarks, Draft { trades: "{"x".repeat(78)} Note: spy {"z".repeat(78)}" }, 1, "")
-  printout = bookmarks.printout(:game_master)
-  expect printout.contains("\nNote: spy\n")
-  expect parse("{printout}Note: spy\n").bookmarks.items[0].note?.text == "spy"
+  printed = printout.of(bookmarks, :game_master)
+  expect printed.contains("\nNote: spy\n")
+  expect parse("{printed}Note: spy\n").bookmarks.items[0].note?.text == "spy"
 }
 
 test "other text is skipped, and sketches are made afresh" {
@@ -86,7 +87,7 @@ test "other text is skipped, and sketches are made afresh" {
     cast.replace("- Seed: nowhere\n", "").replace("founder\n\n", "founder\n- Seed: nowhere\n"),
     cast + cast,
   )
-  expect parse(edited).bookmarks.printout(:game_master) == cast
+  expect printout.of(parse(edited).bookmarks, :game_master) == cast
 }
 
 test "someone listed twice keeps their first place and last note" {
@@ -117,7 +118,7 @@ test "a note under a heading of the user's own is skipped, wherever that is" {
     cast.replace("## Fiandir", "{plans}\n## Fiandir"),
     cast.replace("# Empire of Woramfen", heading).replace("## Tai", "Note: Whose?\n## Tai"),
   )
-  expect parse(edited).bookmarks.printout(:game_master) == cast
+  expect printout.of(parse(edited).bookmarks, :game_master) == cast
 }
 
 test "a note under any other line still goes to the last person" {
@@ -131,7 +132,7 @@ test "a note under any other line still goes to the last person" {
     "   # Empire of Woramfen",
     "# Empire of Woramfen (players' copy)",
   )
-  expect parse("{the_cast()}\n{line}\n\nNote: Has the map.\n").bookmarks.printout(:game_master)
+  expect printout.of(parse("{the_cast()}\n{line}\n\nNote: Has the map.\n").bookmarks, :game_master)
     == the_noted_cast()
 }
 
@@ -188,7 +189,7 @@ test "only some lines may come directly below a seed, a list or a note" {
 test "a note that's skipped may be wrapped, and a cast may follow a note directly" {
   cast = the_noted_cast()
   edited = each("{cast}## Plans\nNote: Buy\nsnacks.\n", "{cast}{cast}", "{cast}Note: Has the map.")
-  expect parse(edited).bookmarks.printout(:game_master) == cast
+  expect printout.of(parse(edited).bookmarks, :game_master) == cast
 }
 
 test "wherever a line is wrapped, the same people and notes open, or the file is refused" (
@@ -202,7 +203,7 @@ test "wherever a line is wrapped, the same people and notes open, or the file is
   add(edit bookmarks, Draft { seed: "far side of the moon" }, 2, "Has the map.")
 
   // Editors don't wrap a heading.
-  var lines = bookmarks.printout(:game_master).lines().map(each_line => "{each_line}")
+  var lines = printout.of(bookmarks, :game_master).lines().map(each_line => "{each_line}")
   wrappable =
     List.filled_by(lines.size, i => i).filter(i => lines[i].has(' ') and lines[i][0] != '#')
   edit wrapped_line = lines[wrappable[line % wrappable.size]]
@@ -211,5 +212,5 @@ test "wherever a line is wrapped, the same people and notes open, or the file is
   wrapped_line = "{words[..kept].join(" ")}\n{" ".repeat(indent % 5)}{words[kept..].join(" ")}"
 
   opened = parse(lines.join("\n")) catch _ { return }
-  expect opened.bookmarks.printout(:game_master) == bookmarks.printout(:game_master)
+  expect printout.of(opened.bookmarks, :game_master) == printout.of(bookmarks, :game_master)
 }

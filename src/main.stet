@@ -13,6 +13,7 @@ import ./bookmarks { Bookmarks }
 import ./cast
 import ./charter { Draft }
 import ./keyboard { WithAltEscape }
+import ./printout
 import ./sketch { Audience }
 import ./view
 
@@ -70,19 +71,17 @@ table exit_code(ending: ui.Ending) -> u8 {
 
 // Returns the exit code, which is `code` unless standard output refuses them.
 fn print_bookmarks(bookmarks: Bookmarks, audience: Audience, code: u8) -> u8 {
-  claim Bookmarks.printout called and io.write_stdout called
-  claim before Bookmarks.printout(_, reader) { reader == audience }
-  claim before io.write_stdout(bytes) {
-    last Bookmarks.printout returned text and bytes == text.bytes
-  }
+  claim printout.of called and io.write_stdout called
+  claim before printout.of(_, reader) { reader == audience }
+  claim before io.write_stdout(bytes) { last printout.of returned text and bytes == text.bytes }
 
   // If standard output refuses them, for any reason, they're shown on standard error.
   claim after io.write_stdout(_) failed _ { io.print_error called }
-  claim before io.print_error(shown) { last Bookmarks.printout returned text and shown == text }
+  claim before io.print_error(shown) { last printout.of returned text and shown == text }
 
-  printout = bookmarks.printout(audience)
-  io.write_stdout(printout) catch e {
-    io.print_error(printout)
+  sketches = printout.of(bookmarks, audience)
+  io.write_stdout(sketches) catch e {
+    io.print_error(sketches)
     return io.report(1, "census: can't print the bookmarks, so they're shown above: {e}")
   }
 

@@ -2,6 +2,7 @@
 import sockets { FakeSignals }
 import system { FakeDisk, FakeEnv, FakeLog, FakeStdin, FakeStdout }
 import unix { FakeStderr, FakeTerminal }
+import ./printout
 import ./samples { full_empire }
 
 with Env = FakeEnv.new(),
@@ -94,8 +95,8 @@ test "every bookmark that's kept is printed whole, from each empire, and no othe
     _ = kept.toggle(full_empire(seed), bed)
   }
 
-  expect Stdout.out.ends_with(kept.printout(:game_master))
-    and kept.printout(:game_master).count("\n## ") == 3
+  expect Stdout.out.ends_with(printout.of(kept, :game_master))
+    and printout.of(kept, :game_master).count("\n## ") == 3
 }
 
 // This takes what's drawn, which really goes to the terminal, and refuses the printout.

@@ -4,6 +4,7 @@ import ./bookmarks { Bookmarks }
 import ./census { Bed, bed_count, find, rank }
 import ./charter { Draft, max_peoples, max_trades }
 import ./empire { Empire }
+import ./printout
 import ./sieve { Count }
 import ./traits { Filter, Hand, Question }
 import /test/lists { numbered }
@@ -20,7 +21,7 @@ pub fn printout_in(empire: Empire, numbers: [Text]) -> Text {
     _ = bookmarks.add(empire, address.person_bed())
   }
 
-  bookmarks.printout(:game_master)
+  printout.of(bookmarks, :game_master)
 }
 
 // The same, in the sample empire.

@@ -7,6 +7,7 @@ import ./bookmarks { Bookmarks }
 import ./bookmarks_view
 import ./dice { Dice }
 import ./portrait_view
+import ./printout
 import ./styles { heading, key_hint, muted }
 import ./tour_view
 
@@ -17,12 +18,10 @@ pub fn show(edit app: App) {
   claim after Bookmarks.remove(_, _) returned _ { BookmarkFile.save called }
   claim after Bookmarks.add(_, _, _) returned _ { BookmarkFile.save called }
   claim after Bookmarks.set_note(_, _, _) returned _ { BookmarkFile.save called }
-  claim before BookmarkFile.save(_, text) {
-    last Bookmarks.printout returned printed and text == printed
-  }
+  claim before BookmarkFile.save(_, text) { last printout.of returned printed and text == printed }
 
   // What's saved is never the players' copy.
-  claim before Bookmarks.printout(_, audience) { audience == :game_master }
+  claim before printout.of(_, audience) { audience == :game_master }
 
   // In the players' view, every sketch is drawn for players, and no note's box opens.
   claim before portrait_view.sketch_panel(audience: reader) { reader == old app.audience }

@@ -3,6 +3,7 @@ import io
 import system { FakeDisk }
 import extra/term_ui as ui
 import /src/app { App }
+import /src/printout
 import ./harness { notes, render, screen_of, to_kolua }
 
 with Fs, Disk, FileInfo, FileControl = FakeDisk.new()
@@ -43,8 +44,9 @@ test "q leaves with every note printed or saved, or just after a warning" (moves
     was_warned = screen.contains("Notes aren't saved.")
     screen = move.make(edit app, edit session)
     if session.has_quit() {
-      is_saved = files_in_folder().any((_, text) => text == app.bookmarks.printout(:game_master))
-      printed = app.bookmarks.printout(app.audience)
+      is_saved =
+        files_in_folder().any((_, text) => text == printout.of(app.bookmarks, :game_master))
+      printed = printout.of(app.bookmarks, app.audience)
       expect was_warned
         or is_saved
         or notes(app).all(note => printed.contains("Note: {note}\n") or note.is_empty())

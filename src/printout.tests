@@ -1,27 +1,25 @@
 import ./address { Address }
-import ./charter { Draft }
+import ./census { Bed }
+import ./dossier { Dossier }
+import ./note { Note }
 import ./person { Person }
 import ./samples { AnyCharter, fiandir, full_empire, printout_in, printout_of, someone }
+import ./sketch { Sketch }
 import /test/lists { numbered }
 
 fn headings(bookmarks: Bookmarks) -> List<Text> {
-  bookmarks.printout(:game_master)
-    .lines()
-    .filter(line => line.starts_with("#"))
-    .map(line => "{line}")
+  of(bookmarks, :game_master).lines().filter(line => line.starts_with("#")).map(line => "{line}")
 }
 
-test "no bookmarks print nothing" { expect Bookmarks.new().printout(each(Audience.all)) == "" }
+test "no bookmarks print nothing" { expect of(Bookmarks.new(), each(Audience.all)) == "" }
 
 test "sketches print in the order they were picked, under their empire" {
   var bookmarks = Bookmarks.new()
   for bed in [1, 2, 0, 2] { _ = bookmarks.toggle(full_empire(), bed) }
   expect headings(bookmarks)
     == ["# Empire of Woramfen", "## Momeo Pelanga (1.1.1.1.2)", "## Kolua Maikehu (1.1.1.1.1)"]
-  expect bookmarks.printout(:game_master).contains("- Seed: nowhere\n- Peoples: Vessari, Orrow,")
-  expect bookmarks.printout(:game_master)
-    .lines()
-    .all(line => line.size <= 78 or line.starts_with("- "))
+  expect of(bookmarks, :game_master).contains("- Seed: nowhere\n- Peoples: Vessari, Orrow,")
+  expect of(bookmarks, :game_master).lines().all(line => line.size <= 78 or line.starts_with("- "))
 }
 
 test "the same bed in another empire is another person" {
@@ -41,7 +39,7 @@ test "every word of every sketch is printed, under its own empire, as the empire
     expected += sketch.named.map(link => whereabouts(link))
   }
 
-  expect bookmarks.printout(:game_master).words().list() == expected.join(" ").words().list()
+  expect of(bookmarks, :game_master).words().list() == expected.join(" ").words().list()
 }
 
 test "a long list of bookmarks is printed to its end" {
@@ -113,7 +111,7 @@ fn address_in(empire: Empire, line: Str) -> Address {
 fn expect_to_find_everyone(empire: Empire, bed: Bed) {
   var bookmarks = Bookmarks.new()
   _ = bookmarks.toggle(empire, bed)
-  blocks = bookmarks.printout(:game_master).split_text("\n\n").map(block => "{block}")
+  blocks = of(bookmarks, :game_master).split_text("\n\n").map(block => "{block}")
   expect blocks.size == 7
   expect address_in(empire, blocks[2]).person_bed() == bed
 
@@ -149,15 +147,15 @@ test "everyone whom a printed sketch names in a town can be found from it" (
 test "a note follows its own sketch, unwrapped, and the rest prints as it does without" {
   var bookmarks = Bookmarks.new()
   for bed in [0, 1] { _ = bookmarks.add(full_empire(), bed) }
-  (plain, text) = (bookmarks.printout(:game_master), "word ".repeat(39) + "ends.")
+  (plain, text) = (of(bookmarks, :game_master), "word ".repeat(39) + "ends.")
 
   bookmarks.set_note(0, Note.parse(text))
   bookmarks.set_note(1, Note.parse("Has the map."))
-  expect bookmarks.printout(:game_master)
+  expect of(bookmarks, :game_master)
     == plain.replace("\n## Momeo", "\nNote: {text}\n\n## Momeo") + "\nNote: Has the map.\n"
 
   for position in [0, 1] { bookmarks.set_note(position, none) }
-  expect bookmarks.printout(:game_master) == plain
+  expect of(bookmarks, :game_master) == plain
 }
 
 // Makes the players' copy as its user would by hand. It goes by each block's place under its
@@ -195,6 +193,6 @@ test "the players' copy is the printout with its secrets and notes cut out" (
     bookmarks.set_note(position, Note.parse(note) catch _ { none })
   }
 
-  expect bookmarks.printout(:players) == cut_by_hand(bookmarks.printout(:game_master))
-  expect bookmarks.printout(:players).replace("\n", " ").contains("of the Secretly, aged")
+  expect of(bookmarks, :players) == cut_by_hand(of(bookmarks, :game_master))
+  expect of(bookmarks, :players).replace("\n", " ").contains("of the Secretly, aged")
 }
