@@ -35,7 +35,6 @@ pub data App {
   tour: Tour? = none,
   bookmarks: Bookmarks = Bookmarks.new(),
   file: BookmarkFile = BookmarkFile.new(),
-  has_last_save_failed: Bool = false,
   selected_bookmark: Size = 0,
   typed_number: Text? = none,
   note_box: NoteBox? = none,
@@ -86,12 +85,15 @@ pub fn App.ask_to_leave(edit self) -> Bool {
   claim result or (@notice == notes_are_unsaved and @warning == :leaving)
   claim result
     == (@audience == :game_master
-      or not @has_last_save_failed
+      or not @file.has_last_save_failed
       or @last_warning == :leaving
       or every item in @bookmarks.items { item.note is none })
 
   has_notes = @bookmarks.items.any(item => item.note is not none)
-  if @audience == :players and @has_last_save_failed and has_notes and @last_warning != :leaving {
+  if @audience == :players
+      and @file.has_last_save_failed
+      and has_notes
+      and @last_warning != :leaving {
     (@notice, @warning) = (notes_are_unsaved, :leaving)
     return false
   }
@@ -249,16 +251,16 @@ table Change       | lead: Str {
 // Saves the bookmarks, and says which file has them, or else that they can't be saved.
 fn App.keep_bookmarks(edit self, change: Change) {
   claim every BookmarkFile.save(_, _) returned name { @notice.ends_with("{name}.") }
-  claim @has_last_save_failed == (BookmarkFile.save failed _)
+  claim @file.has_last_save_failed == (BookmarkFile.save failed _)
 
   // The file keeps the secrets and notes, even in the players' view. A signal doesn't cut the save
   // short, so that the file has the bookmarks that are then printed.
   name = as_cleanup(() => @file.save(printout.of(@bookmarks, :game_master))) catch _ {
-    (@notice, @has_last_save_failed) = (cant_keep, true)
+    @notice = cant_keep
     return
   }
 
-  (@notice, @has_last_save_failed) = ("{change.lead} {name}.", false)
+  @notice = "{change.lead} {name}."
 }
 
 pub fn App.open_selected_bookmark(edit self) {

@@ -1,14 +1,39 @@
 // The file that keeps this run's bookmarks, however the run ends.
+//
+// A save writes the whole printout to a hidden draft, and then renames that, so the file is never
+// half written. It goes like this:
+//
+// 1. Lock the run's file, if it has one. If that isn't as the run left it, forget it.
+// 2. If it's the file that the user opened, replace that (`save_opened`).
+// 3. Otherwise, or if that file can't be replaced, use a numbered file in the current folder
+//    (`save_numbered`). That's the run's own if it has one, or else the first free name of
+//    bookmarks.md, bookmarks-2.md and so on.
 import file_changes { Snapshot }
 import io
 
 // A file that this run made in the current folder, or the one that the user opened.
 type Home = numbered(Int) | opened(Path)
 
+fn Home.path(self) -> Path {
+  match self {
+    :numbered(number) => path(number)
+    :opened(file) => file
+  }
+}
+
 // `stat` tells this file from any other that's given its name. An edit shows in that or in `text`.
 data Saved { home: Home, stat: io.Stat, text: Frozen<Text> }
 
-pub type BookmarkFile { last_saved: Saved? = none }
+// The name still leads to the file that this run left there. A link is followed only if the user
+// opened it.
+fn Saved.is_in_place(self) -> Bool {
+  match @home {
+    :numbered(number) => io.stat_no_follow(path(number)) == @stat
+    :opened(file) => io.stat(file) == @stat
+  }
+}
+
+pub type BookmarkFile { last_saved: Saved? = none, pub readonly has_last_save_failed: Bool = false }
 
 pub fn BookmarkFile.new() -> BookmarkFile { BookmarkFile {} }
 
@@ -40,18 +65,40 @@ pub fn BookmarkFile.adopting(opened: Opened, printout: Str) -> BookmarkFile {
   }
 }
 
-// Makes `text` the whole of the file, and returns the file's name. If the file isn't as this run
-// left it, or there's none yet, a new one takes the first free name.
+// Makes `text` the whole of the run's file, and returns that file's name.
 pub fn BookmarkFile.save(edit self, text: Str) -> Text {
+  claim @has_last_save_failed == fails
+
+  // It replaces an opened file only on condition that it has exactly what this run last saw there.
+  claim before Snapshot.replace_if_unchanged(expected, to, _, _) {
+    old @last_saved is some(own)
+      and to == own.home.path()
+      and expected.bytes is some(bytes)
+      and bytes == own.text.value.bytes
+  }
+
   claim never uses files except [
     BookmarkFile.lock_or_disown,
     BookmarkFile.save_numbered,
     BookmarkFile.save_opened,
   ]
 
+  @has_last_save_failed = true  // This stands if any step fails.
   _lock = @lock_or_disown()
-  @save_opened(text) else @save_numbered(text)
+  saved_in = if copy @last_saved is some(saved) and saved.home is :opened(file) {
+    match @save_opened(file, saved.text.value, text) {
+      :replaced => file.display()
+      :not_replaceable => @save_numbered(text)
+    }
+  } else {
+    @save_numbered(text)
+  }
+
+  @has_last_save_failed = false
+  saved_in
 }
+
+// Step 1: locking the file.
 
 // How long to wait for another run's save, before leaving the file to that run.
 const lock_wait = 1s
@@ -89,38 +136,35 @@ fn lock(file: io.File) -> Bool {
   true
 }
 
-// Returns none unless the run's file is one that it opened, and can still be replaced.
-//
-// The limits in package.stet allow no draft beside that file but the library's own.
-fn BookmarkFile.save_opened(edit self, text: Str) -> Text? {
-  // It replaces the file only on condition that it has exactly what this run last saw there.
-  claim before Snapshot.replace_if_unchanged(expected, to, _, _) {
-    old @last_saved is some(own)
-      and to == own.home.path()
-      and expected.bytes is some(bytes)
-      and bytes == own.text.value.bytes
-  }
+// Step 2: replacing the file that the user opened.
 
+type Replacement = replaced | not_replaceable
+
+// The draft has to be beside the file, which may be in any folder. package.stet lets this program
+// make no file there, apart from the hidden one that `replace_if_unchanged` names after the file.
+// So this can't write a draft of its own, as `save_numbered` does.
+fn BookmarkFile.save_opened(edit self, file: Path, last_seen: Str, text: Str) -> Replacement {
   claim never uses files except [Snapshot.replace_if_unchanged, io.stat]
 
-  saved = try copy @last_saved
-  :opened(file) = saved.home else return none
-  Snapshot { bytes: copy saved.text.value.bytes }.replace_if_unchanged(file, text) catch e {
+  Snapshot { bytes: copy last_seen.bytes }.replace_if_unchanged(file, text) catch e {
     // Trying again wouldn't help, as when the file's folder can't be written or it's a mount point.
-    if e.reason is :changed | :denied | :read_only | :invalid | :busy { return none }
+    if e.reason is :changed | :denied | :read_only | :invalid | :busy { return :not_replaceable }
     fail e
   }
 
-  @last_saved = io.stat(file).map(stat => Saved { home: saved.home, stat, text: Frozen.of(text) })
-  file.display()
+  @last_saved =
+    io.stat(file).map(stat => Saved { home: :opened(file), stat, text: Frozen.of(text) })
+  :replaced
 }
+
+// Step 3: saving in a numbered file.
 
 // `io.save` won't do. It would replace whatever took the name while it was writing, and it removes
 // the drafts of other runs that were killed.
 fn BookmarkFile.save_numbered(edit self, text: Str) -> Text {
   // It replaces only a file that it has just found to be its own, and removes only its own draft.
   claim before io.rename(_, to, _) {
-    last BookmarkFile.own_number returned some(own) and to == path(own)
+    last BookmarkFile.number_to_replace returned some(own) and to == path(own)
   }
 
   claim before io.remove(removed, _) { io.create_new(removed, _) returned _ }
@@ -133,9 +177,13 @@ fn BookmarkFile.save_numbered(edit self, text: Str) -> Text {
     io.remove,
     io.rename,
     io.rename_new,
+    io.stat,
     io.stat_no_follow,
     io.sync_parent,
   ]
+
+  // A link that has taken a file's name never passes for that file.
+  claim io.stat never called
 
   // It tries to remove any draft that it doesn't put in place.
   claim after io.create_new(_, _) returned _ {
@@ -143,7 +191,7 @@ fn BookmarkFile.save_numbered(edit self, text: Str) -> Text {
   }
 
   draft: Path = "./.bookmarks-{Random.below(1 << 48)}.tmp"
-  file = io.create_new(draft, replacing: @own_number().map(own => path(own)))
+  file = io.create_new(draft, replacing: @number_to_replace().map(own => path(own)))
   (number, saved_stat) = {
     file.add(text)
     file.sync()
@@ -163,7 +211,7 @@ fn BookmarkFile.save_numbered(edit self, text: Str) -> Text {
 // Returns the number in the draft's new name. Nothing slow may come between the look at the old
 // file and the rename, so the caller does the syncs.
 fn BookmarkFile.put_in_place(self, draft: Path) -> Int {
-  if @own_number() is some(own) {
+  if @number_to_replace() is some(own) {
     io.rename(draft, path(own), durable: false)
     return own
   }
@@ -179,26 +227,11 @@ fn BookmarkFile.put_in_place(self, draft: Path) -> Int {
   }
 }
 
-// Returns the number in the file's name, if it's still there as this run left it.
-fn BookmarkFile.own_number(self) -> Int? {
+// Returns the number in the name of the run's file, if it's a numbered one that's still in place.
+fn BookmarkFile.number_to_replace(self) -> Int? {
   saved = try @last_saved
   :numbered(number) = saved.home else return none
-  if io.stat_no_follow(path(number)) == saved.stat { number } else { none }
-}
-
-// A link is followed only if the user opened it.
-fn Saved.is_in_place(self) -> Bool {
-  match @home {
-    :numbered(number) => io.stat_no_follow(path(number)) == @stat
-    :opened(file) => io.stat(file) == @stat
-  }
-}
-
-fn Home.path(self) -> Path {
-  match self {
-    :numbered(number) => path(number)
-    :opened(file) => file
-  }
+  if saved.is_in_place() { number } else { none }
 }
 
 fn name(number: Int) -> Text {
