@@ -1,33 +1,27 @@
 // The state of the interface, and what the user can do to it. This knows nothing about the screen.
 import ./address { Address }
 import ./bookmark_file { BookmarkFile }
-import ./bookmarks { Bookmarks }
+import ./bookmarks { Bookmark, Bookmarks }
 import ./cast { Cast }
 import ./census { Bed }
 import ./charter { Draft }
 import ./dice { Dice }
 import ./empire { Empire }
 import ./note { Note }
+import ./notice { has_a_note, notes_are_unsaved, Notice }
 import ./printout
 import ./sketch { Audience }
 import ./tour { Tour }
 
 const cant_keep = "Can't keep the bookmarks in a file. They'll be printed when you quit."
-const has_a_note = "This bookmark has a note. Press that key again to remove both."
 const notes_are_hidden = "Notes are hidden. Press v to show them."
-const notes_are_unsaved = "Notes aren't saved. Press v and q to print them, or q to lose them."
 
 pub type Screen = form | tour | bookmarks
-
-// What a key was refused for, since it would lose a note.
-pub type Warning = removing(position: Size) | leaving
 
 // Whose note is being edited, and what has been typed so far.
 pub data NoteBox { empire: Empire, bed: Bed, typed: Text }
 
-// `notice` is a message that's shown until the next key. `typed_number` is none unless the user is
-// being asked for a census number. `warning` is this key's, and `last_warning` that of the key
-// before.
+// `typed_number` is none unless the user is being asked for a census number.
 pub data App {
   screen: Screen = :form,
   audience: Audience = :game_master,
@@ -38,9 +32,7 @@ pub data App {
   selected_bookmark: Size = 0,
   typed_number: Text? = none,
   note_box: NoteBox? = none,
-  notice: Text = "",
-  warning: Warning? = none,
-  last_warning: Warning? = none,
+  notice: Notice = Notice.new(),
 }
 
 // Starts in the list of the bookmarks that a printout has, with the first one's empire behind it. A
@@ -58,22 +50,8 @@ pub fn App.open(path: Path) -> App {
     tour: Tour.new(empire),
     bookmarks,
     file,
-    notice: if skipped_note is some(line) { "Skipped the note on line {line}." } else { "" },
+    notice: Notice.new(skipped_note.map(line => "Skipped the note on line {line}.") else ""),
   }
-}
-
-// Call this before each key is handled.
-pub fn App.begin_key(edit self) {
-  claim @last_warning == old @warning and @warning is none
-
-  @notice.clear()
-  @last_warning = @warning.take()
-}
-
-// Removing this bookmark would lose a note, and the last key didn't warn of that. It goes by the
-// position, since a click can select another bookmark between two keys.
-fn App.needs_warning(self, position: Size) -> Bool {
-  @bookmarks.items.get(position)?.note is not none and @last_warning != :removing(position)
 }
 
 pub fn App.toggle_players_view(edit self) {
@@ -82,23 +60,17 @@ pub fn App.toggle_players_view(edit self) {
 
 // Returns true if the program may end. Otherwise it warns that the players' copy would lose notes.
 pub fn App.ask_to_leave(edit self) -> Bool {
-  claim result or (@notice == notes_are_unsaved and @warning == :leaving)
+  claim result or (@notice.text == notes_are_unsaved and @notice.warning == :leaving)
   claim result
     == (@audience == :game_master
       or not @file.has_last_save_failed
-      or @last_warning == :leaving
+      or @notice.last_warning == :leaving
       or every item in @bookmarks.items { item.note is none })
 
-  has_notes = @bookmarks.items.any(item => item.note is not none)
-  if @audience == :players
-      and @file.has_last_save_failed
-      and has_notes
-      and @last_warning != :leaving {
-    (@notice, @warning) = (notes_are_unsaved, :leaving)
-    return false
-  }
-
-  true
+  would_lose_notes = @audience == :players
+    and @file.has_last_save_failed
+    and @bookmarks.items.any(item => item.note is not none)
+  not would_lose_notes or @notice.confirm(:leaving)
 }
 
 // Opens the empire that the form describes, or says what's wrong with the form.
@@ -106,7 +78,7 @@ pub fn App.take_census(edit self) {
   claim @bookmarks.items == old @bookmarks.items
 
   charter = @draft.parse() catch problem {
-    @notice = problem.message()
+    @notice.say(problem.message())
     return
   }
 
@@ -117,7 +89,7 @@ pub fn App.visit_typed_number(edit self) {
   number = @typed_number else return
   edit tour = @tour else return
   address = Address.from_number(tour.empire, number) else {
-    @notice = "The census has no such number."
+    @notice.say("The census has no such number.")
     return
   }
 
@@ -127,13 +99,18 @@ pub fn App.visit_typed_number(edit self) {
 
 pub fn App.visit_any_match(edit self, dice: Dice) {
   edit tour = @tour else return
-  if not tour.visit_any_match(dice) { @notice = "Nobody here matches the filter." }
+  if not tour.visit_any_match(dice) { @notice.say("Nobody here matches the filter.") }
+}
+
+// Removing this bookmark would lose a note, and the last key didn't warn of that.
+spec fn App.needs_warning(self, position: Size) -> Bool {
+  @bookmarks.items.get(position)?.note is not none and @notice.last_warning != :removing(position)
 }
 
 // No note has been lost, unless the user had just been warned of it.
 spec fn App.keeps_notes_of(self, before: App) -> Bool {
   every i, item in before.bookmarks.items {
-    item.note is none or before.last_warning == :removing(i) or @bookmarks.items.has(item)
+    item.note is none or before.notice.last_warning == :removing(i) or @bookmarks.items.has(item)
   }
 }
 
@@ -142,8 +119,8 @@ pub fn App.toggle_bookmark(edit self) {
   claim if @tour is some(tour) and tour.person_in_view() is some(bed) {
     if (old @bookmarks).find(tour.empire, bed) is some(at) and (old self).needs_warning(at) {
       @bookmarks.items == old @bookmarks.items
-        and @notice == has_a_note
-        and @warning == :removing(at)
+        and @notice.text == has_a_note
+        and @notice.warning == :removing(at)
     } else {
       @bookmarks.has(tour.empire, bed) != (old @bookmarks).has(tour.empire, bed)
         and every item in old @bookmarks.items {
@@ -154,35 +131,68 @@ pub fn App.toggle_bookmark(edit self) {
     @bookmarks.items == old @bookmarks.items
   }
 
+  // The other bookmarks stay in the order they were made, and a new one has its person's sketch.
+  claim if @tour is some(tour) and tour.person_in_view() is some(bed) {
+    match (old @bookmarks).find(tour.empire, bed) {
+      some(at) =>
+        (old self).needs_warning(at) or @bookmarks.items == (old @bookmarks.items).without(at)
+      none => @bookmarks.items == old @bookmarks.items + [Bookmark.of(tour.empire, bed)]
+    }
+  }
+
   claim @keeps_notes_of(old self)
 
   // The screen says that a bookmark is kept only if the save succeeded.
-  claim if BookmarkFile.save failed _ { @notice == cant_keep }
+  claim if BookmarkFile.save failed _ { @notice.text == cant_keep }
 
   tour = @tour else return
   bed = tour.person_in_view() else {
-    @notice = "Only a person can be bookmarked. Open a household to find one."
+    @notice.say("Only a person can be bookmarked. Open a household to find one.")
     return
   }
 
-  if @bookmarks.find(tour.empire, bed) is some(position) and @needs_warning(position) {
-    (@notice, @warning) = (has_a_note, :removing(position))
-    return
+  if @bookmarks.find(tour.empire, bed) is some(position) {
+    @remove_bookmark(position)
+  } else {
+    _ = @bookmarks.add(tour.empire, bed)
+    @keep_bookmarks(:bookmarked)
   }
+}
 
-  is_added = @bookmarks.toggle(tour.empire, bed)
-  @keep_bookmarks(if is_added { :bookmarked } else { :bookmark_removed })
+pub fn App.remove_selected_bookmark(edit self) {
+  spec at = old @selected_bookmark
+  claim @bookmarks.items
+    == if at < (old @bookmarks.items).size and not (old self).needs_warning(at) {
+      (old @bookmarks.items).without(at)
+    } else {
+      old @bookmarks.items
+    }
+
+  claim @keeps_notes_of(old self)
+  claim if BookmarkFile.save failed _ { @notice.text == cant_keep }
+
+  if @selected_bookmark < @bookmarks.items.size { @remove_bookmark(@selected_bookmark) }
+}
+
+// If the bookmark has a note, the first try only warns.
+fn App.remove_bookmark(edit self, position: Size) {
+  require position < @bookmarks.items.size
+
+  has_note = @bookmarks.items[position].note is not none
+  if has_note and not @notice.confirm(:removing(position)) { return }
+  @bookmarks.remove(position)
+  @keep_bookmarks(:bookmark_removed)
 }
 
 pub fn App.edit_note_in_view(edit self) {
   if @audience == :players {
-    @notice = notes_are_hidden
+    @notice.say(notes_are_hidden)
     return
   }
 
   tour = @tour else return
   if tour.here().level != :person {
-    @notice = "Only a person can have a note."
+    @notice.say("Only a person can have a note.")
     return
   }
 
@@ -191,7 +201,7 @@ pub fn App.edit_note_in_view(edit self) {
 
 pub fn App.edit_selected_note(edit self) {
   if @audience == :players {
-    @notice = notes_are_hidden
+    @notice.say(notes_are_hidden)
     return
   }
 
@@ -225,11 +235,11 @@ pub fn App.keep_note(edit self) {
     @note_box is none and @bookmarks.note_of(box.empire, box.bed) == note
   }
 
-  claim if BookmarkFile.save failed _ { @notice == cant_keep }
+  claim if BookmarkFile.save failed _ { @notice.text == cant_keep }
 
   NoteBox { empire, bed, typed } = copy @note_box else return
   note = Note.parse(typed) catch problem {
-    @notice = problem.message
+    @notice.say(problem.message)
     return
   }
 
@@ -250,17 +260,17 @@ table Change       | lead: Str {
 
 // Saves the bookmarks, and says which file has them, or else that they can't be saved.
 fn App.keep_bookmarks(edit self, change: Change) {
-  claim every BookmarkFile.save(_, _) returned name { @notice.ends_with("{name}.") }
+  claim every BookmarkFile.save(_, _) returned name { @notice.text.ends_with("{name}.") }
   claim @file.has_last_save_failed == (BookmarkFile.save failed _)
 
   // The file keeps the secrets and notes, even in the players' view. A signal doesn't cut the save
   // short, so that the file has the bookmarks that are then printed.
   name = as_cleanup(() => @file.save(printout.of(@bookmarks, :game_master))) catch _ {
-    @notice = cant_keep
+    @notice.say(cant_keep)
     return
   }
 
-  @notice = "{change.lead} {name}."
+  @notice.say("{change.lead} {name}.")
 }
 
 pub fn App.open_selected_bookmark(edit self) {
@@ -273,26 +283,4 @@ pub fn App.open_selected_bookmark(edit self) {
   if @tour?.empire != bookmark.empire { @tour = Tour.new(bookmark.empire) }
   if edit @tour is some(tour) { tour.visit_person(bookmark.bed) }
   @screen = :tour
-}
-
-pub fn App.remove_selected_bookmark(edit self) {
-  spec at = old @selected_bookmark
-  claim @bookmarks.items
-    == if at < (old @bookmarks.items).size and not (old self).needs_warning(at) {
-      (old @bookmarks.items).without(at)
-    } else {
-      old @bookmarks.items
-    }
-
-  claim @keeps_notes_of(old self)
-  claim if BookmarkFile.save failed _ { @notice == cant_keep }
-
-  if @selected_bookmark >= @bookmarks.items.size { return }
-  if @needs_warning(@selected_bookmark) {
-    (@notice, @warning) = (has_a_note, :removing(@selected_bookmark))
-    return
-  }
-
-  @bookmarks.remove(@selected_bookmark)
-  @keep_bookmarks(:bookmark_removed)
 }

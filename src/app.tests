@@ -78,6 +78,6 @@ test "each note opens with the person it's under, or the first that doesn't is n
     })
   )
 
-  expect app.notice
+  expect app.notice.text
     == if lost is some(note) { "Skipped the note on line {note.number}." } else { "" }
 }

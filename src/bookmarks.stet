@@ -11,6 +11,10 @@ pub type Bookmarks { pub readonly items: List<Bookmark> = [] }
   // Nobody is bookmarked twice.
   claim every j, later in @items, i in 0..j { not @items[i].is_of(later.empire, later.bed) }
 
+pub fn Bookmark.of(empire: Empire, bed: Bed) -> Bookmark {
+  Bookmark { empire, bed, sketch: Sketch.of(empire, Dossier.of(empire, bed)) }
+}
+
 pub fn Bookmark.is_of(self, empire: Empire, bed: Bed) -> Bool { @bed == bed and @empire == empire }
 
 pub spec fn Bookmarks.has(self, empire: Empire, bed: Bed) -> Bool {
@@ -21,31 +25,6 @@ pub fn Bookmarks.new() -> Bookmarks { Bookmarks {} }
 
 pub fn Bookmarks.find(self, empire: Empire, bed: Bed) -> Size? {
   @items.find_where(item => item.is_of(empire, bed))
-}
-
-// Bookmarks a person, or removes the bookmark that they have. Returns true if one was added.
-pub fn Bookmarks.toggle(edit self, empire: Empire, bed: Bed) -> Bool {
-  claim result == not (old self).has(empire, bed) and result == @has(empire, bed)
-  claim if result {
-    @items[@items.size - 1].sketch == Sketch.of(empire, Dossier.of(empire, bed))
-  }
-
-  // The other bookmarks stay, in the order they were made.
-  claim if result {
-    @items[..@items.size - 1] == old @items
-  } else {
-    any i, item in old @items {
-      item.is_of(empire, bed) and @items == (old @items).without(i)
-    }
-  }
-
-  if @find(empire, bed) is some(position) {
-    @remove(position)
-    return false
-  }
-
-  _ = @add(empire, bed)
-  true
 }
 
 // Bookmarks a person, unless they have a bookmark already. Returns its position.
@@ -61,7 +40,7 @@ pub fn Bookmarks.add(edit self, empire: Empire, bed: Bed) -> Size {
   }
 
   if @find(empire, bed) is some(position) { return position }
-  @items.push(Bookmark { empire, bed, sketch: Sketch.of(empire, Dossier.of(empire, bed)) })
+  @items.push(Bookmark.of(empire, bed))
   @items.size - 1
 }
 

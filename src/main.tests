@@ -92,7 +92,7 @@ test "every bookmark that's kept is printed whole, from each empire, and no othe
 
   var kept = Bookmarks.new()
   for (seed, bed) in [("nowhere", 0), ("nowhere", 7), ("moon", 0)] {
-    _ = kept.toggle(full_empire(seed), bed)
+    _ = kept.add(full_empire(seed), bed)
   }
 
   expect Stdout.out.ends_with(printout.of(kept, :game_master))

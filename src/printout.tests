@@ -15,7 +15,8 @@ test "no bookmarks print nothing" { expect of(Bookmarks.new(), each(Audience.all
 
 test "sketches print in the order they were picked, under their empire" {
   var bookmarks = Bookmarks.new()
-  for bed in [1, 2, 0, 2] { _ = bookmarks.toggle(full_empire(), bed) }
+  for bed in [1, 2, 0] { _ = bookmarks.add(full_empire(), bed) }
+  bookmarks.remove(1)
   expect headings(bookmarks)
     == ["# Empire of Woramfen", "## Momeo Pelanga (1.1.1.1.2)", "## Kolua Maikehu (1.1.1.1.1)"]
   expect of(bookmarks, :game_master).contains("- Seed: nowhere\n- Peoples: Vessari, Orrow,")
@@ -24,7 +25,7 @@ test "sketches print in the order they were picked, under their empire" {
 
 test "the same bed in another empire is another person" {
   var bookmarks = Bookmarks.new()
-  expect bookmarks.toggle(full_empire(), 0) and bookmarks.toggle(full_empire("moon"), 0)
+  expect bookmarks.add(full_empire(), 0) == 0 and bookmarks.add(full_empire("moon"), 0) == 1
   expect headings(bookmarks).map(line => line.starts_with("# ")) == [true, false, true, false]
 }
 
@@ -32,7 +33,7 @@ test "every word of every sketch is printed, under its own empire, as the empire
   var bookmarks = Bookmarks.new(), expected = List<Text>()
   for (seed, bed) in [("nowhere", 2), ("moon", 0), ("nowhere", 1)] {
     empire = full_empire(seed)
-    _ = bookmarks.toggle(empire, bed)
+    _ = bookmarks.add(empire, bed)
     sketch = Sketch.of(empire, Dossier.of(empire, bed))
     expected += [charter_block(empire, :game_master), "##", sketch.title]
       + sketch.paragraphs(:game_master)
@@ -44,7 +45,7 @@ test "every word of every sketch is printed, under its own empire, as the empire
 
 test "a long list of bookmarks is printed to its end" {
   var bookmarks = Bookmarks.new()
-  for household in 0..50 { _ = bookmarks.toggle(full_empire(), household * 6) }
+  for household in 0..50 { _ = bookmarks.add(full_empire(), household * 6) }
   expect bookmarks.items.size == 50
   expect headings(bookmarks)[1..] == bookmarks.items.map(item => "## {item.sketch.title}")
 }
@@ -110,7 +111,7 @@ fn address_in(empire: Empire, line: Str) -> Address {
 // where it says they live, and the lines have to go through the third paragraph's names in order.
 fn expect_to_find_everyone(empire: Empire, bed: Bed) {
   var bookmarks = Bookmarks.new()
-  _ = bookmarks.toggle(empire, bed)
+  _ = bookmarks.add(empire, bed)
   blocks = of(bookmarks, :game_master).split_text("\n\n").map(block => "{block}")
   expect blocks.size == 7
   expect address_in(empire, blocks[2]).person_bed() == bed

@@ -14,7 +14,6 @@ import ./tour_view
 // This runs several times for each key, so it changes the state only inside handlers.
 pub fn show(edit app: App) {
   // Whichever key changes the bookmarks, their printout is saved before the screen is drawn.
-  claim after Bookmarks.toggle(_, _, _) returned _ { BookmarkFile.save called }
   claim after Bookmarks.remove(_, _) returned _ { BookmarkFile.save called }
   claim after Bookmarks.add(_, _, _) returned _ { BookmarkFile.save called }
   claim after Bookmarks.set_note(_, _, _) returned _ { BookmarkFile.save called }
@@ -31,7 +30,7 @@ pub fn show(edit app: App) {
   claim before ui.quit() { old app.tour is none or last App.ask_to_leave returned true }
 
   ui.intercept_keys(_ => {
-    app.begin_key()
+    app.notice.begin_key()
     false
   })
 
@@ -40,7 +39,7 @@ pub fn show(edit app: App) {
     :tour => tour_screen(edit app)
     :bookmarks => {
       bookmarks_view.show(edit app)
-      notice_or_keys(app.notice, [
+      notice_or_keys(app.notice.text, [
         ("Enter", "visit"),
         ("e", "note"),
         ("d", "remove"),
@@ -72,7 +71,7 @@ fn tour_screen(edit app: App) {
     ("q", "quit"),
   ]
   is_person = tour.here().level == :person
-  notice_or_keys(app.notice, keys.filter(((key, _)) => is_person or key != "e"))
+  notice_or_keys(app.notice.text, keys.filter(((key, _)) => is_person or key != "e"))
 
   if ui.is_pressed(:char('b')) { app.toggle_bookmark() }
   if ui.is_pressed(:char('e')) { app.edit_note_in_view() }
@@ -138,7 +137,7 @@ fn charter_form(edit app: App) {
       if is_submitted { app.take_census() }
     })
 
-    ui.text(app.notice, style: ui.theme().error)
+    ui.text(app.notice.text, style: ui.theme().error)
   })
 
   key_line([
