@@ -3,23 +3,18 @@ import ./address { Address }
 import ./bookmark_file { BookmarkFile }
 import ./bookmarks { Bookmark, Bookmarks }
 import ./cast { Cast }
-import ./census { Bed }
 import ./charter { Draft }
 import ./dice { Dice }
 import ./empire { Empire }
 import ./note { Note }
+import ./note_box { NoteBox }
 import ./notice { has_a_note, notes_are_unsaved, Notice }
 import ./printout
+import ./saving { cant_keep, Change }
 import ./sketch { Audience }
 import ./tour { Tour }
 
-const cant_keep = "Can't keep the bookmarks in a file. They'll be printed when you quit."
-const notes_are_hidden = "Notes are hidden. Press v to show them."
-
 pub type Screen = form | tour | bookmarks
-
-// Whose note is being edited, and what has been typed so far.
-pub data NoteBox { empire: Empire, bed: Bed, typed: Text }
 
 // `typed_number` is none unless the user is being asked for a census number.
 pub data App {
@@ -102,6 +97,18 @@ pub fn App.visit_any_match(edit self, dice: Dice) {
   if not tour.visit_any_match(dice) { @notice.say("Nobody here matches the filter.") }
 }
 
+pub fn App.open_selected_bookmark(edit self) {
+  claim @bookmarks.items == old @bookmarks.items
+  claim if @bookmarks.items.get(old @selected_bookmark) is some(bookmark) {
+    @tour is some(tour) and tour.empire == bookmark.empire and tour.is_at_person(bookmark.bed)
+  }
+
+  bookmark = @bookmarks.items.get(@selected_bookmark) else return
+  if @tour?.empire != bookmark.empire { @tour = Tour.new(bookmark.empire) }
+  if edit @tour is some(tour) { tour.visit_person(bookmark.bed) }
+  @screen = :tour
+}
+
 // Removing this bookmark would lose a note, and the last key didn't warn of that.
 spec fn App.needs_warning(self, position: Size) -> Bool {
   @bookmarks.items.get(position)?.note is not none and @notice.last_warning != :removing(position)
@@ -115,8 +122,8 @@ spec fn App.keeps_notes_of(self, before: App) -> Bool {
 }
 
 pub fn App.toggle_bookmark(edit self) {
-  // Only the person in view gains or loses a bookmark.
-  claim if @tour is some(tour) and tour.person_in_view() is some(bed) {
+  // Only the current person gains or loses a bookmark.
+  claim if @tour is some(tour) and tour.current_person() is some(bed) {
     if (old @bookmarks).find(tour.empire, bed) is some(at) and (old self).needs_warning(at) {
       @bookmarks.items == old @bookmarks.items
         and @notice.text == has_a_note
@@ -132,7 +139,7 @@ pub fn App.toggle_bookmark(edit self) {
   }
 
   // The other bookmarks stay in the order they were made, and a new one has its person's sketch.
-  claim if @tour is some(tour) and tour.person_in_view() is some(bed) {
+  claim if @tour is some(tour) and tour.current_person() is some(bed) {
     match (old @bookmarks).find(tour.empire, bed) {
       some(at) =>
         (old self).needs_warning(at) or @bookmarks.items == (old @bookmarks.items).without(at)
@@ -146,7 +153,7 @@ pub fn App.toggle_bookmark(edit self) {
   claim if BookmarkFile.save failed _ { @notice.text == cant_keep }
 
   tour = @tour else return
-  bed = tour.person_in_view() else {
+  bed = tour.current_person() else {
     @notice.say("Only a person can be bookmarked. Open a household to find one.")
     return
   }
@@ -155,7 +162,7 @@ pub fn App.toggle_bookmark(edit self) {
     @remove_bookmark(position)
   } else {
     _ = @bookmarks.add(tour.empire, bed)
-    @keep_bookmarks(:bookmarked)
+    @save(:bookmarked)
   }
 }
 
@@ -181,36 +188,21 @@ fn App.remove_bookmark(edit self, position: Size) {
   has_note = @bookmarks.items[position].note is not none
   if has_note and not @notice.confirm(:removing(position)) { return }
   @bookmarks.remove(position)
-  @keep_bookmarks(:bookmark_removed)
+  @save(:bookmark_removed)
 }
 
-pub fn App.edit_note_in_view(edit self) {
+// Opens the note box for the selected bookmark, or for the person whose page is open.
+pub fn App.edit_note(edit self) {
   if @audience == :players {
-    @notice.say(notes_are_hidden)
-    return
-  }
-
-  tour = @tour else return
-  if tour.here().level != :person {
+    @notice.say("Notes are hidden. Press v to show them.")
+  } else if @screen == :bookmarks {
+    bookmark = @bookmarks.items.get(@selected_bookmark) else return
+    @note_box = NoteBox.open(@bookmarks, bookmark.empire, bookmark.bed)
+  } else if @tour is some(tour) and tour.here().level == :person {
+    @note_box = NoteBox.open(@bookmarks, tour.empire, tour.here().beds.from)
+  } else {
     @notice.say("Only a person can have a note.")
-    return
   }
-
-  @note_box = note_box(@bookmarks, tour.empire, tour.here().beds.from)
-}
-
-pub fn App.edit_selected_note(edit self) {
-  if @audience == :players {
-    @notice.say(notes_are_hidden)
-    return
-  }
-
-  bookmark = @bookmarks.items.get(@selected_bookmark) else return
-  @note_box = note_box(@bookmarks, bookmark.empire, bookmark.bed)
-}
-
-fn note_box(bookmarks: Bookmarks, empire: Empire, bed: Bed) -> NoteBox {
-  NoteBox { empire, bed, typed: bookmarks.note_of(empire, bed)?.text else "" }
 }
 
 // Keeps what's in the box and closes it, or says what's wrong with that.
@@ -237,50 +229,14 @@ pub fn App.keep_note(edit self) {
 
   claim if BookmarkFile.save failed _ { @notice.text == cant_keep }
 
-  NoteBox { empire, bed, typed } = copy @note_box else return
-  note = Note.parse(typed) catch problem {
+  box = @note_box else return
+  change = box.keep(edit @bookmarks) catch problem {
     @notice.say(problem.message)
     return
   }
 
   @note_box = none
-  if note is none and @bookmarks.note_of(empire, bed) is none { return }
-  position = @bookmarks.add(empire, bed)
-  @bookmarks.set_note(position, note)
-  @keep_bookmarks(if note is none { :note_removed } else { :noted })
+  if change is some(made) { @save(made) }
 }
 
-// The file's name follows `lead` in the notice.
-table Change       | lead: Str {
-  bookmarked       | "Bookmarked, and kept in"
-  bookmark_removed | "Bookmark removed. Saved in"
-  noted            | "Noted, and kept in"
-  note_removed     | "Note removed. Saved in"
-}
-
-// Saves the bookmarks, and says which file has them, or else that they can't be saved.
-fn App.keep_bookmarks(edit self, change: Change) {
-  claim every BookmarkFile.save(_, _) returned name { @notice.text.ends_with("{name}.") }
-  claim @file.has_last_save_failed == (BookmarkFile.save failed _)
-
-  // The file keeps the secrets and notes, even in the players' view. A signal doesn't cut the save
-  // short, so that the file has the bookmarks that are then printed.
-  name = as_cleanup(() => @file.save(printout.of(@bookmarks, :game_master))) catch _ {
-    @notice.say(cant_keep)
-    return
-  }
-
-  @notice.say("{change.lead} {name}.")
-}
-
-pub fn App.open_selected_bookmark(edit self) {
-  claim @bookmarks.items == old @bookmarks.items
-  claim if @bookmarks.items.get(old @selected_bookmark) is some(bookmark) {
-    @tour is some(tour) and tour.empire == bookmark.empire and tour.is_at_person(bookmark.bed)
-  }
-
-  bookmark = @bookmarks.items.get(@selected_bookmark) else return
-  if @tour?.empire != bookmark.empire { @tour = Tour.new(bookmark.empire) }
-  if edit @tour is some(tour) { tour.visit_person(bookmark.bed) }
-  @screen = :tour
-}
+fn App.save(edit self, change: Change) { saving.save(change, @bookmarks, edit @file, edit @notice) }

@@ -25,7 +25,7 @@ pub fn show(edit app: App) {
   app.selected_bookmark = selected
 
   if ui.is_pressed(:enter) { app.open_selected_bookmark() }
-  if ui.is_pressed(:char('e')) { app.edit_selected_note() }
+  if ui.is_pressed(:char('e')) { app.edit_note() }
   if ui.is_pressed(:char('d')) { app.remove_selected_bookmark() }
   if ui.is_pressed(:escape) or ui.is_pressed(:char('m')) or ui.is_pressed(:backspace) {
     app.screen = :tour

@@ -106,7 +106,7 @@ pub fn Tour.visit_any_match(edit self, dice: Dice) -> Bool {
 }
 
 // Returns the person whose page is open, or the one who is selected in a household.
-pub fn Tour.person_in_view(self) -> Bed? {
+pub fn Tour.current_person(self) -> Bed? {
   match @here().level {
     :person => @here().beds.from
     :household => @selected_bed()

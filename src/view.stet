@@ -74,7 +74,7 @@ fn tour_screen(edit app: App) {
   notice_or_keys(app.notice.text, keys.filter(((key, _)) => is_person or key != "e"))
 
   if ui.is_pressed(:char('b')) { app.toggle_bookmark() }
-  if ui.is_pressed(:char('e')) { app.edit_note_in_view() }
+  if ui.is_pressed(:char('e')) { app.edit_note() }
   if ui.is_pressed(:char('m')) { app.screen = :bookmarks }
   if ui.is_pressed(:char('n')) { app.screen = :form }
   if ui.is_pressed(:char('r')) { app.visit_any_match(Dice.new("{Random.below(1 << 48)}")) }

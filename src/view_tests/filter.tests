@@ -76,7 +76,7 @@ test "r can meet each of those who fit" {
   expect screen_of(edit app, "\rHTPAS", 24).contains(" 6 left-handed male elderly bell founders")
   for roll in 0..30 {
     app.visit_any_match(Dice.new("{roll}"))
-    met.add(app.tour?.person_in_view() else panic("it opens a person's page"))
+    met.add(app.tour?.current_person() else panic("it opens a person's page"))
   }
 
   expect met.size == 6
