@@ -1,7 +1,8 @@
-// The list of bookmarks, with the selected one's sketch.
+// The list of bookmarks, with the selected one's sketch, and its keys.
 import extra/term_ui as ui
 import ./app { App }
-import ./portrait_view { players_label, sketch_panel }
+import ./portrait_view { sketch_panel }
+import ./screen_parts { handle_v_and_q, notice_or_keys, players_label }
 import ./styles { muted }
 
 pub fn show(edit app: App) {
@@ -23,11 +24,25 @@ pub fn show(edit app: App) {
   })
 
   app.selected_bookmark = selected
+  notice_or_keys(app.notice.text, [
+    ("Enter", "visit"),
+    ("e", "note"),
+    ("d", "remove"),
+    ("v", "for players"),
+    ("Esc", "back"),
+    ("q", "quit and print"),
+  ])
 
+  handle_keys(edit app)
+}
+
+fn handle_keys(edit app: App) {
   if ui.is_pressed(:enter) { app.open_selected_bookmark() }
   if ui.is_pressed(:char('e')) { app.edit_note() }
   if ui.is_pressed(:char('d')) { app.remove_selected_bookmark() }
   if ui.is_pressed(:escape) or ui.is_pressed(:char('m')) or ui.is_pressed(:backspace) {
     app.screen = :tour
   }
+
+  handle_v_and_q(edit app)
 }

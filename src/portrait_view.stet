@@ -7,7 +7,7 @@ import ./note { Note }
 import ./page { Portrait }
 import ./person { Person }
 import ./sketch { Audience, Sketch }
-import ./styles { chosen, heading, muted }
+import ./styles { heading, muted }
 
 // Returns the row that's now selected.
 pub fn show(
@@ -31,9 +31,6 @@ pub fn show(
 
   now_selected
 }
-
-// Both screens that can have a sketch show this on their top row, in the players' view.
-pub fn players_label() { ui.label(" Players' view ", style: chosen, align: :right) }
 
 // It shares `rows` with a list in another panel.
 pub fn sketch_panel(
