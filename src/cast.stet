@@ -1,7 +1,7 @@
 // Reads a printout back into bookmarks. The user may have edited it.
 import ./address { Address }
 import ./bookmarks { Bookmarks }
-import ./cast_line { classify, Line }
+import ./cast_line { classify, field_in, Line }
 import ./charter { Draft }
 import ./empire { Empire }
 import ./note { Note }
@@ -50,7 +50,7 @@ pub fn parse(text: Str) -> Cast {
 // An empire's name follows from its seed alone. A bad seed is refused when its line is read.
 fn empire_names(lines: [Str]) -> Set<Text> {
   Set.of(lines.filter_map(line => {
-    :field(:seed, seed) = classify(line) else return none
+    some((:seed, seed)) = field_in(line) else return none
     empire_name(Empire.new(Draft { seed }.parse() catch _ { return none }))
   }))
 }

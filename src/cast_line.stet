@@ -14,17 +14,20 @@ pub type Line =
   | prose
 
 pub fn classify(line: Str) -> Line {
-  if line.starts_with("-") {
-    for field in Field.all {
-      if line.strip_prefix(field.label) is some(typed) { return :field(field, typed) }
-    }
-
-    return :list_item
-  }
-
+  if field_in(line) is some((field, typed)) { return :field(field, typed) }
+  if line.starts_with("-") { return :list_item }
   if line.strip_prefix(note_label) is some(typed) { return :note(typed) }
   if line.is_blank() { return :blank }
   heading(line) else :prose
+}
+
+// This is the first test that `classify` makes, so a search for seeds can skip the others.
+pub fn field_in(line: Str) -> (Field, Str)? {
+  for field in Field.all {
+    if line.strip_prefix(field.label) is some(typed) { return (field, typed) }
+  }
+
+  none
 }
 
 // As in Markdown, a heading has up to three spaces and then a word of one to six "#". An editor may
