@@ -6,8 +6,8 @@ import /src/empire { Empire }
 import /src/page { Page }
 import /src/places { trail_to }
 import ./harness {
-  backspace, down, end, escape, has_lines, home, left, page_down, Press, Presses, render, right,
-  screen_after, screen_of, to_kolua, to_taiwili, up,
+  backspace, down, end, escape, has_lines, home, left, page_down, page_up, Press, Presses, render,
+  right, screen_after, screen_of, to_kolua, to_taiwili, up,
 }
 
 with Fs, Disk, FileInfo, FileControl = FakeDisk.new()
@@ -32,6 +32,10 @@ test "End, Page Down and Home select a row, Right opens it, and Esc goes up" {
   expect screen_of(edit app, escape, 24).contains("› Bravezhovo\n")
   expect screen_of(edit app, escape, 24).contains("Empire of Woramfen\n 5,350,891 residents")
   expect screen_of(edit app, "{home}{right}", 24).contains("› Pemamiri\n")
+}
+
+test "Page Up undoes Page Down" {
+  expect screen_after("\r\r{page_down}{page_up}\r") == screen_after("\r\r\r")
 }
 
 test "a person's page has their sketch, and leads to a brother who names them back" {
